@@ -1,0 +1,15 @@
+# Notes
+
+## Open questions
+- **What does "exclude" mean?** It could be "never in the same run" or "never afterward", as with a write after a close. Both are learned, as `excludes` and `never_followed_by`.
+- **What is a rule that isn't strict?** The spec speaks of strict rules, and names no others. Here it's one that some good runs break. None is learned unless the caller asks for them.
+- **May a good run be cut short?** Here it may. It counts for as far as it got, and a rule that it leaves waiting gains neither support nor an exception from it.
+
+## Rules that must always hold
+1. A rule that's called strict holds in every good run that I supplied.
+2. A rule's support and exceptions are true counts of my runs, and a run without the rule's trigger adds no support.
+3. Dropping redundant rules never lets through a trace that the full set would reject, even if the trace is cut short.
+4. A trace that I mark as cut short is never blamed for an event that could still come.
+5. A report lists exactly the model's rules that my trace broke, with the best evidence first.
+6. The good run that's shown for contrast really triggers the broken rule, and keeps it.
+7. The graph shows only steps that good runs took.
