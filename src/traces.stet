@@ -1,0 +1,87 @@
+// A run's events by name, with an index of where each name occurs.
+
+// A run that's cut short was still going when its log ended, so more events might have come.
+pub type Ending = complete | cut_short
+
+pub type Trace {
+  // What a report calls this run, such as its id or its file's name.
+  pub readonly label: Text,
+
+  // An event that's ignored stays here as none, so that positions match the caller's own list.
+  pub readonly events: List<Text?>,
+
+  pub readonly ending: Ending,
+
+  // Where each name occurs in `events`, in ascending order.
+  internal readonly positions: Map<Text, List<Int>>,
+}
+  claim every name: Text { are_positions(lookup(@positions, name), @events, name) }
+
+// Makes a trace from your own events, such as log lines or records. `name_of` gives the name that
+// rules will know an event by, or none to ignore it. Leave ids and times out of a name, since
+// events are only alike if their names are equal.
+pub fn Trace.of<Event, E>(
+  take label: Text,
+  events: [Event],
+  name_of: fn(Event) -> Text? fails E,
+  ending: Ending = :complete,
+) -> Trace fails E {
+  claim if succeeds {
+    result.events.size == events.size and result.ending == ending
+  }
+
+  indexed(label, events.map(name_of), ending)
+}
+
+// Makes a trace from events that already have their names.
+pub fn Trace.of_names(take label: Text, names: [Str], ending: Ending = :complete) -> Trace {
+  claim result.events.size == names.size and result.ending == ending
+  claim every at, name in names { result.events[at] == name }
+
+  Trace.of(label, names, name => copy name, ending)
+}
+
+fn indexed(take label: Text, take events: List<Text?>, ending: Ending) -> Trace {
+  claim result.events == old events and result.ending == ending
+
+  var positions = Map<Text, List<Int>>()
+  for at, event in events {
+    invariant every name: Text {
+      are_positions_before(lookup(positions, name), events, name, at)
+    }
+
+    if event is some(name) { positions.get_or_insert(name, []).push(at) }
+  }
+
+  Trace { label, events, ending, positions }
+}
+
+// Returns the positions in `events` that have this name, in ascending order.
+pub fn Trace.positions_of(self, name: Str) -> [Int] {
+  claim are_positions(result, @events, name)
+
+  lookup(@positions, name)
+}
+
+fn lookup(positions: Map<Text, List<Int>>, name: Str) -> [Int] {
+  if positions.get(name) is some(found) { found } else { [] }
+}
+
+// How many times a name occurs before a position.
+pub spec fn count_before(events: [Text?], name: Str, end: Int) -> Int {
+  if end <= 0 or end > events.size { return 0 }
+  count_before(events, name, end - 1) + Int(events[end - 1] == name)
+}
+
+// Whether these are all of the positions that have the name, in ascending order.
+pub spec fn are_positions(positions: [Int], events: [Text?], name: Str) -> Bool {
+  are_positions_before(positions, events, name, events.size)
+}
+
+spec fn are_positions_before(positions: [Int], events: [Text?], name: Str, end: Int) -> Bool {
+  end <= events.size
+    and positions.size == count_before(events, name, end)
+    and every turn, at in positions {
+      0 <= at < end and events[at] == name and count_before(events, name, at) == turn
+    }
+}
