@@ -1,0 +1,75 @@
+// Small runs for tests, and a plain version of the rules that reads a run one letter at a time. It
+// is written from the rules' descriptions, and calls none of the code that judges a trace.
+
+import ./rules { Kind, Rule }
+import ./traces { Ending, Trace }
+
+// With so few events, generated runs often share habits.
+pub type Letter = a | b | c | d
+pub type Letters = List<Letter> where it.size <= 8
+pub data Sample { letters: Letters, ending: Ending }
+pub type Samples = List<Sample> where it.size <= 6
+
+// Makes a run with one event for each letter. A "." is an ignored event, and a final "~" means that
+// the run was cut short.
+pub fn run_of(word: Str) -> Trace {
+  ending: Ending = if word.ends_with("~") { :cut_short } else { :complete }
+  Trace.of(word, word.trim_suffix("~").char_list(), letter => {
+    if letter == '.' { none } else { "{letter}" }
+  }, ending)
+}
+
+pub fn runs_of(words: Str) -> List<Trace> { words.words().map(word => run_of(word)) }
+
+pub fn Sample.run(self) -> Trace {
+  run_of(
+    @letters.map(letter => letter.name).join("") + if @ending is :cut_short { "~" } else { "" }
+  )
+}
+
+// Every run of these letters up to a length, both complete and cut short.
+pub fn all_runs(letters: Str, max_size: Int) -> List<Trace> {
+  var words: List<Text> = [""], longest: List<Text> = [""]
+  for _ in 0..max_size {
+    longest = longest.flat_map(word => letters.char_list().map(letter => "{word}{letter}"))
+    words.extend(longest)
+  }
+
+  words.map(word => run_of(word)) + words.map(word => run_of("{word}~"))
+}
+
+pub fn rule(first: Str, kind: Kind, second: Str) -> Rule { Rule { kind, first, second } }
+
+pub fn is_broken(rule: Rule, run: Trace) -> Bool { breaks(rule, run.events, run.ending) }
+
+pub fn is_supported(rule: Rule, run: Trace) -> Bool {
+  has_first = run.events.has(rule.first)
+  has_second = run.events.has(rule.second)
+  is_triggered = match rule.kind {
+    :precedes => has_second
+    :never_followed_by => has_first and has_second
+    else => has_first
+  }
+
+  is_triggered and not breaks(rule, run.events, :complete)
+}
+
+fn breaks(rule: Rule, events: [Text?], ending: Ending) -> Bool {
+  var has_first = false, has_second = false, is_second_due = false
+  for event in events {
+    (is_first, is_second) = (event == rule.first, event == rule.second)
+    is_wrong = match rule.kind {
+      :precedes => is_second and not has_first
+      :followed_by => false
+      :alternates => if is_second_due { is_first } else { is_second }
+      :excludes => (is_first or has_first) and (is_second or has_second)
+      :never_followed_by => is_second and has_first
+    }
+
+    if is_wrong { return true }
+    if is_second { (has_second, is_second_due) = (true, false) }
+    if is_first { (has_first, is_second_due) = (true, true) }
+  }
+
+  rule.kind is :followed_by | :alternates and is_second_due and ending is :complete
+}

@@ -1,0 +1,58 @@
+import ./plain { all_runs, rule, run_of }
+
+fn verdict_of(kind: Kind, word: Str) -> Verdict { rule("a", kind, "b").verdict(run_of(word)) }
+
+fn broken(at: Int, fault: Fault) -> Verdict { :broken(Breach { at, fault }) }
+
+test verdict_of {
+  :precedes, "abb"            => :kept
+  :precedes, "aa"             => :untested
+  :precedes, "cbab"           => broken(1, :none_before)
+  :precedes, "b~"             => broken(0, :none_before)
+  :followed_by, "aab"         => :kept
+  :followed_by, "b"           => :untested
+  :followed_by, "ab.aa"       => broken(3, :none_after)
+  :followed_by, "aba~"        => :waiting
+  :followed_by, "ab~"         => :kept
+  :alternates, "acbab"        => :kept
+  :alternates, ""             => :untested
+  :alternates, "ba"           => broken(0, :none_before)
+  :alternates, "abb"          => broken(2, :repeats(1))
+  :alternates, "abaab"        => broken(3, :repeats(2))
+  :alternates, "aba"          => broken(2, :none_after)
+  :alternates, "aba~"         => :waiting
+  :alternates, "aca~"         => broken(2, :repeats(0))
+  :excludes, "aca"            => :kept
+  :excludes, "b"              => :untested
+  :excludes, "bbca~"          => broken(3, :comes_after(0))
+  :never_followed_by, "bba"   => :kept
+  :never_followed_by, "a"     => :untested
+  :never_followed_by, "baabb" => broken(3, :comes_after(1))
+}
+
+test "an event that's never followed by itself happens at most once" {
+  once = rule("a", :never_followed_by, "a")
+  expect once.verdict(run_of("bab")) == :kept
+  expect once.verdict(run_of("aba")) == broken(2, :comes_after(0))
+  expect "{once}" == `"a" happens at most once`
+}
+
+test "verdicts agree with the plain version on every short run" {
+  tried = rule("a", each(Kind.all), each("a", "b"))
+  for run in all_runs("abc", 6) {
+    verdict = tried.verdict(run)
+    expect (verdict is :broken(_)) == plain.is_broken(tried, run)
+    expect (verdict is :kept) == plain.is_supported(tried, run)
+  }
+}
+
+test "a run that's cut short is blamed exactly when no ending could keep the rule" {
+  tried = rule("a", each(Kind.all), "b")
+  for run in all_runs("abc", 5).filter(run => run.ending is :cut_short) {
+    start = run.label.trim_suffix("~")
+    can_be_kept =
+      ["", "a", "b", "ab", "ba"].any(rest => { not plain.is_broken(tried, run_of(start + rest)) })
+
+    expect (tried.verdict(run) is :broken(_)) == not can_be_kept
+  }
+}
