@@ -1,6 +1,8 @@
 // The kinds of rule, and how one trace fares against one rule.
 
-import ./traces { Ending, Trace }
+part proofs/positions
+
+import ./traces { Ending, Trace, are_positions, count_before }
 
 pub type Kind =
   // Every `second` has an earlier `first`.
@@ -53,11 +55,18 @@ pub type Verdict =
   | broken(Breach)
 
 pub fn Rule.verdict(self, run: Trace) -> Verdict {
+  claim (result is :broken(_)) == not @holds_in(run)
+  claim (result is :kept) == @is_supported_by(run)
+
+  proof positions_decide(self, run, run.positions_of(@first), run.positions_of(@second))
   @kind.judge(run.positions_of(@first), run.positions_of(@second), run.ending)
 }
 
 // Judges a run by the positions of a rule's two events, each in ascending order.
 internal fn Kind.judge(self, firsts: [Int], seconds: [Int], ending: Ending) -> Verdict {
+  claim (result is :broken(_)) == not @fits(firsts, seconds, ending)
+  claim (result is :kept) == @is_supported_at(firsts, seconds)
+
   if @lasting_breach(firsts, seconds) is some(breach) { return :broken(breach) }
 
   if self is :followed_by | :alternates and first_unanswered(firsts, seconds) is some(at) {
@@ -83,6 +92,8 @@ fn Kind.is_triggered(self, firsts: Int, seconds: Int) -> Bool {
 
 // Returns the earliest breach that no later event could mend.
 fn Kind.lasting_breach(self, firsts: [Int], seconds: [Int]) -> Breach? {
+  claim (result is none) == @fits(firsts, seconds, :cut_short)
+
   match self {
     :precedes => {
       at = try seconds.first()
@@ -103,6 +114,8 @@ fn Kind.lasting_breach(self, firsts: [Int], seconds: [Int]) -> Breach? {
 }
 
 fn first_out_of_turn(firsts: [Int], seconds: [Int]) -> Breach? {
+  claim (result is none) == take_turns(firsts, seconds)
+
   for turn, at in seconds {
     if turn >= firsts.size or at <= firsts[turn] {
       return Breach {
@@ -130,4 +143,64 @@ fn first_unanswered(firsts: [Int], seconds: [Int]) -> Int? {
 internal fn first_after(positions: [Int], at: Int) -> Int? {
   if (try positions.last()) <= at { return none }
   positions.first_where(position => position > at)
+}
+
+// A trace that's cut short only breaks a rule that it would break however it went on.
+pub proof fn blame_is_final(rule: Rule, cut: Trace, longer: Trace) {
+  require cut.ending is :cut_short, cut.events.is_prefix_of(longer.events)
+
+  claim if not rule.holds_in(cut) { not rule.holds_in(longer) }
+
+  prove every end in 0..=cut.events.size {
+    count_before(cut.events, rule.first, end) == count_before(longer.events, rule.first, end)
+      and count_before(cut.events, rule.second, end)
+        == count_before(longer.events, rule.second, end)
+  } by {
+    traces.later_events_dont_count(cut.events, longer.events, rule.first, end)
+    traces.later_events_dont_count(cut.events, longer.events, rule.second, end)
+  }
+
+  traces.count_grows(longer.events, rule.second, cut.events.size, longer.events.size)
+  prove every at in 0..cut.events.size {
+    if rule.allows(longer.events, longer.ending, at) { rule.allows(cut.events, :cut_short, at) }
+  }
+}
+
+// The claims are written in terms of these definitions, which say what each rule means.
+
+pub spec fn Rule.holds_in(self, run: Trace) -> Bool { @holds_for(run.events, run.ending) }
+
+// A run supports a rule if it has the trigger, and would keep the rule if it ended here.
+pub spec fn Rule.is_supported_by(self, run: Trace) -> Bool {
+  @is_triggered_in(run) and @holds_for(run.events, :complete)
+}
+
+pub spec fn Rule.is_triggered_in(self, run: Trace) -> Bool {
+  match @kind {
+    :precedes => run.events.has(@second)
+    :followed_by | :alternates | :excludes => run.events.has(@first)
+    :never_followed_by => run.events.has(@first) and run.events.has(@second)
+  }
+}
+
+pub spec fn Rule.holds_for(self, events: [Text?], ending: Ending) -> Bool {
+  every at in 0..events.size { @allows(events, ending, at) }
+}
+
+// Whether the rule allows the event at this position.
+pub spec fn Rule.allows(self, events: [Text?], ending: Ending, at: Int) -> Bool {
+  if at < 0 or at >= events.size { return true }
+  (is_first, is_second) = (events[at] == @first, events[at] == @second)
+  firsts_before = count_before(events, @first, at)
+  seconds_before = count_before(events, @second, at)
+  seconds = count_before(events, @second, events.size)
+  may_be_answered = ending is :cut_short or seconds > count_before(events, @second, at + 1)
+  match @kind {
+    :precedes => if is_second { firsts_before > 0 }
+    :followed_by => if is_first { may_be_answered }
+    :alternates => (if is_first { firsts_before == seconds_before and may_be_answered })
+      and (if is_second { firsts_before == seconds_before + 1 })
+    :excludes => if is_first { seconds == 0 }
+    :never_followed_by => if is_second { firsts_before == 0 }
+  }
 }

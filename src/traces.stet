@@ -1,5 +1,7 @@
 // A run's events by name, with an index of where each name occurs.
 
+part proofs/counts
+
 // A run that's cut short was still going when its log ended, so more events might have come.
 pub type Ending = complete | cut_short
 
@@ -69,6 +71,8 @@ fn lookup(positions: Map<Text, List<Int>>, name: Str) -> [Int] {
 
 // How many times a name occurs before a position.
 pub spec fn count_before(events: [Text?], name: Str, end: Int) -> Int {
+  claim result >= 0
+
   if end <= 0 or end > events.size { return 0 }
   count_before(events, name, end - 1) + Int(events[end - 1] == name)
 }

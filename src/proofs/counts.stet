@@ -1,0 +1,45 @@
+// Lemmas about how often a name occurs before a position.
+
+part of traces
+
+pub proof fn count_grows(events: [Text?], name: Str, start: Int, end: Int) {
+  require 0 <= start <= end <= events.size
+
+  claim count_before(events, name, start) <= count_before(events, name, end)
+  claim if start < end and events[start] == name {
+    count_before(events, name, start) < count_before(events, name, end)
+  }
+}
+
+// Ties each position's place in the list to the count of events before it.
+pub proof fn positions_are_ranked(positions: [Int], events: [Text?], name: Str) {
+  require are_positions(positions, events, name)
+
+  claim events.has(name) == (positions.size > 0)
+  claim every end in 0..=events.size { count_before(events, name, end) <= positions.size }
+  claim every turn, at in positions {
+    every end in 0..=events.size { (at < end) == (turn < count_before(events, name, end)) }
+  }
+
+  claim every at in 0..events.size {
+    if events[at] == name {
+      count_before(events, name, at) < positions.size
+        and positions[count_before(events, name, at)] == at
+    }
+  }
+
+  prove every start in 0..=events.size {
+    every end in start..=events.size {
+      count_before(events, name, start) + Int(start < end and events[start] == name)
+        <= count_before(events, name, end)
+    }
+  } by {
+    count_grows(events, name, start, end)
+  }
+}
+
+pub proof fn later_events_dont_count(events: [Text?], longer: [Text?], name: Str, end: Int) {
+  require events.is_prefix_of(longer), 0 <= end <= events.size
+
+  claim count_before(events, name, end) == count_before(longer, name, end)
+}
