@@ -1,0 +1,78 @@
+import ./plain { Letter, Samples, rule, runs_of }
+
+fn evidence_for(wanted: Rule, words: Str, options: Options = Options {}) -> (Int, Int)? {
+  habit = try mine(runs_of(words), options).first_where(habit => habit.rule == wanted)
+  (habit.evidence.support, habit.evidence.exceptions)
+}
+
+test "a run without the trigger adds no support" {
+  expect evidence_for(rule("a", :precedes, "b"), "ab aab a c") == (2, 0)
+  expect evidence_for(rule("a", :followed_by, "b"), "ab b b c") == (1, 0)
+  expect evidence_for(rule("a", :alternates, "b"), "abab c") == (1, 0)
+}
+
+test "one exception rules out a strict rule, but not a usual one" {
+  words = "ab ".repeat(9) + "b"
+  expect evidence_for(rule("a", :precedes, "b"), words) is none
+  expect evidence_for(rule("a", :precedes, "b"), words, Options { min_confidence: 0.9 }) == (9, 1)
+  expect evidence_for(rule("a", :precedes, "b"), words, Options { min_confidence: 0.91 }) is none
+}
+
+test "a good run that's cut short while an event is due counts neither way" {
+  expect evidence_for(rule("a", :followed_by, "b"), "ab a~ aba~ ab~") == (2, 0)
+  expect evidence_for(rule("a", :followed_by, "b"), "ab a") is none
+}
+
+test "an exclusion is learned once, and its support comes from the rarer event" {
+  expect evidence_for(rule("b", :excludes, "a"), "a a a b") == (1, 0)
+  expect evidence_for(rule("a", :excludes, "b"), "a a a b") is none
+}
+
+test "runs with no events teach nothing" {
+  expect mine([], Options {}).is_empty()
+  expect mine(runs_of(".. ~"), Options {}).is_empty()
+}
+
+test "a habit says how many runs kept it and broke it" {
+  usual = Habit {
+    rule: rule("a", :excludes, "b"),
+    evidence: Evidence { support: 9, exceptions: 1 },
+  }
+
+  expect "{usual}" == `"a" and "b" are never in the same run (kept by 9 good runs, broken by 1)`
+}
+
+fn plain_mine(runs: [Trace], min_support: Int, min_percent: Int) -> List<Habit> {
+  var habits = List<Habit>()
+  for kind in Kind.all {
+    for first in Letter.all {
+      for second in Letter.all {
+        tried = rule(first.name, kind, second.name)
+        support = runs.count(run => plain.is_supported(tried, run))
+        exceptions = runs.count(run => plain.is_broken(tried, run))
+        if support < min_support or support * 100 < (support + exceptions) * min_percent {
+          continue
+        }
+
+        if kind is :excludes and rarity(runs, second.name) < rarity(runs, first.name) { continue }
+        habits.push(Habit { rule: tried, evidence: Evidence { support, exceptions } })
+      }
+    }
+  }
+
+  habits
+}
+
+fn rarity(runs: [Trace], name: Str) -> (Int, Text) {
+  (runs.count(run => run.events.has(name)), name)
+}
+
+test "mining agrees with trying every rule on every run" (samples: Samples) {
+  runs = samples.map(sample => sample.run())
+  for min_support in 1..=3 {
+    for percent in [100, 75, 50, 1] {
+      options = Options { min_support, min_confidence: F64(percent) / 100.0 }
+      expect mine(runs, options) == plain_mine(runs, min_support, percent)
+    }
+  }
+}
