@@ -1,11 +1,19 @@
 // Counts the runs that speak for and against each rule of one kind.
 
+part proofs/tallies
+
 import ./rules { Kind, Rule }
 import ./traces { Ending, Trace }
 
 // `support` counts the good runs that triggered a rule and kept it, and `exceptions` those that
 // broke it.
 pub data Evidence { support: Int = 0, exceptions: Int = 0 }
+
+// Whether this is the true evidence for a rule.
+pub spec fn Evidence.is_for(self, rule: Rule, runs: [Trace]) -> Bool {
+  @support == runs.count(run => rule.is_supported_by(run))
+    and @exceptions == runs.count(run => not rule.holds_in(run))
+}
 
 fn Evidence.plus(self, other: Evidence) -> Evidence {
   Evidence { support: @support + other.support, exceptions: @exceptions + other.exceptions }
@@ -20,7 +28,7 @@ fn Evidence.minus(self, other: Evidence) -> Evidence {
 // Most runs lack most events. So each event is first tallied as if the other were missing, and a
 // run only has to correct that for the pairs that it has both of.
 pub type Tallies {
-  kind: Kind,
+  pub readonly kind: Kind,
   first_alone: List<Evidence>,
   second_alone: List<Evidence>,
   corrections: List<List<Evidence>>,
@@ -31,6 +39,9 @@ type Sightings = Map<Int, [Int]>
 
 // A name's number is its position in `names`.
 pub fn tally(kind: Kind, names: Set<Text>, runs: [Trace]) -> Tallies {
+  claim result.kind == kind and result.has_size(names.size)
+  claim result.are_for(names, runs)
+
   zeros = List.filled(names.size, Evidence {})
   var tallies = Tallies {
     kind,
@@ -39,7 +50,15 @@ pub fn tally(kind: Kind, names: Set<Text>, runs: [Trace]) -> Tallies {
     corrections: List.filled(names.size, zeros),
   }
 
-  for run in runs { tallies.add(sightings_in(run, names), run.ending) }
+  for done, run in runs {
+    invariant tallies.kind == kind and tallies.has_size(names.size)
+    invariant tallies.are_for(names, runs[..done])
+
+    sightings = sightings_in(run, names)
+    spec before = tallies
+    tallies.add(sightings, run.ending)
+    proof one_more_run(before, tallies, names, runs, done, sightings)
+  }
 
   tallies
 }
@@ -49,8 +68,15 @@ pub fn Tallies.evidence(self, first: Int, second: Int) -> Evidence {
 }
 
 fn sightings_in(run: Trace, names: Set<Text>) -> Sightings {
+  claim are_sightings(result, run, names)
+
   var sightings = Sightings()
   for name, positions in run.positions {
+    invariant every number in 0..names.size {
+      known = names.key_at(number)
+      seen(sightings, number) == if _rest.has(known) { [] } else { run.positions_of(known) }
+    }
+
     if names.position(name) is some(number) { sightings[number] = positions }
   }
 
@@ -58,7 +84,38 @@ fn sightings_in(run: Trace, names: Set<Text>) -> Sightings {
 }
 
 fn Tallies.add(edit self, sightings: Sightings, ending: Ending) {
+  spec size = (old @first_alone).size
+  proved require @has_size(size)
+
+  claim @kind == old @kind and @has_size(size)
+  claim @grew_by(old self, sightings, ending)
+
   for number, positions in sightings {
+    invariant @kind == old @kind and @has_size(size)
+    invariant every first in 0..size {
+      is_done = sightings.has(first) and not _rest.has(first)
+      firsts = if is_done { seen(sightings, first) } else { [] }
+      exact(@first_alone[first])
+          == exact(old @first_alone[first]).plus(weight(@kind, firsts, [], ending))
+        and exact(@second_alone[first])
+          == exact(old @second_alone[first]).plus(weight(@kind, [], firsts, ending))
+    }
+
+    invariant every first in 0..size {
+      if sightings.has(first) and not _rest.has(first) {
+        is_corrected(
+          @corrections[first],
+          old @corrections[first],
+          @kind,
+          seen(sightings, first),
+          sightings,
+          ending,
+        )
+      } else {
+        @corrections[first] == old @corrections[first]
+      }
+    }
+
     @first_alone[number] = @first_alone[number].plus(weigh(@kind, positions, [], ending))
     @second_alone[number] = @second_alone[number].plus(weigh(@kind, [], positions, ending))
     correct(edit @corrections[number], @kind, positions, sightings, ending)
@@ -66,8 +123,19 @@ fn Tallies.add(edit self, sightings: Sightings, ending: Ending) {
 }
 
 fn correct(edit row: [Evidence], kind: Kind, firsts: [Int], sightings: Sightings, ending: Ending) {
+  claim is_corrected(row, old row, kind, firsts, sightings, ending)
+
   first_alone = weigh(kind, firsts, [], ending)
   for second, seconds in sightings {
+    invariant every other in 0..row.size {
+      if sightings.has(other) and not _rest.has(other) {
+        exact(row[other])
+          == exact((old row)[other]).plus(correction(kind, firsts, seen(sightings, other), ending))
+      } else {
+        row[other] == (old row)[other]
+      }
+    }
+
     assumed = first_alone.plus(weigh(kind, [], seconds, ending))
     row[second] = row[second].plus(weigh(kind, firsts, seconds, ending).minus(assumed))
   }
@@ -75,6 +143,8 @@ fn correct(edit row: [Evidence], kind: Kind, firsts: [Int], sightings: Sightings
 
 // Returns the evidence that one run gives.
 fn weigh(kind: Kind, firsts: [Int], seconds: [Int], ending: Ending) -> Evidence {
+  claim exact(result) == weight(kind, firsts, seconds, ending)
+
   match kind.judge(firsts, seconds, ending) {
     :kept => Evidence { support: 1 }
     :broken(_) => Evidence { exceptions: 1 }

@@ -21,6 +21,13 @@ pub data Habit { rule: Rule, evidence: Evidence }
 // Whether the rule held in every good run.
 pub fn Habit.is_strict(self) -> Bool { @evidence.exceptions == 0 }
 
+// Whether the habit's counts are true, and its support is enough.
+pub spec fn Habit.is_learned_from(self, runs: [Trace], options: Options) -> Bool {
+  @evidence.is_for(@rule, runs)
+    and @evidence.support >= options.min_support
+    and (@evidence.exceptions == 0 or options.min_confidence < 1.0)
+}
+
 Habit is Shown {
   fn text(self) -> Text {
     broken = if @is_strict() { "" } else { ", broken by {@evidence.exceptions}" }
@@ -30,18 +37,36 @@ Habit is Shown {
 
 // Returns every rule that has enough evidence, in order of kind and then of names.
 pub fn mine(runs: [Trace], options: Options) -> List<Habit> {
+  claim every habit in result { habit.is_learned_from(runs, options) }
+
   names = common_names(runs, options.min_support)
   var habits = List<Habit>()
   for kind in Kind.all {
-    tallies = evidence.tally(kind, names, runs)
-    for first in 0..names.size {
-      for second in 0..names.size {
-        found = tallies.evidence(first, second)
-        if not options.accepts(found) { continue }
-        if kind is :excludes and not is_rarer(tallies, first, second) { continue }
-        rule = Rule { kind, first: names.key_at(first), second: names.key_at(second) }
-        habits.push(Habit { rule, evidence: found })
-      }
+    invariant every habit in habits { habit.is_learned_from(runs, options) }
+
+    habits.append(mine_kind(kind, names, runs, options))
+  }
+
+  habits
+}
+
+fn mine_kind(kind: Kind, names: Set<Text>, runs: [Trace], options: Options) -> List<Habit> {
+  claim every habit in result { habit.is_learned_from(runs, options) }
+
+  tallies = evidence.tally(kind, names, runs)
+  var habits = List<Habit>()
+  for first in 0..names.size {
+    invariant every habit in habits { habit.is_learned_from(runs, options) }
+
+    for second in 0..names.size {
+      invariant every habit in habits { habit.is_learned_from(runs, options) }
+
+      found = tallies.evidence(first, second)
+      if not options.accepts(found) { continue }
+      if kind is :excludes and not is_rarer(tallies, first, second) { continue }
+      rule = Rule { kind, first: names.key_at(first), second: names.key_at(second) }
+      prove found.is_for(rule, runs)
+      habits.push(Habit { rule, evidence: found })
     }
   }
 
