@@ -1,0 +1,62 @@
+import ./evidence
+import ./mining { Options }
+import ./plain { Samples, all_runs, rule, runs_of }
+import ./traces { Trace }
+
+// Writes each rule in three characters: < precedes, > followed by, ~ alternates, # excludes and
+// ! never followed by.
+fn kept_from(words: Str) -> Text {
+  prune(mining.mine(runs_of(words), Options {}))
+    .map(habit => {
+      "{habit.rule.first}{Char("<>~#!"[Int(habit.rule.kind)])}{habit.rule.second}"
+    })
+    .sorted()
+    .join(" ")
+}
+
+test kept_from {
+  // A straight line.
+  "edcba"            => "b~a c~b d~c e!e e~d"
+
+  // A loop needs its links, and the alternation that closes it.
+  "abcde abcdeabcde" => "a~b a~e b~c c~d d~e"
+
+  // Alternation isn't transitive, so a and c don't take turns here.
+  "abacbc"           => "a~b b~c c!a"
+
+  // A branch. Only e!a rejects "sea~", whose b is still to come.
+  "sabe sxye"        => "a!a a#x a~b e!a e!b e!x e!y s!s s<a s<x s~e x!x x~y"
+}
+
+test "an exclusion that only a complete trace would get from other rules is kept" {
+  // Every a is followed by b, which excludes c. That doesn't reject "ac~".
+  kept = prune(mining.mine(runs_of("ab b c c c"), Options {}))
+  expect kept.any(habit => habit.rule == rule("a", :excludes, "c"))
+}
+
+test "of two usual rules that imply each other, one stays" {
+  both = [rule("a", :excludes, "b"), rule("b", :excludes, "a")]
+  habits =
+    both.map(rule => Habit { rule, evidence: evidence.Evidence { support: 9, exceptions: 1 } })
+  expect prune(habits).size == 1
+}
+
+fn rejects(habits: [Habit], run: Trace) -> Bool {
+  habits.any(habit => plain.is_broken(habit.rule, run))
+}
+
+const short_runs: List<Trace> = all_runs("abcd", 4)
+
+test "the kept rules reject the same traces as all the rules" (samples: Samples, is_strict: Bool) {
+  runs = samples.map(sample => sample.run())
+  habits = mining.mine(runs, Options { min_confidence: if is_strict { 1.0 } else { 0.3 } })
+  kept = prune(habits)
+  expect kept.all(habit => habits.has(habit) and kept.count(other => other == habit) == 1)
+
+  strict = habits.filter(habit => habit.is_strict())
+  kept_strict = kept.filter(habit => habit.is_strict())
+  for run in short_runs + runs {
+    expect rejects(kept, run) == rejects(habits, run)
+    expect rejects(kept_strict, run) == rejects(strict, run)
+  }
+}
