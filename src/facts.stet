@@ -4,7 +4,10 @@
 // ones. If every a is followed by b, and b excludes c, then a complete trace can't have both a and
 // c. But one that's cut short can, and only "a excludes c" would reject it.
 
+part proofs/implications
+
 import ./rules { Kind, Rule }
+import ./traces { Trace, count_before }
 
 pub type Relation =
   | rule(Kind)
@@ -20,6 +23,12 @@ pub fn Fact.of(rule: Rule) -> Fact {
 
 // Whether the known facts imply this one, by an argument that needs no other event.
 pub fn is_implied(fact: Fact, known: Set<Fact>) -> Bool {
+  claim every run: Trace {
+    if result and all_hold(known, run) { fact.holds_in(run) }
+  } by {
+    pair_laws(run, fact.first, fact.second)
+  }
+
   (a, b) = (fact.first, fact.second)
   known.has(fact) or match fact.relation {
     :leads | :rule(:precedes) | :rule(:followed_by) => has(known, a, :alternates, b)
@@ -30,6 +39,19 @@ pub fn is_implied(fact: Fact, known: Set<Fact>) -> Bool {
 
 // Whether the known facts imply this one, by an argument about one more event.
 pub fn is_implied_via(fact: Fact, via: Str, known: Set<Fact>) -> Bool {
+  claim every run: Trace {
+    if result and all_hold(known, run) { fact.holds_in(run) }
+  } by {
+    pair_laws(run, via, fact.second)
+    pair_laws(run, via, fact.first)
+    pair_laws(run, fact.first, fact.second)
+    order_laws(run, fact.first, via, fact.second)
+    turn_laws(run, fact.first, via, fact.second)
+    exclusion_laws(run, fact.first, via, fact.second)
+    exclusion_laws(run, fact.second, via, fact.first)
+    cases fact.relation
+  }
+
   (a, b) = (fact.first, fact.second)
   match fact.relation {
     :leads => leads(known, a, via) and leads(known, via, b)
@@ -70,4 +92,15 @@ fn is_followed(known: Set<Fact>, first: Str, second: Str) -> Bool {
 
 fn are_apart(known: Set<Fact>, a: Str, b: Str) -> Bool {
   has(known, a, :excludes, b) or has(known, b, :excludes, a)
+}
+
+pub spec fn Fact.holds_in(self, run: Trace) -> Bool {
+  match @relation {
+    :rule(kind) => holds(run, @first, kind, @second)
+    :leads => stays_ahead(run, @first, @second)
+  }
+}
+
+pub spec fn all_hold(known: Set<Fact>, run: Trace) -> Bool {
+  every fact in known { fact.holds_in(run) }
 }

@@ -6,9 +6,19 @@
 import ./facts { Fact }
 import ./mining { Habit }
 import ./rules { Rule }
+import ./traces { Trace }
 
 // Returns the habits that are needed, in no particular order.
 pub fn prune(habits: [Habit]) -> List<Habit> {
+  claim every habit in result { habits.has(habit) }
+  claim every run: Trace {
+    if all_hold(result, run) { all_hold(habits, run) }
+  }
+
+  claim every run: Trace {
+    if strict_ones_hold(result, run) { strict_ones_hold(habits, run) }
+  }
+
   var basis = Basis {}
 
   // The strict rules go first, so that none is dropped for a rule that good runs sometimes break.
@@ -16,6 +26,16 @@ pub fn prune(habits: [Habit]) -> List<Habit> {
   basis.cover(strict)
   if strict.size < habits.size { basis.cover(habits) }
   take basis.kept
+}
+
+pub spec fn all_hold(habits: [Habit], run: Trace) -> Bool {
+  every habit in habits { habit.rule.holds_in(run) }
+}
+
+pub spec fn strict_ones_hold(habits: [Habit], run: Trace) -> Bool {
+  every habit in habits {
+    if habit.is_strict() { habit.rule.holds_in(run) }
+  }
 }
 
 type Basis {
@@ -28,9 +48,25 @@ type Basis {
   neighbors: Map<Str, Set<Str>> = Map(),
 }
 
+spec fn Basis.is_sound(self) -> Bool {
+  every run: Trace {
+    if all_hold(@kept, run) { facts.all_hold(@known, run) }
+  }
+}
+
+// Whether the basis has only gained some of these habits.
+spec fn Basis.grew_from(self, before: [Habit], habits: [Habit]) -> Bool {
+  before.is_prefix_of(@kept) and every at in before.size..@kept.size { habits.has(@kept[at]) }
+}
+
 // Keeps enough of these habits to imply them all.
 fn Basis.cover(edit self, habits: [Habit]) {
   from habits
+
+  proved require @is_sound()
+
+  claim @is_sound() and @grew_from(old @kept, habits)
+  claim every habit in habits { @known.has(Fact.of(habit.rule)) }
 
   depths = Depths.of(habits)
 
@@ -38,35 +74,62 @@ fn Basis.cover(edit self, habits: [Habit]) {
   // wait until it's known which events happen only once.
   alternations = positions_by(habits, habit => depths.span(habit.rule))
   for at in alternations {
+    invariant @is_sound() and @grew_from(old @kept, habits)
+
     rule = habits[at].rule
     if rule.kind is not :alternates { continue }
     lead = Fact { relation: :leads, first: rule.first, second: rule.second }
     if not @implies(lead) { @keep(habits[at]) }
+    prove every run: Trace {
+      if all_hold(@kept, run) { lead.holds_in(run) }
+    } by {
+      facts.pair_laws(run, rule.first, rule.second)
+    }
+
     @known.add(lead)
   }
 
-  for at in positions_by(habits, habit => depths.turn(habit.rule)) {
+  turns = positions_by(habits, habit => depths.turn(habit.rule))
+  for done, at in turns {
+    invariant @is_sound() and @grew_from(old @kept, habits)
+    invariant every earlier in turns[..done] { @known.has(Fact.of(habits[earlier].rule)) }
+
     fact = Fact.of(habits[at].rule)
     if @implies(fact) { @known.add(fact) } else { @keep(habits[at]) }
   }
 }
 
 fn positions_by<K: Ordered>(habits: [Habit], key: fn(Habit) -> K) -> List<Int> {
+  claim every at in result { 0 <= at < habits.size }
+  claim every at in 0..habits.size { result.has(at) }
+
   List.filled_by(habits.size, at => at).sorted_by(at => key(habits[at]))
 }
 
 fn Basis.implies(self, fact: Fact) -> Bool {
+  claim every run: Trace {
+    if result and facts.all_hold(@known, run) { fact.holds_in(run) }
+  }
+
   facts.is_implied(fact, @known)
     or @implies_near(fact, fact.first)
     or @implies_near(fact, fact.second)
 }
 
 fn Basis.implies_near(self, fact: Fact, name: Str) -> Bool {
+  claim every run: Trace {
+    if result and facts.all_hold(@known, run) { fact.holds_in(run) }
+  }
+
   @neighbors.get(name) is some(near) and near.any(via => facts.is_implied_via(fact, via, @known))
 }
 
 fn Basis.keep(edit self, habit: Habit) {
   from habit
+
+  claim @kept == old @kept + [habit] and @known.has(Fact.of(habit.rule))
+  claim every fact in old @known { @known.has(fact) }
+  claim if (old self).is_sound() { @is_sound() }
 
   rule = habit.rule
   @kept.push(habit)
