@@ -1,9 +1,20 @@
 // Learns the order of events in good runs, and shows which of those habits a bad run broke.
+//
+//     model = eventorder.learn(logs.map(log => Trace.of(log.name, log.lines, event_name)))
+//     Console.print("{model.check(Trace.of(bad.name, bad.lines, event_name))}")
 
 pub module
 
+import ./src/evidence
+import ./src/mining
+import ./src/pruning
+import ./src/reports
 import ./src/rules
 import ./src/traces
+
+pub type Share = mining.Share
+
+pub type Support = mining.Support
 
 pub type Trace = traces.Trace
 pub type Ending = traces.Ending
@@ -13,3 +24,45 @@ pub type Kind = rules.Kind
 pub type Verdict = rules.Verdict
 pub type Breach = rules.Breach
 pub type Fault = rules.Fault
+
+pub type Options = mining.Options
+pub type Habit = mining.Habit
+pub type Evidence = evidence.Evidence
+
+pub type Report = reports.Report
+pub type Violation = reports.Violation
+
+pub type Model {
+  pub readonly good_runs: List<Trace>,
+
+  // The rules that are left once the redundant ones are dropped, with the best evidence first.
+  pub readonly habits: List<Habit>,
+
+  // The name of every event in the good runs.
+  names: Set<Text>,
+}
+
+// Learns the habits of these runs.
+pub fn learn(take good_runs: List<Trace>, options: Options = Options {}) -> Model {
+  var habits = pruning.prune(all_habits(good_runs, options))
+  habits.sort_with((a, b) => a.evidence.outweighs(b.evidence))
+
+  var names = Set<Text>()
+  for run in good_runs { names.extend(run.names()) }
+
+  Model { good_runs, habits, names }
+}
+
+// Returns every rule that has enough evidence, including the redundant ones that `learn` drops.
+pub fn all_habits(good_runs: [Trace], options: Options = Options {}) -> List<Habit> {
+  mining.mine(good_runs, options)
+}
+
+// Reports the habits that a trace broke.
+pub fn Model.check(self, run: Trace) -> Report {
+  Report {
+    label: run.label,
+    violations: reports.violations(@habits, run),
+    unseen: run.names().filter(name => not @names.has(name)),
+  }
+}

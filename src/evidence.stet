@@ -9,6 +9,14 @@ import ./traces { Ending, Trace }
 // broke it.
 pub data Evidence { support: Int = 0, exceptions: Int = 0 }
 
+// Whether this evidence gives better odds that the next good run keeps its rule. Those are
+// (support + 1) to (exceptions + 1), by Laplace's rule of succession. So of two strict rules the
+// one with more support wins, and 99 runs out of 100 outweigh 2 out of 2.
+pub fn Evidence.outweighs(self, other: Evidence) -> Bool {
+  (i128(@support) + 1) * (i128(other.exceptions) + 1)
+    > (i128(other.support) + 1) * (i128(@exceptions) + 1)
+}
+
 // Whether this is the true evidence for a rule.
 pub spec fn Evidence.is_for(self, rule: Rule, runs: [Trace]) -> Bool {
   @support == runs.count(run => rule.is_supported_by(run))

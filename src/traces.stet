@@ -58,6 +58,9 @@ fn indexed(take label: Text, take events: List<Text?>, ending: Ending) -> Trace 
   Trace { label, events, ending, positions }
 }
 
+// Returns each event's name once, in the order that they first came.
+pub fn Trace.names(self) -> List<Text> { @positions.keys() }
+
 // Returns the positions in `events` that have this name, in ascending order.
 pub fn Trace.positions_of(self, name: Str) -> [Int] {
   claim are_positions(result, @events, name)

@@ -1,0 +1,70 @@
+import ./src/plain { Sample, Samples, rule, run_of, runs_of }
+
+fn broken_rules(report: Report) -> List<Rule> {
+  report.violations.map(violation => violation.habit.rule)
+}
+
+test "the rule with more support comes first, though it was broken later" {
+  report = learn(runs_of("abxy xyab xy xyxy abab")).check(run_of("ax"))
+  expect broken_rules(report) == [rule("x", :alternates, "y"), rule("a", :alternates, "b")]
+  expect report.violations.map(violation => violation.habit.evidence.support) == [4, 3]
+}
+
+test "with equal evidence, the earlier breach comes first" {
+  report = learn(runs_of("abxyab xyabxy")).check(run_of("xa"))
+  expect report.violations.map(violation => violation.breach.at).is_sorted()
+  expect broken_rules(report).first() == rule("x", :alternates, "y")
+}
+
+test "a rule that nearly always held outweighs a strict one that was seldom tested" {
+  good = runs_of("abab ".repeat(30) + "a xyxy")
+  report = learn(good, Options { min_confidence: 0.9 }).check(run_of("xa"))
+  expect broken_rules(report).first() == rule("a", :alternates, "b")
+  expect broken_rules(report).has(rule("x", :alternates, "y"))
+}
+
+test "the same events are only at fault if the trace is complete" {
+  model = learn(runs_of("abc abc"))
+  expect model.check(run_of("ab~")).passes()
+  expect broken_rules(model.check(run_of("ab"))) == [rule("b", :alternates, "c")]
+  expect broken_rules(model.check(run_of("ac~"))) == [rule("b", :alternates, "c")]
+}
+
+test "an event that no good run had is listed, and breaks no rule" {
+  report = learn(runs_of("ab abq"), Options { min_support: 2 }).check(run_of("zaybzq"))
+  expect report.passes() and report.unseen == ["z", "y"]
+}
+
+test "a model of no runs rejects nothing" {
+  report = learn([]).check(run_of("ab"))
+  expect report.passes() and report.unseen == ["a", "b"]
+}
+
+test "every good run passes, and so does each start of it that's cut short" (samples: Samples) {
+  model = learn(samples.map(sample => sample.run()))
+  for sample in samples {
+    expect model.check(sample.run()).passes()
+    for size in 0..=sample.letters.size {
+      start = Sample { letters: sample.letters[..size], ending: :cut_short }
+      expect model.check(start.run()).passes()
+    }
+  }
+}
+
+fn odds(habit: Habit) -> F64 {
+  F64(habit.evidence.support + 1) / F64(habit.evidence.exceptions + 1)
+}
+
+test "a report has just the broken habits, in order" (samples: Samples, bad: Sample) {
+  (good, run) = (samples.map(sample => sample.run()), bad.run())
+  options = Options { min_confidence: 0.5 }
+  model = learn(good, options)
+  report = model.check(run)
+  broken = model.habits.filter(habit => plain.is_broken(habit.rule, run))
+  expect Set.of(report.violations.map(violation => violation.habit)) == Set.of(broken)
+  expect report.violations.size == broken.size
+  expect report.violations.map(found => (-odds(found.habit), found.breach.at)).is_sorted()
+  expect model.habits.map(habit => -odds(habit)).is_sorted()
+  expect report.passes()
+    == not all_habits(good, options).any(habit => plain.is_broken(habit.rule, run))
+}
