@@ -5,6 +5,7 @@
 
 pub module
 
+import ./src/contrasts
 import ./src/evidence
 import ./src/mining
 import ./src/pruning
@@ -31,6 +32,7 @@ pub type Evidence = evidence.Evidence
 
 pub type Report = reports.Report
 pub type Violation = reports.Violation
+pub type Contrast = contrasts.Contrast
 
 pub type Model {
   pub readonly good_runs: List<Trace>,
@@ -62,7 +64,7 @@ pub fn all_habits(good_runs: [Trace], options: Options = Options {}) -> List<Hab
 pub fn Model.check(self, run: Trace) -> Report {
   Report {
     label: run.label,
-    violations: reports.violations(@habits, run),
+    violations: reports.violations(@habits, @good_runs, run),
     unseen: run.names().filter(name => not @names.has(name)),
   }
 }

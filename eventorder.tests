@@ -1,4 +1,4 @@
-import ./src/plain { Sample, Samples, rule, run_of, runs_of }
+import ./src/plain { Letter, Sample, Samples, rule, run_of, runs_of }
 
 fn broken_rules(report: Report) -> List<Rule> {
   report.violations.map(violation => violation.habit.rule)
@@ -67,4 +67,28 @@ test "a report has just the broken habits, in order" (samples: Samples, bad: Sam
   expect model.habits.map(habit => -odds(habit)).is_sorted()
   expect report.passes()
     == not all_habits(good, options).any(habit => plain.is_broken(habit.rule, run))
+}
+
+test "a contrast is the closest run that supports the rule" (samples: Samples, bad: Sample) {
+  model = learn(samples.map(sample => sample.run()), Options { min_confidence: 0.5 })
+  for violation in model.check(bad.run()).violations {
+    broken = violation.habit.rule
+    shown = model.good_runs[violation.contrast.index]
+    expect plain.is_supported(broken, shown)
+    expect violation.contrast.positions.is_sorted()
+    expect violation.contrast.positions.all(at => {
+      shown.events[at] == broken.first or shown.events[at] == broken.second
+    })
+
+    closest = samples
+      .filter(good => plain.is_supported(broken, good.run()))
+      .min_by(good => difference(good, bad))
+    expect closest == samples[violation.contrast.index]
+  }
+}
+
+fn difference(a: Sample, b: Sample) -> Int {
+  Letter.all.sum(letter => {
+    (a.letters.count(other => other == letter) - b.letters.count(other => other == letter)).abs()
+  })
 }

@@ -1,5 +1,6 @@
 // Says which habits a trace broke.
 
+import ./contrasts { Contrast }
 import ./mining { Habit }
 import ./rules { Breach }
 import ./traces { Trace }
@@ -18,16 +19,33 @@ pub data Report {
 // Whether the trace broke no rule. It may still have had unseen events.
 pub fn Report.passes(self) -> Bool { @violations.is_empty() }
 
-pub data Violation { habit: Habit, breach: Breach }
+pub data Violation {
+  habit: Habit,
+  breach: Breach,
 
-pub fn violations(habits: [Habit], run: Trace) -> List<Violation> {
-  var found = List<Violation>()
+  // Of the good runs that support the rule, the one that's most like the trace.
+  contrast: Contrast,
+}
+
+// Each habit has to be supported by one of the good runs.
+pub fn violations(habits: [Habit], good_runs: [Trace], run: Trace) -> List<Violation> {
+  broken = broken_habits(habits, run)
+  if broken.is_empty() { return [] }
+
+  candidates = contrasts.by_likeness(good_runs, run)
+  broken.map(((habit, breach)) => {
+    Violation { habit, breach, contrast: contrasts.choose(habit.rule, good_runs, candidates) }
+  })
+}
+
+fn broken_habits(habits: [Habit], run: Trace) -> List<(Habit, Breach)> {
+  var found = List<(Habit, Breach)>()
   for habit in habits {
-    if habit.rule.verdict(run) is :broken(breach) { found.push(Violation { habit, breach }) }
+    if habit.rule.verdict(run) is :broken(breach) { found.push((habit, breach)) }
   }
 
   // The sorts are stable, so the first one breaks the second's ties.
-  found.sort_by(violation => violation.breach.at)
-  found.sort_with((a, b) => a.habit.evidence.outweighs(b.habit.evidence))
+  found.sort_by(((_, breach)) => breach.at)
+  found.sort_with(((a, _), (b, _)) => a.evidence.outweighs(b.evidence))
   found
 }

@@ -1,0 +1,52 @@
+// Chooses a good run to show beside a broken rule.
+
+import ./rules { Rule, first_after }
+import ./traces { Trace }
+
+// A good run that triggered a rule and kept it.
+pub data Contrast {
+  // Where the run is in the model's `good_runs`.
+  index: Int,
+
+  // The events in that run that show the rule being kept, in ascending order.
+  positions: List<Int>,
+}
+
+// Returns the indexes of the good runs, starting with the one that's most like this trace.
+pub fn by_likeness(good_runs: [Trace], run: Trace) -> List<Int> {
+  distances = good_runs.map(good => distance(good, run))
+  List.filled_by(good_runs.size, index => index).sorted_by(index => distances[index])
+}
+
+// How many events would have to be added or removed to give two runs the same ones, in any order.
+fn distance(good: Trace, run: Trace) -> Int {
+  var events = 0, shared = 0
+  for _, positions in run.positions { events += positions.size }
+  for name, positions in good.positions {
+    events += positions.size
+    shared += min(positions.size, run.positions_of(name).size)
+  }
+
+  events - 2 * shared
+}
+
+// Returns the first of the candidates that supports the rule. One of them has to.
+pub fn choose(rule: Rule, good_runs: [Trace], candidates: [Int]) -> Contrast {
+  index = candidates.first_where(index => rule.verdict(good_runs[index]) is :kept)
+    else panic("every habit is supported by a good run")
+
+  Contrast { index, positions: witnesses(rule, good_runs[index]) }
+}
+
+// Returns the events that show a rule being kept, in a run that supports it.
+fn witnesses(rule: Rule, good: Trace) -> List<Int> {
+  first = good.positions_of(rule.first)[0]
+  seconds = good.positions_of(rule.second)
+  match rule.kind {
+    :precedes | :followed_by | :alternates => {
+      [first, first_after(seconds, first) else panic("the run keeps the rule")]
+    }
+    :never_followed_by if rule.first != rule.second => [seconds[seconds.size - 1], first]
+    :never_followed_by | :excludes => [first]
+  }
+}

@@ -1,0 +1,21 @@
+import ./plain { rule, run_of, runs_of }
+import ./rules { Kind }
+
+fn contrast_for(kind: Kind, good: Str, bad: Str) -> (Int, List<Int>) {
+  good_runs = runs_of(good)
+  chosen = choose(rule("a", kind, "b"), good_runs, by_likeness(good_runs, run_of(bad)))
+  (chosen.index, chosen.positions)
+}
+
+test contrast_for {
+  // The closest run wins, and the earliest of those that tie.
+  :precedes, "abyy xabz xazb", "xbz"    => (1, [1, 2])
+
+  // A closer run is passed over if it lacks the trigger, breaks the rule or leaves it waiting.
+  :followed_by, "x xa xa~ bx.ayb", "xa" => (3, [3, 5])
+
+  // Ignored events make no difference.
+  :alternates, "abx a....b", "a"        => (1, [0, 5])
+  :never_followed_by, "a bbaa", "ab"    => (1, [1, 2])
+  :excludes, "b xa", "ab"               => (1, [1])
+}
