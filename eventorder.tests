@@ -92,3 +92,33 @@ fn difference(a: Sample, b: Sample) -> Int {
     (a.letters.count(other => other == letter) - b.letters.count(other => other == letter)).abs()
   })
 }
+
+test "a report reads as text" {
+  model = learn([
+    Trace.of_names("monday", ["open", "write", "write", "close"]),
+    Trace.of_names("tuesday", ["open", "write", "close"]),
+  ])
+
+  expect "{model.check(model.good_runs[0])}" == "monday broke no rules."
+  bad = Trace.of_names("friday", ["open", "close", "retry", "write"], :cut_short)
+  expect "{model.check(bad)}" == """
+    friday broke 2 rules.
+
+    1. "write" precedes every "close" (kept by 2 good runs)
+       "close" at event 2 has no "write" before it
+       this run: open > [close] > retry > write > (cut short)
+       good run: open > [write] > [close]  (tuesday)
+
+    2. "close" is never followed by "write" (kept by 2 good runs)
+       "write" at event 4 came after "close" at event 2
+       this run: open > [close] > retry > [write] > (cut short)
+       good run: open > [write] > [close]  (tuesday)
+
+    No good run had "retry".
+    """
+}
+
+test "a name can't add a line to a report, or control a terminal" {
+  text = "{learn([]).check(Trace.of_names("job", ["a\nb\u{1b}[2J"]))}"
+  expect text.lines().size == 3 and not text.contains("\u{1b}")
+}

@@ -2,14 +2,19 @@
 
 import ./rules { Rule, first_after }
 import ./traces { Trace }
+import ./wording
 
 // A good run that triggered a rule and kept it.
 pub data Contrast {
   // Where the run is in the model's `good_runs`.
   index: Int,
+  label: Text,
 
   // The events in that run that show the rule being kept, in ascending order.
   positions: List<Int>,
+
+  // Those events in brackets, with a few on each side.
+  excerpt: Text,
 }
 
 // Returns the indexes of the good runs, starting with the one that's most like this trace.
@@ -35,7 +40,9 @@ pub fn choose(rule: Rule, good_runs: [Trace], candidates: [Int]) -> Contrast {
   index = candidates.first_where(index => rule.verdict(good_runs[index]) is :kept)
     else panic("every habit is supported by a good run")
 
-  Contrast { index, positions: witnesses(rule, good_runs[index]) }
+  good = good_runs[index]
+  positions = witnesses(rule, good)
+  Contrast { index, label: good.label, positions, excerpt: wording.excerpt(good, positions) }
 }
 
 // Returns the events that show a rule being kept, in a run that supports it.

@@ -1,9 +1,11 @@
 // Says which habits a trace broke.
 
+import printf
 import ./contrasts { Contrast }
 import ./mining { Habit }
 import ./rules { Breach }
 import ./traces { Trace }
+import ./wording
 
 pub data Report {
   // The label of the trace that was checked.
@@ -19,9 +21,37 @@ pub data Report {
 // Whether the trace broke no rule. It may still have had unseen events.
 pub fn Report.passes(self) -> Bool { @violations.is_empty() }
 
+Report is Shown {
+  fn text(self) -> Text {
+    count = if @passes() { "no rules" } else { @violations.size.with_noun("rule", "rules") }
+    var lines: List<Text> = ["{@label} broke {count}."]
+    for index, violation in @violations {
+      lines.push("")
+      lines.push("{index + 1}. {violation.habit}")
+      lines.push("   {violation.explanation}")
+      lines.push("   this run: {violation.excerpt}")
+      lines.push("   good run: {violation.contrast.excerpt}  ({violation.contrast.label})")
+    }
+
+    if not @unseen.is_empty() {
+      lines.push("")
+      lines.push("No good run had {@unseen.map(name => "\"{name}\"").join(", ")}.")
+    }
+
+    // Names come from logs, and could otherwise add lines to the report or control a terminal.
+    lines.map(line => printf.replace_control_chars(line)).join("\n")
+  }
+}
+
 pub data Violation {
   habit: Habit,
   breach: Breach,
+
+  // The breach in words.
+  explanation: Text,
+
+  // The events of the breach in brackets, with a few on each side.
+  excerpt: Text,
 
   // Of the good runs that support the rule, the one that's most like the trace.
   contrast: Contrast,
@@ -34,7 +64,13 @@ pub fn violations(habits: [Habit], good_runs: [Trace], run: Trace) -> List<Viola
 
   candidates = contrasts.by_likeness(good_runs, run)
   broken.map(((habit, breach)) => {
-    Violation { habit, breach, contrast: contrasts.choose(habit.rule, good_runs, candidates) }
+    Violation {
+      habit,
+      breach,
+      explanation: wording.explain(habit.rule, breach, run),
+      excerpt: wording.excerpt(run, breach.positions()),
+      contrast: contrasts.choose(habit.rule, good_runs, candidates),
+    }
   })
 }
 

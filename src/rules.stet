@@ -46,6 +46,14 @@ pub type Fault =
 // `at` is a position in the trace's events, counted from 0.
 pub data Breach { at: Int, fault: Fault }
 
+// Returns the events that a breach is about, in ascending order.
+pub fn Breach.positions(self) -> List<Int> {
+  match @fault {
+    :none_before | :none_after => [@at]
+    :repeats(earlier) | :comes_after(earlier) => [earlier, @at]
+  }
+}
+
 pub type Verdict =
   // The rule's trigger never occurred, so the trace says nothing about it.
   | untested
