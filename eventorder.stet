@@ -8,7 +8,7 @@ pub module
 import ./src/contrasts
 import ./src/evidence
 import ./src/mining
-import ./src/pruning
+import ./src/pruning { all_hold, strict_ones_hold }
 import ./src/reports
 import ./src/rules
 import ./src/traces
@@ -43,9 +43,28 @@ pub type Model {
   // The name of every event in the good runs.
   names: Set<Text>,
 }
+  // Each habit's support and exceptions are true counts, and some run supports it.
+  claim every habit in @habits {
+    habit.evidence.is_for(habit.rule, @good_runs) and habit.evidence.support >= 1
+  }
 
 // Learns the habits of these runs.
 pub fn learn(take good_runs: List<Trace>, options: Options = Options {}) -> Model {
+  spec runs = old good_runs
+
+  claim identical(result.good_runs, runs)
+  claim every habit in result.habits { habit.is_learned_from(runs, options) }
+
+  // Dropping the redundant rules lets no trace through, and nor does it leave a trace that broke a
+  // strict rule with only rules that have exceptions to reject it.
+  claim every run: Trace {
+    all_hold(result.habits, run) == all_hold(all_habits(runs, options), run)
+  }
+
+  claim every run: Trace {
+    strict_ones_hold(result.habits, run) == strict_ones_hold(all_habits(runs, options), run)
+  }
+
   var habits = pruning.prune(all_habits(good_runs, options))
   habits.sort_with((a, b) => a.evidence.outweighs(b.evidence))
 
@@ -57,11 +76,20 @@ pub fn learn(take good_runs: List<Trace>, options: Options = Options {}) -> Mode
 
 // Returns every rule that has enough evidence, including the redundant ones that `learn` drops.
 pub fn all_habits(good_runs: [Trace], options: Options = Options {}) -> List<Habit> {
+  claim every habit in result { habit.is_learned_from(good_runs, options) }
+
   mining.mine(good_runs, options)
 }
 
 // Reports the habits that a trace broke.
 pub fn Model.check(self, run: Trace) -> Report {
+  claim reports.are_all_broken_habits(result.violations, @habits, run)
+  claim result.passes() == all_hold(@habits, run)
+  claim reports.are_in_order(result.violations)
+  claim every violation in result.violations {
+    violation.contrast.shows(violation.habit.rule, @good_runs)
+  }
+
   Report {
     label: run.label,
     violations: reports.violations(@habits, @good_runs, run),

@@ -17,6 +17,12 @@ pub data Contrast {
   excerpt: Text,
 }
 
+pub spec fn Contrast.shows(self, rule: Rule, good_runs: [Trace]) -> Bool {
+  0 <= @index < good_runs.size
+    and rule.is_supported_by(good_runs[@index])
+    and @label == good_runs[@index].label
+}
+
 // Returns the indexes of the good runs, starting with the one that's most like this trace.
 pub fn by_likeness(good_runs: [Trace], run: Trace) -> List<Int> {
   distances = good_runs.map(good => distance(good, run))
@@ -37,6 +43,8 @@ fn distance(good: Trace, run: Trace) -> Int {
 
 // Returns the first of the candidates that supports the rule. One of them has to.
 pub fn choose(rule: Rule, good_runs: [Trace], candidates: [Int]) -> Contrast {
+  claim result.shows(rule, good_runs)
+
   index = candidates.first_where(index => rule.verdict(good_runs[index]) is :kept)
     else panic("every habit is supported by a good run")
 

@@ -57,8 +57,31 @@ pub data Violation {
   contrast: Contrast,
 }
 
+pub spec fn are_all_broken_habits(found: [Violation], habits: [Habit], run: Trace) -> Bool {
+  (every violation in found {
+    habits.has(violation.habit) and not violation.habit.rule.holds_in(run)
+  })
+    and every habit in habits {
+      habit.rule.holds_in(run) or any violation in found { violation.habit == habit }
+    }
+}
+
+pub spec fn are_in_order(found: [Violation]) -> Bool {
+  every later in 0..found.size {
+    every earlier in 0..later {
+      not found[later].habit.evidence.outweighs(found[earlier].habit.evidence)
+    }
+  }
+}
+
 // Each habit has to be supported by one of the good runs.
 pub fn violations(habits: [Habit], good_runs: [Trace], run: Trace) -> List<Violation> {
+  proved require every habit in habits { habit.evidence.exceptions >= 0 }
+
+  claim are_all_broken_habits(result, habits, run)
+  claim are_in_order(result)
+  claim every violation in result { violation.contrast.shows(violation.habit.rule, good_runs) }
+
   broken = broken_habits(habits, run)
   if broken.is_empty() { return [] }
 
@@ -75,6 +98,19 @@ pub fn violations(habits: [Habit], good_runs: [Trace], run: Trace) -> List<Viola
 }
 
 fn broken_habits(habits: [Habit], run: Trace) -> List<(Habit, Breach)> {
+  proved require every habit in habits { habit.evidence.exceptions >= 0 }
+
+  claim every entry in result { habits.has(entry.0) and not entry.0.rule.holds_in(run) }
+  claim every habit in habits {
+    habit.rule.holds_in(run) or any entry in result { entry.0 == habit }
+  }
+
+  claim every later in 0..result.size {
+    every earlier in 0..later {
+      not result[later].0.evidence.outweighs(result[earlier].0.evidence)
+    }
+  }
+
   var found = List<(Habit, Breach)>()
   for habit in habits {
     if habit.rule.verdict(run) is :broken(breach) { found.push((habit, breach)) }

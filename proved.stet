@@ -1,0 +1,40 @@
+// The spec's promises, stated for the calls that a user makes. This file is only here for its
+// proofs, and the package's users can't import it.
+
+import ./eventorder { Model, Trace }
+import ./src/rules
+
+pub proof fn strict_rules_hold_in_every_good_run(model: Model) {
+  claim every habit in model.habits {
+    if habit.is_strict() {
+      every run in model.good_runs { habit.rule.holds_in(run) }
+    }
+  }
+}
+
+pub proof fn only_triggered_runs_add_support(model: Model) {
+  claim every habit in model.habits {
+    habit.evidence.support <= model.good_runs.count(run => habit.rule.is_triggered_in(run))
+  }
+}
+
+pub proof fn strict_models_pass_their_good_runs(model: Model, run: Trace) {
+  require model.good_runs.has(run), every habit in model.habits { habit.is_strict() }
+
+  claim if model.check(run) returns report { report.passes() }
+}
+
+// A trace that's cut short is only blamed for rules that every way of going on would break.
+pub proof fn nothing_still_to_come_is_blamed(model: Model, cut: Trace, longer: Trace) {
+  require cut.ending is :cut_short, cut.events.is_prefix_of(longer.events)
+
+  claim if model.check(cut) returns report {
+    every violation in report.violations { not violation.habit.rule.holds_in(longer) }
+  }
+
+  prove every habit in model.habits {
+    habit.rule.holds_in(cut) or not habit.rule.holds_in(longer)
+  } by {
+    rules.blame_is_final(habit.rule, cut, longer)
+  }
+}
