@@ -7,6 +7,7 @@ pub module
 
 import ./src/contrasts
 import ./src/evidence
+import ./src/graphs
 import ./src/mining
 import ./src/pruning { all_hold, strict_ones_hold }
 import ./src/reports
@@ -33,6 +34,10 @@ pub type Evidence = evidence.Evidence
 pub type Report = reports.Report
 pub type Violation = reports.Violation
 pub type Contrast = contrasts.Contrast
+
+pub type Graph = graphs.Graph
+pub type Node = graphs.Node
+pub type Edge = graphs.Edge
 
 pub type Model {
   pub readonly good_runs: List<Trace>,
@@ -95,4 +100,10 @@ pub fn Model.check(self, run: Trace) -> Report {
     violations: reports.violations(@habits, @good_runs, run),
     unseen: run.names().filter(name => not @names.has(name)),
   }
+}
+
+// Draws what the good runs typically do. The graph covers at least this share of them, and leaves
+// out those that took the rarest steps.
+pub fn Model.graph(self, min_share: Share = 0.8) -> Graph {
+  graphs.of_typical(@good_runs, min_share)
 }
