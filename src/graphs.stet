@@ -1,5 +1,6 @@
 // A compact graph of what typical runs do.
 
+import printf
 import ./mining { Share }
 import ./traces { Trace }
 
@@ -22,6 +23,54 @@ pub data Graph {
 
   // The indexes of the runs that the graph was drawn from. Each is a path from the start.
   typical_runs: List<Int>,
+}
+
+Graph is Shown {
+  // Writes a line for each node, with its index and where it leads.
+  fn text(self) -> Text {
+    ways_out = @edges.group_by(edge => edge.source)
+    var lines = List<Text>()
+    for index, node in @nodes {
+      var line = "{index}. {node.label_lines().join(" > ")}"
+      if ways_out.get(index) is some(edges) {
+        targets = edges.map(edge => "{edge.target} ({edge.runs.with_noun("run", "runs")})")
+        line.add(" -> {targets.join(", ")}")
+      }
+
+      lines.push(line)
+    }
+
+    lines.join("\n")
+  }
+}
+
+// Writes the graph in Graphviz's DOT language.
+pub fn Graph.dot(self) -> Text {
+  var out = "digraph \{\n"
+  for index, node in @nodes {
+    label = node.label_lines().map(line => dot_escaped(line)).join(`\n`)
+    shape = if node is :events(_) { "box" } else { "plaintext" }
+    out.add("  n{index} [shape={shape}, label=\"{label}\"];\n")
+  }
+
+  for edge in @edges {
+    out.add("  n{edge.source} -> n{edge.target} [label=\"{edge.runs}\"];\n")
+  }
+
+  out + "}"
+}
+
+fn Node.label_lines(self) -> List<Text> {
+  match self {
+    :start => ["(start)"]
+    :events(names) => names.map(name => printf.replace_control_chars(name))
+    :end => ["(end)"]
+  }
+}
+
+// Graphviz reads both backslash escapes and HTML entities in a label.
+fn dot_escaped(text: Str) -> Text {
+  text.replace(`\`, `\\`).replace(`"`, `\"`).replace("&", "&amp;")
 }
 
 // A step goes from one event to the next, passing over those that are ignored.

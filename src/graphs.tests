@@ -64,3 +64,25 @@ test "the graph has just the steps of its typical runs" (samples: Samples) {
     expect drawn.sorted() == Set.of(typical.flat_map(word => pairs_in(word))).keys().sorted()
   }
 }
+
+test "a graph reads as text" {
+  expect "{of_typical(runs_of("sab sabab"), 1.0)}" == """
+    0. (start) -> 1 (2 runs)
+    1. s -> 2 (2 runs)
+    2. a > b -> 3 (2 runs), 2 (1 run)
+    3. (end)
+    """
+}
+
+test "no name can escape from its label in DOT" {
+  run = Trace.of_names("job", [`say "hi" \N`, "a&lt;\nb"])
+  expect of_typical([run], 1.0).dot().lines() == [
+    `digraph {`,
+    `  n0 [shape=plaintext, label="(start)"];`,
+    `  n1 [shape=box, label="say \"hi\" \\N\na&amp;lt;�b"];`,
+    `  n2 [shape=plaintext, label="(end)"];`,
+    `  n0 -> n1 [label="1"];`,
+    `  n1 -> n2 [label="1"];`,
+    `}`,
+  ]
+}
