@@ -150,7 +150,7 @@ fn correct(edit row: [Evidence], kind: Kind, firsts: [Int], sightings: Sightings
 }
 
 // Returns the evidence that one run gives.
-fn weigh(kind: Kind, firsts: [Int], seconds: [Int], ending: Ending) -> Evidence {
+inline fn weigh(kind: Kind, firsts: [Int], seconds: [Int], ending: Ending) -> Evidence {
   claim exact(result) == weight(kind, firsts, seconds, ending)
 
   match kind.judge(firsts, seconds, ending) {

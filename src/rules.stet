@@ -71,7 +71,8 @@ pub fn Rule.verdict(self, run: Trace) -> Verdict {
 }
 
 // Judges a run by the positions of a rule's two events, each in ascending order.
-internal fn Kind.judge(self, firsts: [Int], seconds: [Int], ending: Ending) -> Verdict {
+// Mining calls this for each pair of events in each run, and is twice as fast with it inlined.
+internal inline fn Kind.judge(self, firsts: [Int], seconds: [Int], ending: Ending) -> Verdict {
   claim (result is :broken(_)) == not @fits(firsts, seconds, ending)
   claim (result is :kept) == @is_supported_at(firsts, seconds)
 
@@ -99,7 +100,7 @@ fn Kind.is_triggered(self, firsts: Int, seconds: Int) -> Bool {
 }
 
 // Returns the earliest breach that no later event could mend.
-fn Kind.lasting_breach(self, firsts: [Int], seconds: [Int]) -> Breach? {
+inline fn Kind.lasting_breach(self, firsts: [Int], seconds: [Int]) -> Breach? {
   claim (result is none) == @fits(firsts, seconds, :cut_short)
 
   match self {
