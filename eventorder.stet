@@ -70,6 +70,17 @@ pub fn learn(take good_runs: List<Trace>, options: Options = Options {}) -> Mode
     strict_ones_hold(result.habits, run) == strict_ones_hold(all_habits(runs, options), run)
   }
 
+  // Whatever breaks a rule that the good runs all keep, with enough support, is rejected.
+  claim every rule: Rule {
+    every run: Trace {
+      if mining.is_strict_habit(rule, runs, options) and all_hold(result.habits, run) {
+        rule.holds_in(run)
+      }
+    }
+  } by {
+    mining.facts_of_one_run(rule, run)
+  }
+
   var habits = pruning.prune(all_habits(good_runs, options))
   habits.sort_with((a, b) => a.evidence.outweighs(b.evidence))
 
@@ -82,6 +93,9 @@ pub fn learn(take good_runs: List<Trace>, options: Options = Options {}) -> Mode
 // Returns every rule that has enough evidence, including the redundant ones that `learn` drops.
 pub fn all_habits(good_runs: [Trace], options: Options = Options {}) -> List<Habit> {
   claim every habit in result { habit.is_learned_from(good_runs, options) }
+  claim every rule: Rule {
+    if mining.is_strict_habit(rule, good_runs, options) { mining.is_among(rule, result) }
+  }
 
   mining.mine(good_runs, options)
 }

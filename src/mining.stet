@@ -1,5 +1,7 @@
 // Finds the rules that good runs give enough evidence for.
 
+part proofs/completeness
+
 import ./evidence { Evidence, Tallies }
 import ./rules { Kind, Rule }
 import ./traces { Trace }
@@ -35,14 +37,41 @@ Habit is Shown {
   }
 }
 
+// Whether every good run keeps the rule, and enough of them support it. For an exclusion, each of
+// the two events has to give that support.
+pub spec fn is_strict_habit(rule: Rule, runs: [Trace], options: Options) -> Bool {
+  runs.count(run => not rule.holds_in(run)) == 0
+    and support_for(rule, runs) >= options.min_support
+    and if rule.kind is :excludes { support_for(mirrored(rule), runs) >= options.min_support }
+}
+
+// Whether the rule is among the habits. An exclusion may be either way round.
+pub spec fn is_among(rule: Rule, habits: [Habit]) -> Bool {
+  has_rule(habits, rule) or (rule.kind is :excludes and has_rule(habits, mirrored(rule)))
+}
+
 // Returns every rule that has enough evidence, in order of kind and then of names.
 pub fn mine(runs: [Trace], options: Options) -> List<Habit> {
   claim every habit in result { habit.is_learned_from(runs, options) }
+  claim every rule: Rule {
+    if is_strict_habit(rule, runs, options) { is_among(rule, result) }
+  }
 
   names = common_names(runs, options.min_support)
+  prove every rule: Rule {
+    if is_strict_habit(rule, runs, options) { names.has(rule.first) and names.has(rule.second) }
+  } by {
+    support_needs_both_events(rule, runs)
+  }
+
   var habits = List<Habit>()
-  for kind in Kind.all {
+  for done, kind in Kind.all {
     invariant every habit in habits { habit.is_learned_from(runs, options) }
+    invariant every rule: Rule {
+      if Kind.all[..done].has(rule.kind) and is_strict_habit(rule, runs, options) {
+        is_among(rule, habits)
+      }
+    }
 
     habits.append(mine_kind(kind, names, runs, options))
   }
@@ -52,14 +81,32 @@ pub fn mine(runs: [Trace], options: Options) -> List<Habit> {
 
 fn mine_kind(kind: Kind, names: Set<Text>, runs: [Trace], options: Options) -> List<Habit> {
   claim every habit in result { habit.is_learned_from(runs, options) }
+  claim every rule: Rule {
+    if rule.kind == kind
+        and names.has(rule.first)
+        and names.has(rule.second)
+        and is_strict_habit(rule, runs, options) {
+      is_among(rule, result)
+    }
+  } by {
+    none_is_missed(rule, names, runs, options, result)
+  }
 
   tallies = evidence.tally(kind, names, runs)
   var habits = List<Habit>()
   for first in 0..names.size {
     invariant every habit in habits { habit.is_learned_from(runs, options) }
+    invariant every a in 0..first {
+      every b in 0..names.size { is_settled(kind, names, a, b, runs, options, habits) }
+    }
 
     for second in 0..names.size {
       invariant every habit in habits { habit.is_learned_from(runs, options) }
+      invariant every a in 0..first {
+        every b in 0..names.size { is_settled(kind, names, a, b, runs, options, habits) }
+      }
+
+      invariant every b in 0..second { is_settled(kind, names, first, b, runs, options, habits) }
 
       found = tallies.evidence(first, second)
       if not options.accepts(found) { continue }
@@ -76,9 +123,24 @@ fn mine_kind(kind: Kind, names: Set<Text>, runs: [Trace], options: Options) -> L
 // Returns the names that enough runs have, in order. No rule about another name could have the
 // support, and leaving those out saves time and memory for every pair that they're in.
 fn common_names(runs: [Trace], min_runs: Int) -> Set<Text> {
+  claim every name: Text {
+    if runs_with(name, runs) >= max(min_runs, 1) { result.has(name) }
+  }
+
   var run_counts = Map<Text, Int>()
-  for run in runs {
-    for name, _ in run.positions { run_counts.increment(name) }
+  for done, run in runs {
+    invariant every name: Text {
+      (run_counts.get(name) else 0) >= runs_with(name, runs[..done])
+    }
+
+    for name, _ in run.positions {
+      invariant every other: Text {
+        (run_counts.get(other) else 0)
+          >= runs_with(other, runs[..done]) + Int(run.positions.has(other) and not _rest.has(other))
+      }
+
+      run_counts.increment(name)
+    }
   }
 
   Set.of(run_counts.filter((_, count) => count >= min_runs).keys().sorted())

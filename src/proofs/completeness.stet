@@ -1,0 +1,108 @@
+// Shows that mining misses no strict rule.
+
+part of mining
+
+pub spec fn support_for(rule: Rule, runs: [Trace]) -> Int {
+  runs.count(run => rule.is_supported_by(run))
+}
+
+pub spec fn mirrored(rule: Rule) -> Rule {
+  Rule { kind: rule.kind, first: rule.second, second: rule.first }
+}
+
+pub spec fn has_rule(habits: [Habit], rule: Rule) -> Bool {
+  any habit in habits { habit.rule == rule }
+}
+
+spec fn runs_with(name: Str, runs: [Trace]) -> Int { runs.count(run => run.positions.has(name)) }
+
+// Whether the rule for a pair of names has been found, if it's one that has to be.
+spec fn is_settled(
+  kind: Kind,
+  names: Set<Text>,
+  first: Int,
+  second: Int,
+  runs: [Trace],
+  options: Options,
+  habits: [Habit],
+) -> Bool {
+  if not (0 <= first < names.size and 0 <= second < names.size) { return true }
+  rule = evidence.rule_at(kind, names, first, second)
+  (support, mirrored_support) = (support_for(rule, runs), support_for(mirrored(rule), runs))
+  is_due = kind is not :excludes
+    or support < mirrored_support
+    or (support == mirrored_support and first < second)
+  if is_due and is_strict_habit(rule, runs, options) { has_rule(habits, rule) }
+}
+
+pub proof fn facts_of_one_run(rule: Rule, run: Trace) {
+  claim if rule.is_supported_by(run) {
+    run.positions.has(rule.first)
+      and if rule.kind is :excludes {
+        rule.first != rule.second
+      } else {
+        run.positions.has(rule.second)
+      }
+  }
+
+  claim if rule.kind is :excludes { rule.holds_in(run) == mirrored(rule).holds_in(run) }
+
+  rules.positions_decide(rule, run, run.positions_of(rule.first), run.positions_of(rule.second))
+  rules.positions_decide(
+    mirrored(rule),
+    run,
+    run.positions_of(rule.second),
+    run.positions_of(rule.first),
+  )
+}
+
+proof fn support_needs_both_events(rule: Rule, runs: [Trace]) {
+  claim support_for(rule, runs) <= runs_with(rule.first, runs)
+  claim support_for(if rule.kind is :excludes { mirrored(rule) } else { rule }, runs)
+    <= runs_with(rule.second, runs)
+
+  prove every run in runs {
+    (if rule.is_supported_by(run) {
+      run.positions.has(rule.first) and (rule.kind is :excludes or run.positions.has(rule.second))
+    }) and if mirrored(rule).is_supported_by(run) { run.positions.has(rule.second) }
+  } by {
+    facts_of_one_run(rule, run)
+    facts_of_one_run(mirrored(rule), run)
+  }
+}
+
+proof fn exclusions_are_mutual(rule: Rule, runs: [Trace], options: Options) {
+  require rule.kind is :excludes, is_strict_habit(rule, runs, options)
+
+  claim is_strict_habit(mirrored(rule), runs, options) and rule.first != rule.second
+
+  prove every run in runs {
+    rule.holds_in(run) == mirrored(rule).holds_in(run)
+      and if rule.is_supported_by(run) { rule.first != rule.second }
+  } by {
+    facts_of_one_run(rule, run)
+  }
+}
+
+proof fn none_is_missed(
+  rule: Rule,
+  names: Set<Text>,
+  runs: [Trace],
+  options: Options,
+  habits: [Habit],
+) {
+  require names.has(rule.first), names.has(rule.second), is_strict_habit(rule, runs, options)
+  require every a in 0..names.size {
+    every b in 0..names.size { is_settled(rule.kind, names, a, b, runs, options, habits) }
+  }
+
+  claim is_among(rule, habits)
+
+  if names.position(rule.first) is some(a) and names.position(rule.second) is some(b) {
+    prove evidence.rule_at(rule.kind, names, a, b) == rule
+      and evidence.rule_at(rule.kind, names, b, a) == mirrored(rule)
+    prove is_settled(rule.kind, names, a, b, runs, options, habits)
+      and is_settled(rule.kind, names, b, a, runs, options, habits)
+    if rule.kind is :excludes { exclusions_are_mutual(rule, runs, options) }
+  }
+}
