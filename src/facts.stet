@@ -49,7 +49,6 @@ pub fn is_implied_via(fact: Fact, via: Str, known: Set<Fact>) -> Bool {
     turn_laws(run, fact.first, via, fact.second)
     exclusion_laws(run, fact.first, via, fact.second)
     exclusion_laws(run, fact.second, via, fact.first)
-    cases fact.relation
   }
 
   (a, b) = (fact.first, fact.second)

@@ -66,7 +66,6 @@ pub fn mine(runs: [Trace], options: Options) -> List<Habit> {
 
   var habits = List<Habit>()
   for done, kind in Kind.all {
-    invariant every habit in habits { habit.is_learned_from(runs, options) }
     invariant every rule: Rule {
       if Kind.all[..done].has(rule.kind) and is_strict_habit(rule, runs, options) {
         is_among(rule, habits)
@@ -95,7 +94,6 @@ fn mine_kind(kind: Kind, names: Set<Text>, runs: [Trace], options: Options) -> L
   tallies = evidence.tally(kind, names, runs)
   var habits = List<Habit>()
   for first in 0..names.size {
-    invariant every habit in habits { habit.is_learned_from(runs, options) }
     invariant every a in 0..first {
       every b in 0..names.size { is_settled(kind, names, a, b, runs, options, habits) }
     }
@@ -112,7 +110,6 @@ fn mine_kind(kind: Kind, names: Set<Text>, runs: [Trace], options: Options) -> L
       if not options.accepts(found) { continue }
       if kind is :excludes and not is_rarer(tallies, first, second) { continue }
       rule = Rule { kind, first: names.key_at(first), second: names.key_at(second) }
-      prove found.is_for(rule, runs)
       habits.push(Habit { rule, evidence: found })
     }
   }

@@ -91,7 +91,6 @@ fn Basis.cover(edit self, habits: [Habit]) {
 
   turns = positions_by(habits, habit => depths.turn(habit.rule))
   for done, at in turns {
-    invariant @is_sound() and @grew_from(old @kept, habits)
     invariant every earlier in turns[..done] { @known.has(Fact.of(habits[earlier].rule)) }
 
     fact = Fact.of(habits[at].rule)

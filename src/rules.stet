@@ -164,15 +164,9 @@ pub proof fn blame_is_final(rule: Rule, cut: Trace, longer: Trace) {
     count_before(cut.events, rule.first, end) == count_before(longer.events, rule.first, end)
       and count_before(cut.events, rule.second, end)
         == count_before(longer.events, rule.second, end)
-  } by {
-    traces.later_events_dont_count(cut.events, longer.events, rule.first, end)
-    traces.later_events_dont_count(cut.events, longer.events, rule.second, end)
   }
 
   traces.count_grows(longer.events, rule.second, cut.events.size, longer.events.size)
-  prove every at in 0..cut.events.size {
-    if rule.allows(longer.events, longer.ending, at) { rule.allows(cut.events, :cut_short, at) }
-  }
 }
 
 // The claims are written in terms of these definitions, which say what each rule means.

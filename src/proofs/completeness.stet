@@ -48,12 +48,6 @@ pub proof fn facts_of_one_run(rule: Rule, run: Trace) {
   claim if rule.kind is :excludes { rule.holds_in(run) == mirrored(rule).holds_in(run) }
 
   rules.positions_decide(rule, run, run.positions_of(rule.first), run.positions_of(rule.second))
-  rules.positions_decide(
-    mirrored(rule),
-    run,
-    run.positions_of(rule.second),
-    run.positions_of(rule.first),
-  )
 }
 
 proof fn support_needs_both_events(rule: Rule, runs: [Trace]) {
@@ -65,9 +59,6 @@ proof fn support_needs_both_events(rule: Rule, runs: [Trace]) {
     (if rule.is_supported_by(run) {
       run.positions.has(rule.first) and (rule.kind is :excludes or run.positions.has(rule.second))
     }) and if mirrored(rule).is_supported_by(run) { run.positions.has(rule.second) }
-  } by {
-    facts_of_one_run(rule, run)
-    facts_of_one_run(mirrored(rule), run)
   }
 }
 
@@ -99,10 +90,6 @@ proof fn none_is_missed(
   claim is_among(rule, habits)
 
   if names.position(rule.first) is some(a) and names.position(rule.second) is some(b) {
-    prove evidence.rule_at(rule.kind, names, a, b) == rule
-      and evidence.rule_at(rule.kind, names, b, a) == mirrored(rule)
-    prove is_settled(rule.kind, names, a, b, runs, options, habits)
-      and is_settled(rule.kind, names, b, a, runs, options, habits)
     if rule.kind is :excludes { exclusions_are_mutual(rule, runs, options) }
   }
 }

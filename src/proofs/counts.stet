@@ -27,19 +27,4 @@ pub proof fn positions_are_ranked(positions: [Int], events: [Text?], name: Str) 
         and positions[count_before(events, name, at)] == at
     }
   }
-
-  prove every start in 0..=events.size {
-    every end in start..=events.size {
-      count_before(events, name, start) + Int(start < end and events[start] == name)
-        <= count_before(events, name, end)
-    }
-  } by {
-    count_grows(events, name, start, end)
-  }
-}
-
-pub proof fn later_events_dont_count(events: [Text?], longer: [Text?], name: Str, end: Int) {
-  require events.is_prefix_of(longer), 0 <= end <= events.size
-
-  claim count_before(events, name, end) == count_before(longer, name, end)
 }

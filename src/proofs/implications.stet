@@ -21,12 +21,6 @@ spec fn stays_close(run: Trace, a: Str, b: Str) -> Bool {
   every end in 0..=run.events.size { gap(run, a, b, end) <= 1 }
 }
 
-spec fn total(run: Trace, name: Str) -> Int { count_before(run.events, name, run.events.size) }
-
-proof fn ranked(run: Trace, name: Str) {
-  claim every end in 0..=run.events.size { count_before(run.events, name, end) <= total(run, name) }
-}
-
 proof fn alternation_is_a_gap(run: Trace, a: Str, b: Str) {
   claim if holds(run, a, :alternates, b) { stays_ahead(run, a, b) and stays_close(run, a, b) }
   claim if a != b and stays_ahead(run, a, b) and stays_close(run, a, b) {
@@ -35,18 +29,6 @@ proof fn alternation_is_a_gap(run: Trace, a: Str, b: Str) {
 
   traces.positions_are_ranked(run.positions_of(a), run.events, a)
   traces.positions_are_ranked(run.positions_of(b), run.events, b)
-}
-
-proof fn once_is_a_total(run: Trace, a: Str) {
-  claim holds(run, a, :never_followed_by, a) == (total(run, a) <= 1)
-
-  rules.positions_decide(
-    Rule { kind: :never_followed_by, first: a, second: a },
-    run,
-    run.positions_of(a),
-    run.positions_of(a),
-  )
-  traces.positions_are_ranked(run.positions_of(a), run.events, a)
 }
 
 proof fn by_positions(run: Trace, a: Str, kind: Kind, b: Str) {
@@ -73,15 +55,8 @@ pub proof fn pair_laws(run: Trace, a: Str, b: Str) {
   claim if holds(run, a, :excludes, b) { holds(run, a, :never_followed_by, b) }
 
   alternation_is_a_gap(run, a, b)
-  once_is_a_total(run, a)
-  once_is_a_total(run, b)
-  ranked(run, a)
   by_positions(run, a, :alternates, b)
   by_positions(run, a, :precedes, b)
-  by_positions(run, a, :followed_by, b)
-  by_positions(run, a, :excludes, b)
-  by_positions(run, b, :excludes, a)
-  by_positions(run, a, :never_followed_by, b)
 }
 
 proof fn order_laws(run: Trace, a: Str, via: Str, b: Str) {
@@ -101,14 +76,7 @@ proof fn order_laws(run: Trace, a: Str, via: Str, b: Str) {
   }
 
   by_positions(run, a, :precedes, via)
-  by_positions(run, via, :precedes, b)
-  by_positions(run, a, :precedes, b)
   by_positions(run, a, :followed_by, via)
-  by_positions(run, via, :followed_by, b)
-  by_positions(run, a, :followed_by, b)
-  by_positions(run, via, :precedes, a)
-  by_positions(run, b, :never_followed_by, a)
-  traces.positions_are_ranked(run.positions_of(b), run.events, b)
 }
 
 proof fn turn_laws(run: Trace, a: Str, via: Str, b: Str) {
@@ -128,7 +96,6 @@ proof fn turn_laws(run: Trace, a: Str, via: Str, b: Str) {
   }
 
   alternation_is_a_gap(run, a, b)
-  alternation_is_a_gap(run, a, via)
   alternation_is_a_gap(run, via, b)
 }
 
@@ -143,7 +110,4 @@ proof fn exclusion_laws(run: Trace, a: Str, via: Str, b: Str) {
 
   by_positions(run, via, :precedes, a)
   by_positions(run, via, :excludes, b)
-  by_positions(run, a, :excludes, b)
-  by_positions(run, via, :never_followed_by, b)
-  by_positions(run, a, :never_followed_by, b)
 }

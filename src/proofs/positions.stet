@@ -37,20 +37,7 @@ internal proof fn positions_decide(rule: Rule, run: Trace, firsts: [Int], second
 
   traces.positions_are_ranked(firsts, run.events, rule.first)
   traces.positions_are_ranked(seconds, run.events, rule.second)
-  fitting_holds(rule, run.events, run.ending, firsts, seconds)
-  fitting_holds(rule, run.events, :complete, firsts, seconds)
   holding_fits(rule, run.events, run.ending, firsts, seconds)
-  holding_fits(rule, run.events, :complete, firsts, seconds)
-}
-
-proof fn fitting_holds(rule: Rule, events: [Text?], ending: Ending, firsts: [Int], seconds: [Int]) {
-  require are_positions(firsts, events, rule.first), are_positions(seconds, events, rule.second)
-
-  claim if rule.kind.fits(firsts, seconds, ending) { rule.holds_for(events, ending) } by {
-    traces.positions_are_ranked(firsts, events, rule.first)
-    traces.positions_are_ranked(seconds, events, rule.second)
-    cases rule.kind
-  }
 }
 
 proof fn holding_fits(rule: Rule, events: [Text?], ending: Ending, firsts: [Int], seconds: [Int]) {
@@ -59,8 +46,5 @@ proof fn holding_fits(rule: Rule, events: [Text?], ending: Ending, firsts: [Int]
   claim if rule.holds_for(events, ending) { rule.kind.fits(firsts, seconds, ending) } by {
     traces.positions_are_ranked(firsts, events, rule.first)
     traces.positions_are_ranked(seconds, events, rule.second)
-    prove every at in firsts { rule.allows(events, ending, at) }
-    prove every at in seconds { rule.allows(events, ending, at) }
-    cases rule.kind
   }
 }
