@@ -27,6 +27,8 @@ fn name_at(run: Trace, at: Int) -> Str {
 // Shows the events at these positions in brackets, with a few on each side. "..." stands for those
 // that are left out, apart from ignored ones.
 pub fn excerpt(run: Trace, marks: [Int]) -> Text {
+  require every mark in marks { 0 <= mark < run.events.size and run.events[mark] is not none }
+
   var shown = copy marks
   for mark in marks {
     shown.append(named_events(run, mark, -1, context))

@@ -16,13 +16,19 @@ test explanation {
   :never_followed_by, "ab" => `"b" at event 2 came after "a" at event 1`
 }
 
-fn excerpt_of(word: Str, marks: [Int]) -> Text { excerpt(run_of(word), marks) }
+// The capital letters are the marked events.
+fn excerpt_of(word: Str) -> Text {
+  letters = word.char_list()
+  marks = List.filled_by(letters.size, at => at).filter(at => letters[at] is 'A'..='Z')
+  excerpt(run_of(word.lower_ascii()), marks)
+}
 
 test excerpt_of {
-  "a", [0]          => "[a]"
-  "abcdefg", [3]    => "... > b > c > [d] > e > f > ..."
-  "abcdef", [0, 5]  => "[a] > b > c > d > e > [f]"
-  "abcdefg", [0, 6] => "[a] > b > c > ... > e > f > [g]"
-  "..a..b.c..", [7] => "a > b > [c]"
-  "ab~", [0, 1]     => "[a] > [b] > (cut short)"
+  "A"          => "[a]"
+  "abcDefg"    => "... > b > c > [d] > e > f > ..."
+  "AbcdeF"     => "[a] > b > c > d > e > [f]"
+  "AbcdefG"    => "[a] > b > c > ... > e > f > [g]"
+  "..a..b.C.." => "a > b > [c]"
+  "AB~"        => "[a] > [b] > (cut short)"
+  ""           => ""
 }
