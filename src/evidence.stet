@@ -13,8 +13,24 @@ pub data Evidence { support: Int = 0, exceptions: Int = 0 }
 // (support + 1) to (exceptions + 1), by Laplace's rule of succession. So of two strict rules the
 // one with more support wins, and 99 runs out of 100 outweigh 2 out of 2.
 pub fn Evidence.outweighs(self, other: Evidence) -> Bool {
+  claim if @exceptions == other.exceptions and @exceptions >= 0 {
+    result == (@support > other.support)
+  }
+
+  claim if @support == other.support and @support >= 0 {
+    result == (@exceptions < other.exceptions)
+  }
+
   (i128(@support) + 1) * (i128(other.exceptions) + 1)
     > (i128(other.support) + 1) * (i128(@exceptions) + 1)
+}
+
+// Sorting by `outweighs` is valid, because it's a consistent order.
+pub proof fn weights_are_ordered(a: Evidence, b: Evidence, c: Evidence) {
+  require a.exceptions >= 0, b.exceptions >= 0, c.exceptions >= 0
+
+  claim not (a.outweighs(b) and b.outweighs(a))
+  claim if a.outweighs(c) { a.outweighs(b) or b.outweighs(c) }
 }
 
 // Whether this is the true evidence for a rule.

@@ -2,6 +2,7 @@
 
 import printf
 import ./contrasts { Contrast }
+import ./evidence
 import ./mining { Habit }
 import ./rules { Breach }
 import ./traces { Trace }
@@ -112,12 +113,31 @@ fn broken_habits(habits: [Habit], run: Trace) -> List<(Habit, Breach)> {
   }
 
   var found = List<(Habit, Breach)>()
-  for habit in habits {
+  for done, habit in habits {
+    invariant every entry in found { habits.has(entry.0) and not entry.0.rule.holds_in(run) }
+    invariant every earlier in habits[..done] {
+      earlier.rule.holds_in(run) or any entry in found { entry.0 == earlier }
+    }
+
     if habit.rule.verdict(run) is :broken(breach) { found.push((habit, breach)) }
   }
 
   // The sorts are stable, so the first one breaks the second's ties.
   found.sort_by(((_, breach)) => breach.at)
+
+  // The sort by evidence needs a consistent order.
+  prove every a in found {
+    every b in found {
+      every c in found {
+        (x, y, z) = (a.0.evidence, b.0.evidence, c.0.evidence)
+        not (x.outweighs(y) and y.outweighs(x))
+          and (if x.outweighs(z) { x.outweighs(y) or y.outweighs(z) })
+      }
+    }
+  } by {
+    evidence.weights_are_ordered(a.0.evidence, b.0.evidence, c.0.evidence)
+  }
+
   found.sort_with(((a, _), (b, _)) => a.evidence.outweighs(b.evidence))
   found
 }
