@@ -25,6 +25,8 @@ pub spec fn Contrast.shows(self, rule: Rule, good_runs: [Trace]) -> Bool {
 
 // Returns the indexes of the good runs, starting with the one that's most like this trace.
 pub fn by_likeness(good_runs: [Trace], run: Trace) -> List<Int> {
+  claim every index in 0..good_runs.size { result.has(index) }
+
   distances = good_runs.map(good => distance(good, run))
   List.filled_by(good_runs.size, index => index).sorted_by(index => distances[index])
 }
@@ -41,8 +43,12 @@ fn distance(good: Trace, run: Trace) -> Int {
   events - 2 * shared
 }
 
-// Returns the first of the candidates that supports the rule. One of them has to.
+// Returns the first of the candidates that supports the rule.
 pub fn choose(rule: Rule, good_runs: [Trace], candidates: [Int]) -> Contrast {
+  proved require any index in candidates {
+    0 <= index < good_runs.size and rule.is_supported_by(good_runs[index])
+  }
+
   claim result.shows(rule, good_runs)
 
   index = candidates.first_where(index => rule.verdict(good_runs[index]) is :kept)

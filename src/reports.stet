@@ -75,9 +75,10 @@ pub spec fn are_in_order(found: [Violation]) -> Bool {
   }
 }
 
-// Each habit has to be supported by one of the good runs.
 pub fn violations(habits: [Habit], good_runs: [Trace], run: Trace) -> List<Violation> {
-  proved require every habit in habits { habit.evidence.exceptions >= 0 }
+  proved require every habit in habits {
+    habit.evidence.is_for(habit.rule, good_runs) and habit.evidence.support >= 1
+  }
 
   claim are_all_broken_habits(result, habits, run)
   claim are_in_order(result)
@@ -87,6 +88,15 @@ pub fn violations(habits: [Habit], good_runs: [Trace], run: Trace) -> List<Viola
   if broken.is_empty() { return [] }
 
   candidates = contrasts.by_likeness(good_runs, run)
+  prove every habit in habits {
+    any index in candidates {
+      0 <= index < good_runs.size and habit.rule.is_supported_by(good_runs[index])
+    }
+  } by {
+    prove any index in 0..good_runs.size { habit.rule.is_supported_by(good_runs[index]) }
+    prove every index in 0..good_runs.size { candidates.has(index) }
+  }
+
   broken.map(((habit, breach)) => {
     Violation {
       habit,
