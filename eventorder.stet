@@ -14,10 +14,6 @@ import ./src/reports
 import ./src/rules
 import ./src/traces
 
-pub type Share = mining.Share
-
-pub type Support = mining.Support
-
 pub type Trace = traces.Trace
 pub type Ending = traces.Ending
 
@@ -28,6 +24,8 @@ pub type Breach = rules.Breach
 pub type Fault = rules.Fault
 
 pub type Options = mining.Options
+pub type Support = mining.Support
+pub type Share = mining.Share
 pub type Habit = mining.Habit
 pub type Evidence = evidence.Evidence
 
