@@ -13,3 +13,13 @@
 5. A report lists exactly the model's rules that my trace broke, with the best evidence first.
 6. The good run that's shown for contrast really triggers the broken rule, and keeps it.
 7. The graph shows only steps that good runs took.
+
+## Other rules
+- An event that no good run had is listed in the report, but doesn't by itself make a trace fail.
+- No rule says that an event has to happen, so an empty trace passes.
+- Of two events that exclude each other and are equally rare, the trigger is the one whose name sorts first.
+- A rule with exceptions may be dropped for others whose evidence is weaker. A strict rule is only dropped for strict ones.
+- The run for contrast is the supporting run that needs the fewest events added or removed to have the same ones as the trace, in any order. A tie goes to the one that was supplied first.
+- The graph leaves out whole runs, starting with those whose rarest step was taken by the fewest runs. Runs that tie are all in or all out, and an edge counts only the runs that are in. `min_support` doesn't affect it.
+- A run that's cut short has no edge to the graph's end.
+- Reports and graphs print a control character in a name as U+FFFD. Their fields keep the name as it was.

@@ -1,2 +1,88 @@
 # eventorder
-A Stet package that learns the order of events in good runs, and shows which of those habits a bad run broke. SPEC.md describes it, and NOTES.md has the rules that it must keep.
+A Stet package that learns which events always precede, follow, alternate with or exclude others in good runs, and shows which of those habits a bad run broke.
+
+Add it to your project with `stet add PATH/TO/THIS/FOLDER logs/eventorder`, and then:
+
+```stet
+import logs/eventorder { Trace }
+
+// Name each event, leaving out ids and times. Return none to ignore one.
+fn event_name(line: Str) -> Text? {
+  word = try line.words().first()
+  if word == "debug" { none } else { word }
+}
+
+fn main() {
+  logs = [
+    ("monday", "open a.txt\nwrite 512\nwrite 80\nclose a.txt"),
+    ("tuesday", "open b.txt\ndebug cache\nwrite 16\nclose b.txt"),
+  ]
+
+  model = eventorder.learn(logs.map(((name, log)) => Trace.of(name, log.lines(), event_name)))
+
+  bad = "open c.txt\nwrite 64\nclose c.txt\nwrite 8"
+  Console.print("{model.check(Trace.of("friday", bad.lines(), event_name, :cut_short))}")
+}
+```
+```text
+friday broke 1 rule.
+
+1. "close" is never followed by "write" (kept by 2 good runs)
+   "write" at event 4 came after "close" at event 3
+   this run: open > write > [close] > [write] > (cut short)
+   good run: open > write > [write] > [close]  (monday)
+```
+Without `:cut_short`, the last write would also be blamed for having no close after it. demo/main.stet is a longer example, which also prints the habits and the graph.
+
+## Calls
+| Call | What it does |
+|-|-|
+| `Trace.of(label, events, name_of, ending)` | Makes a trace from events of any type. `ending` is `:complete` unless you say `:cut_short`. `Trace.of_names` takes the names themselves. |
+| `learn(good_runs, options)` | Returns a `Model`. Its `habits` are the rules that are left once redundant ones are dropped, each with its `evidence`. |
+| `all_habits(good_runs, options)` | Returns the rules before any is dropped. |
+| `model.check(trace)` | Returns a `Report`, with `passes()`, `violations`, and the `unseen` events that no good run had. A violation has its `habit`, its `breach` and a `contrast`. |
+| `model.graph(min_share)` | Returns a `Graph` of at least that share of the good runs (0.8 by default), with straight stretches merged into one node. `dot()` writes it for Graphviz. |
+| `rule.verdict(trace)` | Judges one rule, even one that you wrote: `:kept`, `:untested`, `:waiting` or `:broken(breach)`. |
+
+Rules, habits, reports and graphs print as text. A position in a field is an index into the events that you passed, ignored ones included. In text, events are counted from 1, as a log's lines are.
+
+## Rules
+| Kind | What it says of `first` and `second` | Its trigger |
+|-|-|-|
+| `precedes` | Every second has an earlier first. | second |
+| `followed_by` | Every first has a later second. | first |
+| `alternates` | They take turns, starting with first and ending with second. | first |
+| `excludes` | No run has both. | first, which is the rarer |
+| `never_followed_by` | No second comes after a first. For one event, it happens at most once. | both together |
+
+A rule's *support* counts the good runs that have its trigger and keep it, and its *exceptions* count those that break it. A *strict* rule has no exceptions. Broken rules are ranked by the odds (support + 1) to (exceptions + 1), and then by which broke first.
+
+By default every strict rule with any support is learned. `eventorder.Options { min_support: 5, min_confidence: 0.95 }` asks for five supporting runs, and also accepts a rule that 95% of the runs which tested it kept.
+
+## Size
+Learning takes time for each pair of different names in each run, and memory for each pair of names. So keep ids out of names, or set `min_support` to 2, which skips a name that only one run has. A model keeps its good runs, to show them. These times are from bench/main.stet, on one core:
+
+| Runs | Events | Names | Rules found | Kept | Learn | Check |
+|-:|-:|-:|-:|-:|-:|-:|
+| 1,000 | 100,000 | 100 | 7,220 | 276 | 0.1 s | 1 ms |
+| 10,000 | 2 million | 200 | 28,840 | 556 | 3 s | 21 ms |
+| 1,000 | 1 million | 1,000 | 720,200 | 2,796 | 12 s | 10 ms |
+| 500,000 | 10 million | 20 | 292 | 52 | 4 s | 150 ms |
+
+## What's proved
+These hold for every call that returns. src/rules.stet defines what each rule means.
+- Every strict rule holds in all the good runs. Support and exceptions are true counts, and a run without the trigger adds no support.
+- A trace is rejected if it breaks any rule that all the good runs keep and enough of them support.
+- Dropping redundant rules never changes whether a trace passes, even one that's cut short. A trace that broke a strict rule still breaks a strict one.
+- A trace that's cut short is only blamed for rules that it would break however it went on.
+- A report has all of the model's rules that the trace broke, and no others. None comes after one with less support and as many exceptions, or with more exceptions and as much support.
+- The run that's named for contrast triggers the rule and keeps it.
+
+## What's only tested
+- That `Trace.of` gives each event the name that your function returns.
+- Which rules with exceptions are learned, the exact odds, and the order of ties.
+- Which event is blamed, which good run is the closest, the unseen events, and all text.
+- The graph.
+- How many rules are dropped. That goes by a fixed list of implications (src/facts.stet), so a rule that only follows by a longer argument may stay.
+
+Verdicts, mining, reports and graphs are also compared with plain versions, on generated runs. Indexes and sums that aren't proved safe are checked at run time.
