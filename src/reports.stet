@@ -92,9 +92,6 @@ pub fn violations(habits: [Habit], good_runs: [Trace], run: Trace) -> List<Viola
     any index in candidates {
       0 <= index < good_runs.size and habit.rule.is_supported_by(good_runs[index])
     }
-  } by {
-    prove any index in 0..good_runs.size { habit.rule.is_supported_by(good_runs[index]) }
-    prove every index in 0..good_runs.size { candidates.has(index) }
   }
 
   broken.map(((habit, breach)) => {
@@ -145,6 +142,7 @@ fn broken_habits(habits: [Habit], run: Trace) -> List<(Habit, Breach)> {
       }
     }
   } by {
+    // No count is negative, so comparing by cross products is comparing the odds.
     evidence.weights_are_ordered(a.0.evidence, b.0.evidence, c.0.evidence)
   }
 

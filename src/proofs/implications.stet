@@ -56,7 +56,6 @@ pub proof fn pair_laws(run: Trace, a: Str, b: Str) {
 
   alternation_is_a_gap(run, a, b)
   by_positions(run, a, :alternates, b)
-  by_positions(run, a, :precedes, b)
 }
 
 proof fn order_laws(run: Trace, a: Str, via: Str, b: Str) {
@@ -76,7 +75,6 @@ proof fn order_laws(run: Trace, a: Str, via: Str, b: Str) {
   }
 
   by_positions(run, a, :precedes, via)
-  by_positions(run, a, :followed_by, via)
 }
 
 proof fn turn_laws(run: Trace, a: Str, via: Str, b: Str) {
@@ -109,5 +107,4 @@ proof fn exclusion_laws(run: Trace, a: Str, via: Str, b: Str) {
   }
 
   by_positions(run, via, :precedes, a)
-  by_positions(run, via, :excludes, b)
 }
