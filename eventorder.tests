@@ -122,3 +122,33 @@ test "a name can't add a line to a report, or control a terminal" {
   text = "{learn([]).check(Trace.of_names("job", ["a\nb\u{1b}[2J"]))}"
   expect text.lines().size == 3 and not text.contains("\u{1b}")
 }
+
+// Where an event would be if the ignored ones were taken out.
+fn without_gaps(run: Trace, at: Int) -> Int { run.events[..at].count(event => event is not none) }
+
+fn Sample.named_only(self) -> Sample {
+  Sample { ..self, letters: @letters.filter(letter => letter is not none) }
+}
+
+test "ignored events move the positions, and change nothing else" (samples: Samples, bad: Sample) {
+  options = Options { min_confidence: 0.5 }
+  model = learn(samples.map(sample => sample.run()), options)
+  dense_model = learn(samples.map(sample => sample.named_only().run()), options)
+  expect model.habits == dense_model.habits
+  expect model.graph() == dense_model.graph()
+
+  run = bad.run()
+  (report, dense_report) = (model.check(run), dense_model.check(bad.named_only().run()))
+  expect broken_rules(report) == broken_rules(dense_report)
+  expect report.unseen == dense_report.unseen
+  for rank, found in report.violations {
+    dense = dense_report.violations[rank]
+    expect found.breach.positions().map(at => without_gaps(run, at)) == dense.breach.positions()
+    expect found.excerpt == dense.excerpt
+
+    shown = model.good_runs[found.contrast.index]
+    expect found.contrast.index == dense.contrast.index
+    expect found.contrast.positions.map(at => without_gaps(shown, at)) == dense.contrast.positions
+    expect found.contrast.excerpt == dense.contrast.excerpt
+  }
+}

@@ -39,7 +39,7 @@ test edges_of {
 }
 
 fn spelled(run: Trace) -> Text {
-  "^" + run.label.trim_suffix("~") + if run.ending is :complete { "$" } else { "" }
+  "^" + run.label.trim_suffix("~").replace(".", "") + if run.ending is :complete { "$" } else { "" }
 }
 
 fn pairs_in(word: Str) -> List<Text> { List.filled_by(word.size - 1, at => copy word[at..at + 2]) }

@@ -4,9 +4,9 @@
 import ./rules { Kind, Rule }
 import ./traces { Ending, Trace }
 
-// With so few events, generated runs often share habits.
+// With so few events, generated runs often share habits. A letter that's none is an ignored event.
 pub type Letter = a | b | c | d
-pub type Letters = List<Letter> where it.size <= 8
+pub type Letters = List<Letter?> where it.size <= 12
 pub data Sample { letters: Letters, ending: Ending }
 pub type Samples = List<Sample> where it.size <= 6
 
@@ -23,7 +23,8 @@ pub fn runs_of(words: Str) -> List<Trace> { words.words().map(word => run_of(wor
 
 pub fn Sample.run(self) -> Trace {
   run_of(
-    @letters.map(letter => letter.name).join("") + if @ending is :cut_short { "~" } else { "" }
+    @letters.map(letter => letter?.name else ".").join("")
+      + if @ending is :cut_short { "~" } else { "" }
   )
 }
 

@@ -39,7 +39,7 @@ test "an event that's never followed by itself happens at most once" {
 
 test "verdicts agree with the plain version on every short run" {
   tried = rule("a", each(Kind.all), each("a", "b"))
-  for run in all_runs("abc", 6) {
+  for run in all_runs("abc.", 6) {
     verdict = tried.verdict(run)
     expect (verdict is :broken(_)) == plain.is_broken(tried, run)
     expect (verdict is :kept) == plain.is_supported(tried, run)
@@ -48,7 +48,7 @@ test "verdicts agree with the plain version on every short run" {
 
 test "a run that's cut short is blamed exactly when no ending could keep the rule" {
   tried = rule("a", each(Kind.all), "b")
-  for run in all_runs("abc", 5).filter(run => run.ending is :cut_short) {
+  for run in all_runs("abc.", 5).filter(run => run.ending is :cut_short) {
     start = run.label.trim_suffix("~")
     can_be_kept =
       ["", "a", "b", "ab", "ba"].any(rest => { not plain.is_broken(tried, run_of(start + rest)) })
