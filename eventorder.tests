@@ -118,9 +118,45 @@ test "a report reads as text" {
     """
 }
 
+test "a report on a missing event counts ignored lines, and gives the rule's exceptions" {
+  model = learn(runs_of("aab b x.aab aab a"), Options { min_support: 3, min_confidence: 0.75 })
+  expect "{model.check(run_of("xx.ayz"))}" == """
+    xx.ayz broke 1 rule.
+
+    1. every "a" is followed by "b" (kept by 3 good runs, broken by 1)
+       "a" at event 4 has no "b" after it
+       this run: x > x > [a] > y > z
+       good run: x > [a] > a > [b]  (x.aab)
+
+    No good run had "y", "z".
+    """
+}
+
 test "a name can't add a line to a report, or control a terminal" {
   text = "{learn([]).check(Trace.of_names("job", ["a\nb\u{1b}[2J"]))}"
   expect text.lines().size == 3 and not text.contains("\u{1b}")
+}
+
+test "control characters are replaced wherever they print, and kept in the fields" {
+  model = learn([Trace.of_names("good\n", ["a\n", "b\u{1b}"])])
+  report = model.check(Trace.of_names("bad\r", ["a\n", "c\t"]))
+  expect "{report}" == """
+    bad� broke 1 rule.
+
+    1. "a�" and "b�" take turns (kept by 1 good run)
+       "a�" at event 1 has no "b�" after it
+       this run: [a�] > c�
+       good run: [a�] > [b�]  (good�)
+
+    No good run had "c�".
+    """
+
+  expect report.label == "bad\r" and report.unseen == ["c\t"]
+  expect broken_rules(report) == [rule("a\n", :alternates, "b\u{1b}")]
+
+  graph = model.graph()
+  expect "{graph}".lines()[1] == "1. a� > b� -> 2 (1 run)"
+  expect graph.nodes[1] == :events(["a\n", "b\u{1b}"])
 }
 
 // Where an event would be if the ignored ones were taken out.
@@ -151,4 +187,16 @@ test "ignored events move the positions, and change nothing else" (samples: Samp
     expect found.contrast.positions.map(at => without_gaps(shown, at)) == dense.contrast.positions
     expect found.contrast.excerpt == dense.contrast.excerpt
   }
+}
+
+test "a graph covers the share that it's given, or else 0.8" {
+  // The runs that end in a, b, c and d make up 79, 1, 18 and 2 of the hundred.
+  model = learn(runs_of("a ".repeat(79) + "b" + " c".repeat(18) + " d d"))
+  expect model.graph(0.79).typical_runs.size == 79
+  expect model.graph(0.98).typical_runs.size == 99
+  expect model.graph(1.0).typical_runs.size == 100
+  expect model.graph().typical_runs.size == 97
+
+  // So 79 in 100 are too few for the default, and 80 are enough.
+  expect learn(runs_of("a ".repeat(80) + "b ".repeat(20))).graph().typical_runs.size == 80
 }

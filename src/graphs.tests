@@ -1,4 +1,4 @@
-import ./plain { Samples, runs_of }
+import ./plain { Sample, Samples, runs_of }
 
 fn Node.word(self) -> Text {
   match self {
@@ -61,7 +61,69 @@ test "the graph has just the steps of its typical runs" (samples: Samples) {
       drawn.push(pair)
     }
 
+    expect graph.edges.map(edge => (edge.source, -edge.runs)).is_sorted()
     expect drawn.sorted() == Set.of(typical.flat_map(word => pairs_in(word))).keys().sorted()
+  }
+}
+
+test "no straight stretch is left as two nodes" (samples: Samples) {
+  graph = of_typical(samples.map(sample => sample.run()), 1.0)
+  for edge in graph.edges {
+    if graph.nodes[edge.source] is :events(_) and graph.nodes[edge.target] is :events(_) {
+      expect graph.edges.count(other => other.source == edge.source or other.target == edge.target)
+        > 1
+    }
+  }
+}
+
+fn typical_of(words: Str, min_share: Share) -> List<Int> {
+  of_typical(runs_of(words), min_share).typical_runs
+}
+
+test typical_of {
+  // A run is left out though its rarest step was taken by only one run fewer.
+  "a b a b a", 0.6      => [0, 2, 4]
+
+  // Runs that tie are all in or all out.
+  "a a b c", 0.5        => [0, 1]
+  "a a b c", 0.51       => [0, 1, 2, 3]
+
+  // One rare step is enough to leave a run out, even if it's the step to the end.
+  "abc abc ab", 0.5     => [0, 1]
+
+  // A step counts once for each run, however often the run took it.
+  "ab ab aaaab", 0.5    => [0, 1]
+
+  // A run that's cut short takes no step to the end, so it may have taken none at all.
+  "abc abc ab~ x", 0.25 => [2]
+  "a a .~", 0.3         => [2]
+}
+
+// Drops the runs that took the rarest step, for as long as enough would be left.
+fn plain_typical(words: [Text], percent: Int) -> List<Int> {
+  scores = words.map(word => {
+    pairs_in(word).map(pair => words.count(other => other.contains(pair))).min() else words.size
+  })
+
+  var kept = List.filled_by(words.size, index => index)
+  for rarest in 0..=words.size {
+    rest = kept.filter(index => scores[index] > rarest)
+    if rest.size * 100 < words.size * percent { break }
+    kept = rest
+  }
+
+  kept
+}
+
+// Short runs often share their steps, so a list of them has many different scores.
+type ShortSample = Sample where it.letters.size <= 2
+type Crowd = List<ShortSample> where it.size <= 20
+
+test "the typical runs agree with the plain version" (samples: Samples, crowd: Crowd) {
+  runs = samples.map(sample => sample.run()) + crowd.map(sample => sample.run())
+  for percent in [1, 25, 50, 80, 100] {
+    expect of_typical(runs, F64(percent) / 100.0).typical_runs
+      == plain_typical(runs.map(run => spelled(run)), percent)
   }
 }
 

@@ -56,3 +56,18 @@ test "a run that's cut short is blamed exactly when no ending could keep the rul
     expect (tried.verdict(run) is :broken(_)) == not can_be_kept
   }
 }
+
+// Sets a rule's text beside the orders of its two events that it rejects.
+fn reading_of(kind: Kind) -> (Text, Text) {
+  tried = rule("a", kind, "b")
+  rejected = ["ab", "ba"].filter(word => tried.verdict(run_of(word)) is :broken(_))
+  ("{tried}", rejected.join(" "))
+}
+
+test reading_of {
+  :precedes          => (`"a" precedes every "b"`, "ba")
+  :followed_by       => (`every "a" is followed by "b"`, "ba")
+  :alternates        => (`"a" and "b" take turns`, "ba")
+  :excludes          => (`"a" and "b" are never in the same run`, "ab ba")
+  :never_followed_by => (`"a" is never followed by "b"`, "ab")
+}

@@ -10,8 +10,11 @@ fn explanation(kind: Kind, word: Str) -> Text {
 test explanation {
   :precedes, ".b"          => `"b" at event 2 has no "a" before it`
   :followed_by, "ba"       => `"a" at event 2 has no "b" after it`
+  :alternates, "ba"        => `"b" at event 1 has no "a" before it`
+  :alternates, "ab.a"      => `"a" at event 4 has no "b" after it`
   :alternates, "axa"       => `"a" at event 3 came again, with no "b" since event 1`
   :alternates, "abb"       => `"b" at event 3 came again, with no "a" since event 2`
+  :excludes, "a.b"         => `"b" at event 3 came after "a" at event 1`
   :excludes, "bxa"         => `"a" at event 3 came after "b" at event 1`
   :never_followed_by, "ab" => `"b" at event 2 came after "a" at event 1`
 }
