@@ -1,7 +1,7 @@
 // The spec's promises, stated for the calls that a user makes. This file is only here for its
 // proofs, and the package's users can't import it.
 
-import ./eventorder { Model, Trace }
+import ./eventorder { Ending, Model, Trace }
 import ./src/rules
 
 pub proof fn strict_rules_hold_in_every_good_run(model: Model) {
@@ -37,4 +37,26 @@ pub proof fn nothing_still_to_come_is_blamed(model: Model, cut: Trace, longer: T
   } by {
     rules.blame_is_final(habit.rule, cut, longer)
   }
+}
+
+pub data Unreadable { code: Int }
+
+// `Trace.of` is only proved for the naming functions that this package passes to it, and the one in
+// `of_names` never ignores an event or fails. This call has it proved for one that may do anything.
+pub fn traces_keep_the_names_given(
+  lines: [Str],
+  name_of: pure fn(Str) -> Text? fails Unreadable,
+  ending: Ending,
+) -> Trace fails Unreadable {
+  claim if succeeds {
+    result.ending == ending
+      and result.events.size == lines.size
+      and every at, line in lines { name_of(line) returns name and result.events[at] == name }
+  }
+
+  claim if fails {
+    any line in lines { name_of(line) fails Unreadable }
+  }
+
+  Trace.of("any run", lines, name_of, ending)
 }

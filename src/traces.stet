@@ -29,7 +29,16 @@ pub fn Trace.of<Event, E>(
   ending: Ending = :complete,
 ) -> Trace fails E {
   claim if succeeds {
-    result.events.size == events.size and result.ending == ending
+    result.label == old label and result.events.size == events.size and result.ending == ending
+  }
+
+  // Each event has the name that `name_of` gave it, and only `name_of` can make the call fail.
+  claim if succeeds {
+    every at, event in events { name_of(event) returns name and result.events[at] == name }
+  }
+
+  claim if fails problem {
+    any event in events { name_of(event) fails cause and identical(cause, problem) }
   }
 
   indexed(label, events.map(name_of), ending)
@@ -37,14 +46,14 @@ pub fn Trace.of<Event, E>(
 
 // Makes a trace from events that already have their names.
 pub fn Trace.of_names(take label: Text, names: [Str], ending: Ending = :complete) -> Trace {
-  claim result.events.size == names.size and result.ending == ending
+  claim result.label == old label and result.events.size == names.size and result.ending == ending
   claim every at, name in names { result.events[at] == name }
 
   Trace.of(label, names, name => copy name, ending)
 }
 
 fn indexed(take label: Text, take events: List<Text?>, ending: Ending) -> Trace {
-  claim result.events == old events and result.ending == ending
+  claim result.label == old label and result.events == old events and result.ending == ending
 
   var positions = Map<Text, List<Int>>()
   for at, event in events {

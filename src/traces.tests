@@ -28,3 +28,17 @@ test "the index lists every position of each name, and no others" (names: List<S
       == List.filled_by(names.size, at => at).filter(at => names[at] == name)
   }
 }
+
+test "each event is named once, in order, and keeps the name that it got" (names: List<Text?>) {
+  ending = each(Ending.all)
+  indexes = List.filled_by(names.size, at => at)
+  var asked = List<Int>()
+  run = Trace.of("job 1", indexes, index => {
+    asked.push(index)
+    names[index]
+  }, ending)
+
+  expect asked == indexes
+  expect run.label == "job 1" and run.events == names and run.ending == ending
+  expect run.names() == Set.of(names.filter_map(name => name)).keys()
+}
