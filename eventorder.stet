@@ -104,6 +104,10 @@ pub fn Model.check(self, run: Trace) -> Report {
   claim result.passes() == all_hold(@habits, run)
   claim reports.are_in_order(result.violations)
   claim every violation in result.violations {
+    violation.breach.is_true_of(violation.habit.rule, run)
+  }
+
+  claim every violation in result.violations {
     violation.contrast.shows(violation.habit.rule, @good_runs)
   }
 

@@ -63,6 +63,7 @@ test "a report has just the broken habits, in order" (samples: Samples, bad: Sam
   broken = model.habits.filter(habit => plain.is_broken(habit.rule, run))
   expect Set.of(report.violations.map(violation => violation.habit)) == Set.of(broken)
   expect report.violations.size == broken.size
+  expect report.violations.all(found => plain.breach_in(found.habit.rule, run) == found.breach)
   expect report.violations.map(found => (-odds(found.habit), found.breach.at)).is_sorted()
   expect model.habits.map(habit => -odds(habit)).is_sorted()
   expect report.passes()

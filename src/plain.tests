@@ -1,7 +1,7 @@
 // Small runs for tests, and a plain version of the rules that reads a run one letter at a time. It
 // is written from the rules' descriptions, and calls none of the code that judges a trace.
 
-import ./rules { Kind, Rule }
+import ./rules { Breach, Fault, Kind, Rule }
 import ./traces { Ending, Trace }
 
 // With so few events, generated runs often share habits. A letter that's none is an ignored event.
@@ -53,6 +53,33 @@ pub fn is_supported(rule: Rule, run: Trace) -> Bool {
   }
 
   is_triggered and not breaks(rule, run.events, :complete)
+}
+
+// Blames the event at which the rule was first beyond saving, or else the first that's unanswered.
+pub fn breach_in(rule: Rule, run: Trace) -> Breach? {
+  events = run.events
+  for at, event in events {
+    if not breaks(rule, events[..=at], :cut_short) { continue }
+    other = if event == rule.second { rule.first } else { rule.second }
+    fault: Fault = match rule.kind {
+      :excludes | :never_followed_by => :comes_after(try events.find(other))
+      _ if events[..at].find_last_where(earlier => earlier == event) is some(earlier) => {
+        :repeats(earlier)
+      }
+      else => :none_before
+    }
+
+    return Breach { at, fault }
+  }
+
+  if not is_broken(rule, run) { return none }
+  for at, event in events {
+    if event == rule.first and not events[at + 1..].has(rule.second) {
+      return Breach { at, fault: :none_after }
+    }
+  }
+
+  none
 }
 
 fn breaks(rule: Rule, events: [Text?], ending: Ending) -> Bool {

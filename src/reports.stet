@@ -82,6 +82,7 @@ pub fn violations(habits: [Habit], good_runs: [Trace], run: Trace) -> List<Viola
 
   claim are_all_broken_habits(result, habits, run)
   claim are_in_order(result)
+  claim every violation in result { violation.breach.is_true_of(violation.habit.rule, run) }
   claim every violation in result { violation.contrast.shows(violation.habit.rule, good_runs) }
 
   broken = broken_habits(habits, run)
@@ -109,6 +110,7 @@ fn broken_habits(habits: [Habit], run: Trace) -> List<(Habit, Breach)> {
   proved require every habit in habits { habit.evidence.exceptions >= 0 }
 
   claim every entry in result { habits.has(entry.0) and not entry.0.rule.holds_in(run) }
+  claim every entry in result { entry.1.is_true_of(entry.0.rule, run) }
   claim every habit in habits {
     habit.rule.holds_in(run) or any entry in result { entry.0 == habit }
   }
@@ -122,6 +124,7 @@ fn broken_habits(habits: [Habit], run: Trace) -> List<(Habit, Breach)> {
   var found = List<(Habit, Breach)>()
   for done, habit in habits {
     invariant every entry in found { habits.has(entry.0) and not entry.0.rule.holds_in(run) }
+    invariant every entry in found { entry.1.is_true_of(entry.0.rule, run) }
     invariant every earlier in habits[..done] {
       earlier.rule.holds_in(run) or any entry in found { entry.0 == earlier }
     }

@@ -2,7 +2,7 @@
 
 part proofs/positions
 
-import ./traces { Ending, Trace, are_positions, count_before }
+import ./traces { Ending, Trace, are_positions, ascends, count_before }
 
 pub type Kind =
   // Every `second` has an earlier `first`.
@@ -65,7 +65,13 @@ pub type Verdict =
 pub fn Rule.verdict(self, run: Trace) -> Verdict {
   claim (result is :broken(_)) == not @holds_in(run)
   claim (result is :kept) == @is_supported_by(run)
+  claim (result is :untested) == (@holds_in(run) and not @is_triggered_in(run))
+  claim if result is :broken(breach) { breach.is_true_of(self, run) } by {
+    if result is :broken(breach) { positions_show_breach(self, run, breach) }
+  }
 
+  proof traces.positions_ascend(run.positions_of(@first), run.events, @first)
+  proof traces.positions_ascend(run.positions_of(@second), run.events, @second)
   proof positions_decide(self, run, run.positions_of(@first), run.positions_of(@second))
   @kind.judge(run.positions_of(@first), run.positions_of(@second), run.ending)
 }
@@ -75,6 +81,11 @@ pub fn Rule.verdict(self, run: Trace) -> Verdict {
 internal inline fn Kind.judge(self, firsts: [Int], seconds: [Int], ending: Ending) -> Verdict {
   claim (result is :broken(_)) == not @fits(firsts, seconds, ending)
   claim (result is :kept) == @is_supported_at(firsts, seconds)
+  claim (result is :untested)
+    == (@fits(firsts, seconds, ending) and not @is_triggered(firsts.size, seconds.size))
+  claim if result is :broken(breach) and ascends(firsts) and ascends(seconds) {
+    breach.is_true_at(self, firsts, seconds, ending)
+  }
 
   if @lasting_breach(firsts, seconds) is some(breach) { return :broken(breach) }
 
@@ -102,6 +113,9 @@ fn Kind.is_triggered(self, firsts: Int, seconds: Int) -> Bool {
 // Returns the earliest breach that no later event could mend.
 inline fn Kind.lasting_breach(self, firsts: [Int], seconds: [Int]) -> Breach? {
   claim (result is none) == @fits(firsts, seconds, :cut_short)
+  claim if result is some(breach) and ascends(firsts) and ascends(seconds) {
+    breach.is_true_at(self, firsts, seconds, :cut_short)
+  }
 
   match self {
     :precedes => {
@@ -124,6 +138,9 @@ inline fn Kind.lasting_breach(self, firsts: [Int], seconds: [Int]) -> Breach? {
 
 fn first_out_of_turn(firsts: [Int], seconds: [Int]) -> Breach? {
   claim (result is none) == take_turns(firsts, seconds)
+  claim if result is some(breach) and ascends(firsts) and ascends(seconds) {
+    breach.is_true_at(:alternates, firsts, seconds, :cut_short)
+  }
 
   for turn, at in seconds {
     if turn >= firsts.size or at <= firsts[turn] {
@@ -169,6 +186,15 @@ pub proof fn blame_is_final(rule: Rule, cut: Trace, longer: Trace) {
   traces.count_grows(longer.events, rule.second, cut.events.size, longer.events.size)
 }
 
+// A true breach is enough by itself to break its rule, so no event is blamed for what's allowed.
+pub proof fn true_breaches_break(rule: Rule, run: Trace, breach: Breach) {
+  claim if breach.is_true_of(rule, run) { not rule.holds_in(run) }
+
+  positions_decide(rule, run, run.positions_of(rule.first), run.positions_of(rule.second))
+  traces.positions_ascend(run.positions_of(rule.first), run.events, rule.first)
+  traces.positions_ascend(run.positions_of(rule.second), run.events, rule.second)
+}
+
 // The claims are written in terms of these definitions, which say what each rule means.
 
 pub spec fn Rule.holds_in(self, run: Trace) -> Bool { @holds_for(run.events, run.ending) }
@@ -205,5 +231,33 @@ pub spec fn Rule.allows(self, events: [Text?], ending: Ending, at: Int) -> Bool 
       and (if is_second { firsts_before == seconds_before + 1 })
     :excludes => if is_first { seconds == 0 }
     :never_followed_by => if is_second { firsts_before == 0 }
+  }
+}
+
+// Whether the blamed event is one of the rule's, and really has a fault that the rule forbids.
+pub spec fn Breach.is_true_of(self, rule: Rule, run: Trace) -> Bool {
+  (is_first, is_second) = (run.has_at(rule.first, @at), run.has_at(rule.second, @at))
+  match @fault {
+    :none_before =>
+      rule.kind is :precedes | :alternates and is_second and run.lacks(rule.first, 0, @at)
+    :none_after => rule.kind is :followed_by | :alternates
+      and is_first
+      and run.ending is :complete
+      and run.lacks(rule.second, @at + 1, run.events.size)
+    :repeats(earlier) => rule.kind is :alternates
+      and earlier < @at
+      and ((is_first and run.has_at(rule.first, earlier) and run.lacks(rule.second, earlier, @at))
+        or (is_second and run.has_at(rule.second, earlier) and run.lacks(rule.first, earlier, @at)))
+    :comes_after(earlier) => {
+      is_in_order = run.has_at(rule.first, earlier) and is_second
+      is_reversed = run.has_at(rule.second, earlier) and is_first
+      match rule.kind {
+        :never_followed_by => earlier < @at and is_in_order
+
+        // These are only the same position if an event excludes itself.
+        :excludes => earlier <= @at and (is_in_order or is_reversed)
+        :precedes | :followed_by | :alternates => false
+      }
+    }
   }
 }

@@ -43,6 +43,7 @@ test "verdicts agree with the plain version on every short run" {
     verdict = tried.verdict(run)
     expect (verdict is :broken(_)) == plain.is_broken(tried, run)
     expect (verdict is :kept) == plain.is_supported(tried, run)
+    if verdict is :broken(breach) { expect plain.breach_in(tried, run) == breach }
   }
 }
 

@@ -81,6 +81,15 @@ fn lookup(positions: Map<Text, List<Int>>, name: Str) -> [Int] {
   if positions.get(name) is some(found) { found } else { [] }
 }
 
+pub spec fn Trace.has_at(self, name: Str, at: Int) -> Bool {
+  0 <= at < @events.size and @events[at] == name
+}
+
+// Whether the name is at none of the positions from `start` up to `end`.
+pub spec fn Trace.lacks(self, name: Str, start: Int, end: Int) -> Bool {
+  every at in start..end { not @has_at(name, at) }
+}
+
 // How many times a name occurs before a position.
 pub spec fn count_before(events: [Text?], name: Str, end: Int) -> Int {
   claim result >= 0

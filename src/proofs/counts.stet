@@ -28,3 +28,21 @@ pub proof fn positions_are_ranked(positions: [Int], events: [Text?], name: Str) 
     }
   }
 }
+
+pub spec fn ascends(positions: [Int]) -> Bool {
+  every later in 0..positions.size {
+    every earlier in 0..later { positions[earlier] < positions[later] }
+  }
+}
+
+pub proof fn positions_ascend(positions: [Int], events: [Text?], name: Str) {
+  require are_positions(positions, events, name)
+
+  claim ascends(positions)
+  claim every at in positions { 0 <= at < events.size and events[at] == name }
+  claim every at, event in events {
+    if event == name { positions.has(at) }
+  }
+
+  positions_are_ranked(positions, events, name)
+}

@@ -48,3 +48,39 @@ proof fn holding_fits(rule: Rule, events: [Text?], ending: Ending, firsts: [Int]
     traces.positions_are_ranked(seconds, events, rule.second)
   }
 }
+
+spec fn none_within(positions: [Int], start: Int, end: Int) -> Bool {
+  every at in positions { at < start or end <= at }
+}
+
+// `Breach.is_true_of`, in terms of the positions of the rule's two events.
+spec fn Breach.is_true_at(self, kind: Kind, firsts: [Int], seconds: [Int], ending: Ending) -> Bool {
+  (is_first, is_second) = (firsts.has(@at), seconds.has(@at))
+  match @fault {
+    :none_before => kind is :precedes | :alternates and is_second and none_within(firsts, 0, @at)
+    :none_after => kind is :followed_by | :alternates
+      and is_first
+      and ending is :complete
+      and every second in seconds { second <= @at }
+    :repeats(earlier) => kind is :alternates
+      and earlier < @at
+      and ((is_first and firsts.has(earlier) and none_within(seconds, earlier, @at))
+        or (is_second and seconds.has(earlier) and none_within(firsts, earlier, @at)))
+    :comes_after(earlier) => {
+      is_in_order = firsts.has(earlier) and is_second
+      is_reversed = seconds.has(earlier) and is_first
+      (kind is :never_followed_by and earlier < @at and is_in_order)
+        or (kind is :excludes and earlier <= @at and (is_in_order or is_reversed))
+    }
+  }
+}
+
+proof fn positions_show_breach(rule: Rule, run: Trace, breach: Breach) {
+  spec firsts = run.positions_of(rule.first)
+  spec seconds = run.positions_of(rule.second)
+
+  claim breach.is_true_at(rule.kind, firsts, seconds, run.ending) == breach.is_true_of(rule, run)
+
+  traces.positions_ascend(firsts, run.events, rule.first)
+  traces.positions_ascend(seconds, run.events, rule.second)
+}
