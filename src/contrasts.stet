@@ -21,6 +21,38 @@ pub spec fn Contrast.shows(self, rule: Rule, good_runs: [Trace]) -> Bool {
   0 <= @index < good_runs.size
     and rule.is_supported_by(good_runs[@index])
     and @label == good_runs[@index].label
+    and are_witnesses(@positions, rule, good_runs[@index])
+}
+
+// Whether the events at these positions show the rule being kept.
+pub spec fn are_witnesses(marks: [Int], rule: Rule, good: Trace) -> Bool {
+  end = good.events.size
+  match rule.kind {
+    // A first, and the next second after it.
+    :precedes | :followed_by | :alternates => marks is [first, second]
+      and first < second
+      and good.has_at(rule.first, first)
+      and good.has_at(rule.second, second)
+      and good.lacks(rule.second, first + 1, second)
+
+    // The trigger, in a run that's without the other event.
+    :excludes =>
+      marks is [first] and good.has_at(rule.first, first) and good.lacks(rule.second, 0, end)
+
+    // The one time that the event happened.
+    :never_followed_by if rule.first == rule.second => marks is [only]
+      and good.has_at(rule.first, only)
+      and good.lacks(rule.first, 0, only)
+      and good.lacks(rule.first, only + 1, end)
+
+    // The last second, which came before the earliest first.
+    :never_followed_by => marks is [second, first]
+      and second < first
+      and good.has_at(rule.second, second)
+      and good.has_at(rule.first, first)
+      and good.lacks(rule.second, second + 1, end)
+      and good.lacks(rule.first, 0, first)
+  }
 }
 
 // Returns the indexes of the good runs, starting with the one that's most like this trace.
@@ -61,6 +93,19 @@ pub fn choose(rule: Rule, good_runs: [Trace], candidates: [Int]) -> Contrast {
 
 // Returns the events that show a rule being kept, in a run that supports it.
 fn witnesses(rule: Rule, good: Trace) -> List<Int> {
+  proved require rule.is_supported_by(good)
+
+  claim never panics
+  claim are_witnesses(result, rule, good)
+
+  proof rules.positions_decide(
+    rule,
+    good,
+    good.positions_of(rule.first),
+    good.positions_of(rule.second),
+  )
+  proof traces.positions_ascend(good.positions_of(rule.first), good.events, rule.first)
+  proof traces.positions_ascend(good.positions_of(rule.second), good.events, rule.second)
   first = good.positions_of(rule.first)[0]
   seconds = good.positions_of(rule.second)
   match rule.kind {
