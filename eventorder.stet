@@ -68,10 +68,10 @@ pub fn learn(take good_runs: List<Trace>, options: Options = Options {}) -> Mode
     strict_ones_hold(result.habits, run) == strict_ones_hold(all_habits(runs, options), run)
   }
 
-  // Whatever breaks a rule that the good runs all keep, with enough support, is rejected.
+  // Whatever breaks a rule that has enough evidence is rejected.
   claim every rule: Rule {
     every run: Trace {
-      if mining.is_strict_habit(rule, runs, options) and all_hold(result.habits, run) {
+      if mining.has_enough_evidence(rule, runs, options) and all_hold(result.habits, run) {
         rule.holds_in(run)
       }
     }
@@ -92,7 +92,7 @@ pub fn learn(take good_runs: List<Trace>, options: Options = Options {}) -> Mode
 pub fn all_habits(good_runs: [Trace], options: Options = Options {}) -> List<Habit> {
   claim every habit in result { habit.is_learned_from(good_runs, options) }
   claim every rule: Rule {
-    if mining.is_strict_habit(rule, good_runs, options) { mining.is_among(rule, result) }
+    if mining.has_enough_evidence(rule, good_runs, options) { mining.is_among(rule, result) }
   }
 
   mining.mine(good_runs, options)

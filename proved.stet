@@ -1,7 +1,8 @@
 // The spec's promises, stated for the calls that a user makes. This file is only here for its
 // proofs, and the package's users can't import it.
 
-import ./eventorder { Ending, Model, Trace }
+import ./eventorder { Ending, Habit, Model, Options, Trace }
+import ./src/mining
 import ./src/rules
 
 pub proof fn strict_rules_hold_in_every_good_run(model: Model) {
@@ -16,6 +17,18 @@ pub proof fn only_triggered_runs_add_support(model: Model) {
   claim every habit in model.habits {
     habit.evidence.support <= model.good_runs.count(run => habit.rule.is_triggered_in(run))
   }
+}
+
+// The runs that broke a learned rule are within the share that the caller allowed, give or take
+// rounding. With the default options there are none.
+pub proof fn exceptions_stay_within_bounds(habit: Habit, runs: [Trace], options: Options) {
+  require habit.is_learned_from(runs, options)
+
+  spec broke = runs.count(run => not habit.rule.holds_in(run))
+  spec tested = broke + runs.count(run => habit.rule.is_supported_by(run))
+
+  claim F64(broke) <= (1.0 - options.min_confidence + 1e-12) * F64(tested)
+  claim if options.min_confidence == Options {}.min_confidence { broke == 0 }
 }
 
 pub proof fn strict_models_pass_their_good_runs(model: Model, run: Trace) {

@@ -23,11 +23,17 @@ pub data Habit { rule: Rule, evidence: Evidence }
 // Whether the rule held in every good run.
 pub fn Habit.is_strict(self) -> Bool { @evidence.exceptions == 0 }
 
-// Whether the habit's counts are true, and its support is enough.
+// Whether the habit's counts are true, and are enough. An exclusion's trigger is its rarer event.
 pub spec fn Habit.is_learned_from(self, runs: [Trace], options: Options) -> Bool {
   @evidence.is_for(@rule, runs)
-    and @evidence.support >= options.min_support
-    and (@evidence.exceptions == 0 or options.min_confidence < 1.0)
+    and options.are_met_by(@evidence.support, @evidence.exceptions)
+    and if @rule.kind is :excludes { @evidence.support <= support_for(mirrored(@rule), runs) }
+}
+
+pub spec fn Options.are_met_by(self, support: Int, exceptions: Int) -> Bool {
+  confidence = F64(support) / F64(support + exceptions)
+  support >= @min_support
+    and (exceptions == 0 or (@min_confidence < 1.0 and confidence >= @min_confidence))
 }
 
 Habit is Shown {
@@ -37,12 +43,14 @@ Habit is Shown {
   }
 }
 
-// Whether every good run keeps the rule, and enough of them support it. For an exclusion, each of
-// the two events has to give that support.
-pub spec fn is_strict_habit(rule: Rule, runs: [Trace], options: Options) -> Bool {
-  runs.count(run => not rule.holds_in(run)) == 0
-    and support_for(rule, runs) >= options.min_support
-    and if rule.kind is :excludes { support_for(mirrored(rule), runs) >= options.min_support }
+// Whether enough good runs support the rule, and few enough break it. For an exclusion, each of the
+// two events has to give that support.
+pub spec fn has_enough_evidence(rule: Rule, runs: [Trace], options: Options) -> Bool {
+  exceptions = runs.count(run => not rule.holds_in(run))
+  options.are_met_by(support_for(rule, runs), exceptions)
+    and if rule.kind is :excludes {
+      options.are_met_by(support_for(mirrored(rule), runs), exceptions)
+    }
 }
 
 // Whether the rule is among the habits. An exclusion may be either way round.
@@ -54,12 +62,12 @@ pub spec fn is_among(rule: Rule, habits: [Habit]) -> Bool {
 pub fn mine(runs: [Trace], options: Options) -> List<Habit> {
   claim every habit in result { habit.is_learned_from(runs, options) }
   claim every rule: Rule {
-    if is_strict_habit(rule, runs, options) { is_among(rule, result) }
+    if has_enough_evidence(rule, runs, options) { is_among(rule, result) }
   }
 
   names = common_names(runs, options.min_support)
   prove every rule: Rule {
-    if is_strict_habit(rule, runs, options) { names.has(rule.first) and names.has(rule.second) }
+    if has_enough_evidence(rule, runs, options) { names.has(rule.first) and names.has(rule.second) }
   } by {
     support_needs_both_events(rule, runs)
   }
@@ -67,7 +75,7 @@ pub fn mine(runs: [Trace], options: Options) -> List<Habit> {
   var habits = List<Habit>()
   for done, kind in Kind.all {
     invariant every rule: Rule {
-      if Kind.all[..done].has(rule.kind) and is_strict_habit(rule, runs, options) {
+      if Kind.all[..done].has(rule.kind) and has_enough_evidence(rule, runs, options) {
         is_among(rule, habits)
       }
     }
@@ -84,7 +92,7 @@ fn mine_kind(kind: Kind, names: Set<Text>, runs: [Trace], options: Options) -> L
     if rule.kind == kind
         and names.has(rule.first)
         and names.has(rule.second)
-        and is_strict_habit(rule, runs, options) {
+        and has_enough_evidence(rule, runs, options) {
       is_among(rule, result)
     }
   } by {
@@ -144,6 +152,8 @@ fn common_names(runs: [Trace], min_runs: Int) -> Set<Text> {
 }
 
 fn Options.accepts(self, found: Evidence) -> Bool {
+  claim result == @are_met_by(found.support, found.exceptions)
+
   if found.support < @min_support { return false }
   if found.exceptions == 0 { return true }
   @min_confidence < 1.0

@@ -28,6 +28,18 @@ test "an exclusion is learned once, and its support comes from the rarer event" 
   expect evidence_for(rule("a", :excludes, "b"), "a a a b") is none
 }
 
+test "an exclusion isn't learned unless each of its events has the support" {
+  options = Options { min_support: 2 }
+  expect evidence_for(rule("a", :excludes, "b"), "a a a b", options) is none
+  expect evidence_for(rule("b", :excludes, "a"), "a a a b", options) is none
+  expect evidence_for(rule("b", :excludes, "a"), "a a a b b", options) == (2, 0)
+
+  // Three runs in four that had an a kept the rule, but only one in two that had a b.
+  usual = Options { min_confidence: 0.75 }
+  expect evidence_for(rule("a", :excludes, "b"), "a a a b ab", usual) is none
+  expect evidence_for(rule("b", :excludes, "a"), "a a a b ab", usual) is none
+}
+
 test "runs with no events teach nothing" {
   expect mine([], Options {}).is_empty()
   expect mine(runs_of(".. ~"), Options {}).is_empty()

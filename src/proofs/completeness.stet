@@ -1,4 +1,4 @@
-// Shows that mining misses no strict rule.
+// Shows that mining misses no rule that has enough evidence.
 
 part of mining
 
@@ -32,7 +32,7 @@ spec fn is_settled(
   is_due = kind is not :excludes
     or support < mirrored_support
     or (support == mirrored_support and first < second)
-  if is_due and is_strict_habit(rule, runs, options) { has_rule(habits, rule) }
+  if is_due and has_enough_evidence(rule, runs, options) { has_rule(habits, rule) }
 }
 
 pub proof fn facts_of_one_run(rule: Rule, run: Trace) {
@@ -63,9 +63,9 @@ proof fn support_needs_both_events(rule: Rule, runs: [Trace]) {
 }
 
 proof fn exclusions_are_mutual(rule: Rule, runs: [Trace], options: Options) {
-  require rule.kind is :excludes, is_strict_habit(rule, runs, options)
+  require rule.kind is :excludes, has_enough_evidence(rule, runs, options)
 
-  claim is_strict_habit(mirrored(rule), runs, options) and rule.first != rule.second
+  claim has_enough_evidence(mirrored(rule), runs, options) and rule.first != rule.second
 
   prove every run in runs {
     rule.holds_in(run) == mirrored(rule).holds_in(run)
@@ -82,7 +82,7 @@ proof fn none_is_missed(
   options: Options,
   habits: [Habit],
 ) {
-  require names.has(rule.first), names.has(rule.second), is_strict_habit(rule, runs, options)
+  require names.has(rule.first), names.has(rule.second), has_enough_evidence(rule, runs, options)
   require every a in 0..names.size {
     every b in 0..names.size { is_settled(rule.kind, names, a, b, runs, options, habits) }
   }
