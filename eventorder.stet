@@ -121,5 +121,7 @@ pub fn Model.check(self, run: Trace) -> Report {
 // Draws what the good runs typically do. The graph covers at least this share of them, and leaves
 // out those that took the rarest steps.
 pub fn Model.graph(self, min_share: Share = 0.8) -> Graph {
+  claim graphs.are_typical(result.typical_runs, @good_runs, min_share)
+
   graphs.of_typical(@good_runs, min_share)
 }

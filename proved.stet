@@ -2,7 +2,7 @@
 // proofs, and the package's users can't import it.
 
 import ./eventorder { Ending, Habit, Model, Options, Trace }
-import ./src/mining
+import ./src/graphs
 import ./src/rules
 
 pub proof fn strict_rules_hold_in_every_good_run(model: Model) {
@@ -49,6 +49,12 @@ pub proof fn nothing_still_to_come_is_blamed(model: Model, cut: Trace, longer: T
     habit.rule.holds_in(cut) or not habit.rule.holds_in(longer)
   } by {
     rules.blame_is_final(habit.rule, cut, longer)
+  }
+}
+
+pub proof fn graphs_cover_four_runs_in_five_by_default(model: Model) {
+  claim if model.graph() returns graph {
+    graphs.are_typical(graph.typical_runs, model.good_runs, 0.8)
   }
 }
 

@@ -1,8 +1,10 @@
 // A compact graph of what typical runs do.
 
+part proofs/typical
+
 import printf
 import ./mining { Share }
-import ./traces { Trace }
+import ./traces { Trace, ascends }
 
 pub type Node =
   | start
@@ -80,6 +82,8 @@ type Step = (Stop, Stop)
 // Draws at least this share of the runs, leaving out those that took the rarest steps. Whole runs
 // are left out, and not single steps, so that no part of the graph is stranded.
 pub fn of_typical(runs: [Trace], min_share: Share) -> Graph {
+  claim are_typical(result.typical_runs, runs, min_share)
+
   typical_runs = choose_typical(runs, min_share)
   steps = count_steps(runs, typical_runs)
   links = straight_links(steps)
@@ -108,12 +112,47 @@ pub fn of_typical(runs: [Trace], min_share: Share) -> Graph {
 
 // A run is as typical as its rarest step. Runs that tie are all in or all out.
 fn choose_typical(runs: [Trace], min_share: Share) -> List<Int> {
-  indexes = List.filled_by(runs.size, index => index)
-  counts = count_steps(runs, indexes)
-  scores = runs.map(run => steps_of(run).map(step => counts[step]).min() else runs.size)
-  for rank, score in scores.sorted().reversed() {
-    if F64(rank + 1) / F64(runs.size) >= min_share {
-      return indexes.filter(index => scores[index] >= score)
+  claim are_typical(result, runs, min_share)
+
+  counts = count_steps(runs, List.filled_by(runs.size, index => index))
+  prove every step: Step { (counts.get(step) else 0) == runs_taking(step, runs) }
+  scores = runs.map(run => rarest_count(run, counts) else runs.size)
+  prove every index, run in runs { scores[index] == typicality(run, runs) } by {
+    typicality_is_least(run, runs)
+  }
+
+  prove scores == runs.map(run => typicality(run, runs))
+  top_share(scores, min_share)
+}
+
+fn rarest_count(run: Trace, counts: Map<Step, Int>) -> Int? {
+  claim every step: Step {
+    if takes(run, step) { result is some(least) and least <= (counts.get(step) else 0) }
+  }
+
+  claim if result is some(least) {
+    any step: Step { takes(run, step) and counts.get(step) == least }
+  }
+
+  steps_of(run).map(step => counts[step]).min()
+}
+
+// Returns the indexes of the fewest best scores that make up the share, with any that tie with
+// them.
+fn top_share(scores: [Int], min_share: Share) -> List<Int> {
+  claim are_top_share(result, scores, min_share)
+
+  ranked = scores.sorted().reversed()
+  proof all_are_enough(scores.size, min_share)
+  for rank, score in ranked {
+    invariant scores.size == 0 or not is_enough(rank, scores.size, min_share)
+
+    if F64(rank + 1) / F64(scores.size) >= min_share {
+      chosen = List.filled_by(scores.size, index => index).filter(index => scores[index] >= score)
+      prove chosen.size == scores.count(other => other >= score)
+      prove ascends(chosen)
+      proof cut_is_right(scores, ranked, rank, min_share)
+      return chosen
     }
   }
 
@@ -122,17 +161,49 @@ fn choose_typical(runs: [Trace], min_share: Share) -> List<Int> {
 
 // Returns how many of the chosen runs took each step.
 fn count_steps(runs: [Trace], chosen: [Int]) -> Map<Step, Int> {
+  proved require every index in chosen { 0 <= index < runs.size }
+
+  claim every step: Step {
+    (result.get(step) else 0) == chosen_taking(step, runs, chosen)
+  }
+
+  claim every _, count in result { count >= 1 }
+
   var counts = Map<Step, Int>()
-  for index in chosen {
-    for step in steps_of(runs[index]) { counts.increment(step) }
+  for done, index in chosen {
+    invariant every step: Step {
+      (counts.get(step) else 0) == chosen_taking(step, runs, chosen[..done])
+    }
+
+    invariant every _, count in counts { count >= 1 }
+
+    steps = steps_of(runs[index])
+    for step in steps {
+      invariant every other: Step {
+        (counts.get(other) else 0)
+          == chosen_taking(other, runs, chosen[..done])
+            + Int(steps.has(other) and not _rest.has(other))
+      }
+
+      invariant every _, count in counts { count >= 1 }
+
+      counts.increment(step)
+    }
   }
 
   counts
 }
 
 fn steps_of(run: Trace) -> Set<Step> {
+  claim every step: Step { result.has(step) == takes(run, step) }
+
   var steps = Set<Step>(), previous = Stop.start
-  for event in run.events {
+  for at, event in run.events {
+    invariant previous == stop_before(run, at)
+    invariant every step: Step {
+      steps.has(step) == any earlier in 0..at { step_at(run, earlier) == step }
+    }
+
     name = event else continue
     steps.add((previous, :event(name)))
     previous = :event(name)
@@ -171,4 +242,61 @@ fn node_for(chain: [Stop]) -> Node {
     :event(_) =>
       :events(chain.filter_map(stop => if stop is :event(name) { copy name } else { none }))
   }
+}
+
+// The claims are written in terms of these definitions.
+
+// The latest event before this position that isn't ignored, or else the start.
+spec fn stop_before(run: Trace, at: Int) -> Stop {
+  if at <= 0 or at > run.events.size { return :start }
+  if run.events[at - 1] is some(name) { :event(name) } else { stop_before(run, at - 1) }
+}
+
+// The step that arrives at this position. The end comes just after a complete run's last event.
+spec fn step_at(run: Trace, at: Int) -> Step? {
+  if at == run.events.size and run.ending is :complete { return (stop_before(run, at), :end) }
+  if at < 0 or at >= run.events.size { return none }
+  if run.events[at] is some(name) { (stop_before(run, at), :event(name)) } else { none }
+}
+
+spec fn takes(run: Trace, step: Step) -> Bool {
+  any at in 0..=run.events.size { step_at(run, at) == step }
+}
+
+spec fn runs_taking(step: Step, runs: [Trace]) -> Int { runs.count(run => takes(run, step)) }
+
+spec fn chosen_taking(step: Step, runs: [Trace], chosen: [Int]) -> Int {
+  chosen.count(index => 0 <= index < runs.size and takes(runs[index], step))
+}
+
+// How many runs took this run's rarest step. If it took no step, nothing about it is rare.
+spec fn typicality(run: Trace, runs: [Trace]) -> Int {
+  opaque
+  typicality_before(run, runs, run.events.size + 1)
+}
+
+spec fn typicality_before(run: Trace, runs: [Trace], end: Int) -> Int {
+  if end <= 0 { return runs.size }
+  so_far = typicality_before(run, runs, end - 1)
+  if step_at(run, end - 1) is some(step) { min(so_far, runs_taking(step, runs)) } else { so_far }
+}
+
+pub spec fn are_typical(chosen: [Int], runs: [Trace], min_share: Share) -> Bool {
+  are_top_share(chosen, runs.map(run => typicality(run, runs)), min_share)
+}
+
+// An index is chosen, once, just if the scores that beat its own are too few without it.
+spec fn are_top_share(chosen: [Int], scores: [Int], min_share: Share) -> Bool {
+  ascends(chosen)
+    and (every index in chosen { 0 <= index < scores.size })
+    and (scores.size == 0 or is_enough(chosen.size, scores.size, min_share))
+    and every index, score in scores {
+      chosen.has(index)
+        == not is_enough(scores.count(other => other > score), scores.size, min_share)
+    }
+}
+
+pub spec fn is_enough(count: Int, total: Int, min_share: Share) -> Bool {
+  opaque
+  F64(count) / F64(total) >= min_share
 }

@@ -1,0 +1,70 @@
+// Shows that the graph is drawn from the right runs.
+
+part of graphs
+
+proof fn typicality_is_least(run: Trace, runs: [Trace]) {
+  spec least = typicality(run, runs)
+
+  claim least <= runs.size
+  claim every step: Step {
+    if takes(run, step) { least <= runs_taking(step, runs) }
+  }
+
+  claim least == runs.size
+    or any step: Step { takes(run, step) and least == runs_taking(step, runs) }
+}
+
+proof fn more_is_enough(fewer: Int, more: Int, total: Int, min_share: Share) {
+  require 0 <= fewer <= more <= total <= 1 << 48, total > 0
+
+  claim if is_enough(fewer, total, min_share) { is_enough(more, total, min_share) }
+}
+
+proof fn all_are_enough(total: Int, min_share: Share) {
+  require total <= 1 << 48
+
+  claim if total > 0 { is_enough(total, total, min_share) }
+  claim if total > 0 { not is_enough(0, total, min_share) }
+}
+
+spec fn descends(ranked: [Int]) -> Bool {
+  every later in 0..ranked.size {
+    every earlier in 0..later { ranked[earlier] >= ranked[later] }
+  }
+}
+
+proof fn rank_bounds_counts(ranked: [Int], rank: Int, score: Int) {
+  require descends(ranked), 0 <= rank < ranked.size
+
+  claim if score >= ranked[rank] { ranked.count(other => other > score) <= rank }
+  claim if score < ranked[rank] { ranked.count(other => other > score) > rank }
+  claim if score == ranked[rank] { ranked.count(other => other >= score) > rank }
+
+  prove ranked == ranked[..rank] + ranked[rank..]
+  prove ranked == ranked[..rank + 1] + ranked[rank + 1..]
+}
+
+// The scores that reach the one at this rank are enough, and any that beat one of them are too few.
+proof fn cut_is_right(scores: [Int], ranked: [Int], rank: Int, min_share: Share) {
+  require is_permutation(ranked, scores), descends(ranked), 0 <= rank < scores.size <= 1 << 48
+  require not is_enough(rank, scores.size, min_share), is_enough(rank + 1, scores.size, min_share)
+
+  claim is_enough(scores.count(other => other >= ranked[rank]), scores.size, min_share) by {
+    rank_bounds_counts(ranked, rank, ranked[rank])
+    more_is_enough(rank + 1, scores.count(other => other >= ranked[rank]), scores.size, min_share)
+  }
+
+  claim every score in scores {
+    (score >= ranked[rank])
+      == not is_enough(scores.count(other => other > score), scores.size, min_share)
+  } by {
+    rank_bounds_counts(ranked, rank, score)
+    spec better = scores.count(other => other > score)
+    prove better == ranked.count(other => other > score)
+    if better <= rank {
+      more_is_enough(better, rank, scores.size, min_share)
+    } else {
+      more_is_enough(rank + 1, better, scores.size, min_share)
+    }
+  }
+}
