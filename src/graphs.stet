@@ -1,6 +1,6 @@
 // A compact graph of what typical runs do.
 
-part proofs/typical
+part proofs/drawing, proofs/typical
 
 import printf
 import ./mining { Share }
@@ -83,23 +83,44 @@ type Step = (Stop, Stop)
 // are left out, and not single steps, so that no part of the graph is stranded.
 pub fn of_typical(runs: [Trace], min_share: Share) -> Graph {
   claim are_typical(result.typical_runs, runs, min_share)
+  claim result.shows_only_steps_of(runs)
 
   typical_runs = choose_typical(runs, min_share)
-  steps = count_steps(runs, typical_runs)
+  draw(count_steps(runs, typical_runs), typical_runs)
+}
+
+fn draw(steps: Map<Step, Int>, take typical_runs: List<Int>) -> Graph {
+  claim result.typical_runs == old typical_runs
+  claim every node in result.nodes { node.is_drawn_from(steps) }
+  claim every edge in result.edges { edge.is_drawn_from(steps, result.nodes) }
+
   links = straight_links(steps)
 
   // A node begins at each stop that no link leads to, and takes in the stops that are linked on.
   linked = Set.of(links.values())
   var heads = Set.of([Stop.start])
   for (_, stop), _ in steps {
+    invariant every head in heads { is_reached(head, steps) }
+
     if not linked.has(stop) { heads.add(stop) }
   }
 
   var nodes = List<Node>(), node_of = Map<Stop, Int>()
   for head in heads {
+    invariant every node in nodes { node.is_drawn_from(steps) }
+    invariant every stop, index in node_of { is_placed(stop, index, nodes, links) }
+
     chain = chain_from(head, links)
-    for stop in chain { node_of[stop] = nodes.size }
-    nodes.push(node_for(chain))
+    node = node_for(chain)
+    prove node.is_drawn_from(steps)
+    prove every stop in chain { is_placed(stop, nodes.size, nodes + [node], links) }
+    for stop in chain {
+      invariant every other, index in node_of { is_placed(other, index, nodes + [node], links) }
+
+      node_of[stop] = nodes.size
+    }
+
+    nodes.push(node)
   }
 
   edges = steps.filter_map((step, count) => {
@@ -107,6 +128,7 @@ pub fn of_typical(runs: [Trace], min_share: Share) -> Graph {
     Edge { source: node_of[step.0], target: node_of[step.1], runs: count }
   })
 
+  prove every edge in edges { edge.is_drawn_from(steps, nodes) }
   Graph { nodes, edges: edges.sorted_by(edge => (edge.source, -edge.runs)), typical_runs }
 }
 
@@ -215,8 +237,24 @@ fn steps_of(run: Trace) -> Set<Step> {
 
 // Returns the steps that are the only way out of one event, and the only way into another.
 fn straight_links(steps: Map<Step, Int>) -> Map<Stop, Stop> {
+  claim are_straight(result, steps)
+
   var ways_out = Map<Stop, Int>(), ways_in = Map<Stop, Int>()
   for (source, target), _ in steps {
+    invariant every _, count in ways_out { count >= 1 }
+    invariant every _, count in ways_in { count >= 1 }
+    invariant every step, _ in steps {
+      _rest.has(step) or (ways_out.has(step.0) and ways_in.has(step.1))
+    }
+
+    invariant every a, _ in steps {
+      every b, _ in steps {
+        if a != b and not _rest.has(a) and not _rest.has(b) {
+          (a.0 != b.0 or ways_out.get(a.0) != 1) and (a.1 != b.1 or ways_in.get(a.1) != 1)
+        }
+      }
+    }
+
     ways_out.increment(source)
     ways_in.increment(target)
   }
@@ -227,15 +265,23 @@ fn straight_links(steps: Map<Step, Int>) -> Map<Stop, Stop> {
 }
 
 fn chain_from(head: Stop, links: Map<Stop, Stop>) -> List<Stop> {
+  claim result.size > 0 and result[0] == head and is_chain(result, links)
+
   var chain: List<Stop> = [head]
 
   // A chain can use each link only once.
-  for _ in 0..links.size { chain.push(links.get(chain[chain.size - 1]) else break) }
+  for _ in 0..links.size {
+    invariant chain.size > 0 and chain[0] == head and is_chain(chain, links)
+
+    chain.push(links.get(chain[chain.size - 1]) else break)
+  }
 
   chain
 }
 
 fn node_for(chain: [Stop]) -> Node {
+  claim if chain.size == 1 or every stop in chain { stop is :event(_) } { result.stops() == chain }
+
   match chain[0] {
     :start => :start
     :end => :end
@@ -245,6 +291,37 @@ fn node_for(chain: [Stop]) -> Node {
 }
 
 // The claims are written in terms of these definitions.
+
+// Whether typical runs went each way that the graph shows, and each edge says how many.
+pub spec fn Graph.shows_only_steps_of(self, runs: [Trace]) -> Bool {
+  (every node in @nodes {
+    stops = node.stops()
+    stops.size > 0
+      and (stops[0] is :start
+        or any source: Stop { chosen_taking((source, stops[0]), runs, @typical_runs) > 0 })
+      and every at in 1..stops.size {
+        chosen_taking((stops[at - 1], stops[at]), runs, @typical_runs) > 0
+      }
+  })
+    and every edge in @edges {
+      edge.step(@nodes) is some(step)
+        and edge.runs == chosen_taking(step, runs, @typical_runs)
+        and edge.runs > 0
+    }
+}
+
+spec fn Node.stops(self) -> [Stop] {
+  match self {
+    :start => [:start]
+    :events(names) => names.map(name => Stop.event(name))
+    :end => [:end]
+  }
+}
+
+// An edge goes from the last stop of one node to the first of another.
+spec fn Edge.step(self, nodes: [Node]) -> Step? {
+  (try (try nodes.get(@source)).stops().last(), try (try nodes.get(@target)).stops().first())
+}
 
 // The latest event before this position that isn't ignored, or else the start.
 spec fn stop_before(run: Trace, at: Int) -> Stop {
