@@ -122,7 +122,7 @@ pub fn Model.check(self, run: Trace) -> Report {
 // out those that took the rarest steps.
 pub fn Model.graph(self, min_share: Share = 0.8) -> Graph {
   claim graphs.are_typical(result.typical_runs, @good_runs, min_share)
-  claim result.shows_only_steps_of(@good_runs)
+  claim result.shows_only_steps_of(@good_runs) and result.shows_all_steps_of(@good_runs)
 
   graphs.of_typical(@good_runs, min_share)
 }

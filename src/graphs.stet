@@ -84,15 +84,20 @@ type Step = (Stop, Stop)
 pub fn of_typical(runs: [Trace], min_share: Share) -> Graph {
   claim are_typical(result.typical_runs, runs, min_share)
   claim result.shows_only_steps_of(runs)
+  claim result.shows_all_steps_of(runs)
 
   typical_runs = choose_typical(runs, min_share)
-  draw(count_steps(runs, typical_runs), typical_runs)
+  steps = count_steps(runs, typical_runs)
+  graph = draw(steps, typical_runs)
+  proof none_is_left_out(graph, steps, runs)
+  graph
 }
 
 fn draw(steps: Map<Step, Int>, take typical_runs: List<Int>) -> Graph {
   claim result.typical_runs == old typical_runs
   claim every node in result.nodes { node.is_drawn_from(steps) }
   claim every edge in result.edges { edge.is_drawn_from(steps, result.nodes) }
+  claim result.goes_on_by(steps)
 
   links = straight_links(steps)
 
@@ -100,17 +105,20 @@ fn draw(steps: Map<Step, Int>, take typical_runs: List<Int>) -> Graph {
   linked = Set.of(links.values())
   var heads = Set.of([Stop.start])
   for (_, stop), _ in steps {
-    invariant every head in heads { is_reached(head, steps) }
+    invariant heads.has(:start)
+    invariant every head in heads { is_reached(head, steps) and not is_target(head, links) }
 
     if not linked.has(stop) { heads.add(stop) }
   }
 
   var nodes = List<Node>(), node_of = Map<Stop, Int>()
   for head in heads {
-    invariant every node in nodes { node.is_drawn_from(steps) }
+    invariant every node in nodes { node.is_drawn_from(steps) and is_whole(node.stops(), links) }
+    invariant _rest.has(:start) or nodes.has(:start)
     invariant every stop, index in node_of { is_placed(stop, index, nodes, links) }
 
     chain = chain_from(head, links)
+    proof chains_end(chain, links, steps)
     node = node_for(chain)
     prove node.is_drawn_from(steps)
     prove every stop in chain { is_placed(stop, nodes.size, nodes + [node], links) }
@@ -123,13 +131,36 @@ fn draw(steps: Map<Step, Int>, take typical_runs: List<Int>) -> Graph {
     nodes.push(node)
   }
 
+  edges = edges_between(node_of, steps, links)
+  proof edges_meet_nodes(node_of, nodes, steps, links)
+  prove every edge in edges { edge.is_drawn_from(steps, nodes) }
+  graph = Graph { nodes, edges, typical_runs }
+  proof steps_go_on(graph, steps, links)
+  graph
+}
+
+// Returns an edge for each step that isn't a link inside a node.
+fn edges_between(
+  node_of: Map<Stop, Int>,
+  steps: Map<Step, Int>,
+  links: Map<Stop, Stop>,
+) -> List<Edge> {
+  claim every edge in result {
+    any step, count in steps {
+      not links.has(step.0) and edge.joins(step, node_of) and edge.runs == count
+    }
+  }
+
+  claim every step, _ in steps {
+    links.has(step.0) or any edge in result { edge.joins(step, node_of) }
+  }
+
   edges = steps.filter_map((step, count) => {
     if links.has(step.0) { return none }
     Edge { source: node_of[step.0], target: node_of[step.1], runs: count }
   })
 
-  prove every edge in edges { edge.is_drawn_from(steps, nodes) }
-  Graph { nodes, edges: edges.sorted_by(edge => (edge.source, -edge.runs)), typical_runs }
+  edges.sorted_by(edge => (edge.source, -edge.runs))
 }
 
 // A run is as typical as its rarest step. Runs that tie are all in or all out.
@@ -266,12 +297,13 @@ fn straight_links(steps: Map<Step, Int>) -> Map<Stop, Stop> {
 
 fn chain_from(head: Stop, links: Map<Stop, Stop>) -> List<Stop> {
   claim result.size > 0 and result[0] == head and is_chain(result, links)
+  claim result.size > links.size or not links.has(result[result.size - 1])
 
   var chain: List<Stop> = [head]
 
   // A chain can use each link only once.
-  for _ in 0..links.size {
-    invariant chain.size > 0 and chain[0] == head and is_chain(chain, links)
+  for used in 0..links.size {
+    invariant chain.size == used + 1 and chain[0] == head and is_chain(chain, links)
 
     chain.push(links.get(chain[chain.size - 1]) else break)
   }
@@ -308,6 +340,20 @@ pub spec fn Graph.shows_only_steps_of(self, runs: [Trace]) -> Bool {
         and edge.runs == chosen_taking(step, runs, @typical_runs)
         and edge.runs > 0
     }
+}
+
+// Whether each step of each typical run is in the graph.
+pub spec fn Graph.shows_all_steps_of(self, runs: [Trace]) -> Bool {
+  every step: Step {
+    if chosen_taking(step, runs, @typical_runs) > 0 { @shows(step) }
+  }
+}
+
+spec fn Graph.shows(self, step: Step) -> Bool {
+  (any edge in @edges { edge.step(@nodes) == step }) or any node in @nodes {
+    stops = node.stops()
+    any at in 1..stops.size { (stops[at - 1], stops[at]) == step }
+  }
 }
 
 spec fn Node.stops(self) -> [Stop] {
