@@ -50,6 +50,9 @@ pub type Model {
   claim every habit in @habits {
     habit.evidence.is_for(habit.rule, @good_runs) and habit.evidence.support >= 1
   }
+  claim every name: Text {
+    @names.has(name) == @good_runs.any(run => run.events.has(name))
+  }
 
 // Learns the habits of these runs.
 pub fn learn(take good_runs: List<Trace>, options: Options = Options {}) -> Model {
@@ -83,7 +86,13 @@ pub fn learn(take good_runs: List<Trace>, options: Options = Options {}) -> Mode
   habits.sort_with((a, b) => a.evidence.outweighs(b.evidence))
 
   var names = Set<Text>()
-  for run in good_runs { names.extend(run.names()) }
+  for done, run in good_runs {
+    invariant every name: Text {
+      names.has(name) == good_runs[..done].any(good => good.events.has(name))
+    }
+
+    names.extend(run.names())
+  }
 
   Model { good_runs, habits, names }
 }
@@ -109,6 +118,12 @@ pub fn Model.check(self, run: Trace) -> Report {
 
   claim every violation in result.violations {
     violation.contrast.shows(violation.habit.rule, @good_runs)
+  }
+
+  claim result.label == run.label
+  claim every name: Text {
+    result.unseen.has(name)
+      == (run.events.has(name) and not @good_runs.any(good => good.events.has(name)))
   }
 
   Report {

@@ -35,6 +35,16 @@ test "an event that no good run had is listed, and breaks no rule" {
   expect report.passes() and report.unseen == ["z", "y"]
 }
 
+test "the unseen events are listed once each, in order" (samples: Samples, bad: Sample) {
+  report = learn(samples.map(sample => sample.run()), Options { min_support: 2 }).check(bad.run())
+  var unseen = List<Text>()
+  for letter in bad.letters.filter_map(letter => letter) {
+    if not samples.any(good => good.letters.has(letter)) { unseen.push_unique(letter.name) }
+  }
+
+  expect report.unseen == unseen
+}
+
 test "a model of no runs rejects nothing" {
   report = learn([]).check(run_of("ab"))
   expect report.passes() and report.unseen == ["a", "b"]

@@ -59,9 +59,10 @@ pub data Violation {
 }
 
 pub spec fn are_all_broken_habits(found: [Violation], habits: [Habit], run: Trace) -> Bool {
-  (every violation in found {
-    habits.has(violation.habit) and not violation.habit.rule.holds_in(run)
-  })
+  found.size == habits.count(habit => not habit.rule.holds_in(run))
+    and (every violation in found {
+      habits.has(violation.habit) and not violation.habit.rule.holds_in(run)
+    })
     and every habit in habits {
       habit.rule.holds_in(run) or any violation in found { violation.habit == habit }
     }
@@ -70,7 +71,9 @@ pub spec fn are_all_broken_habits(found: [Violation], habits: [Habit], run: Trac
 pub spec fn are_in_order(found: [Violation]) -> Bool {
   every later in 0..found.size {
     every earlier in 0..later {
-      not found[later].habit.evidence.outweighs(found[earlier].habit.evidence)
+      (a, b) = (found[earlier], found[later])
+      not b.habit.evidence.outweighs(a.habit.evidence)
+        and (a.habit.evidence.outweighs(b.habit.evidence) or a.breach.at <= b.breach.at)
     }
   }
 }
@@ -109,6 +112,7 @@ pub fn violations(habits: [Habit], good_runs: [Trace], run: Trace) -> List<Viola
 fn broken_habits(habits: [Habit], run: Trace) -> List<(Habit, Breach)> {
   proved require every habit in habits { habit.evidence.exceptions >= 0 }
 
+  claim result.size == habits.count(habit => not habit.rule.holds_in(run))
   claim every entry in result { habits.has(entry.0) and not entry.0.rule.holds_in(run) }
   claim every entry in result { entry.1.is_true_of(entry.0.rule, run) }
   claim every habit in habits {
@@ -117,12 +121,15 @@ fn broken_habits(habits: [Habit], run: Trace) -> List<(Habit, Breach)> {
 
   claim every later in 0..result.size {
     every earlier in 0..later {
-      not result[later].0.evidence.outweighs(result[earlier].0.evidence)
+      (a, b) = (result[earlier], result[later])
+      not b.0.evidence.outweighs(a.0.evidence)
+        and (a.0.evidence.outweighs(b.0.evidence) or a.1.at <= b.1.at)
     }
   }
 
   var found = List<(Habit, Breach)>()
   for done, habit in habits {
+    invariant found.size == habits[..done].count(earlier => not earlier.rule.holds_in(run))
     invariant every entry in found { habits.has(entry.0) and not entry.0.rule.holds_in(run) }
     invariant every entry in found { entry.1.is_true_of(entry.0.rule, run) }
     invariant every earlier in habits[..done] {

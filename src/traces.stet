@@ -18,6 +18,7 @@ pub type Trace {
   internal readonly positions: Map<Text, List<Int>>,
 }
   claim every name: Text { are_positions(lookup(@positions, name), @events, name) }
+  claim every _, found in @positions { found.size > 0 }
 
 // Makes a trace from your own events, such as log lines or records. `name_of` gives the name that
 // rules will know an event by, or none to ignore it. Leave ids and times out of a name, since
@@ -61,6 +62,8 @@ fn indexed(take label: Text, take events: List<Text?>, ending: Ending) -> Trace 
       are_positions_before(lookup(positions, name), events, name, at)
     }
 
+    invariant every _, found in positions { found.size > 0 }
+
     if event is some(name) { positions.get_or_insert(name, []).push(at) }
   }
 
@@ -68,7 +71,13 @@ fn indexed(take label: Text, take events: List<Text?>, ending: Ending) -> Trace 
 }
 
 // Returns each event's name once, in the order that they first came.
-pub fn Trace.names(self) -> List<Text> { @positions.keys() }
+pub fn Trace.names(self) -> List<Text> {
+  claim every name: Text { result.has(name) == @events.has(name) } by {
+    positions_are_ranked(@positions_of(name), @events, name)
+  }
+
+  @positions.keys()
+}
 
 // Returns the positions in `events` that have this name, in ascending order.
 pub fn Trace.positions_of(self, name: Str) -> [Int] {
