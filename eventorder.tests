@@ -23,6 +23,13 @@ test "a rule that nearly always held outweighs a strict one that was seldom test
   expect broken_rules(report).has(rule("x", :alternates, "y"))
 }
 
+test "by default, one run is enough to support a rule, and one is enough to rule it out" {
+  good = runs_of("ab ".repeat(1000) + "b xy")
+  habits = each(learn(good).habits, all_habits(good))
+  expect habits.all(habit => habit.is_strict())
+  expect habits.any(habit => habit.rule == rule("x", :alternates, "y"))
+}
+
 test "the same events are only at fault if the trace is complete" {
   model = learn(runs_of("abc abc"))
   expect model.check(run_of("ab~")).passes()

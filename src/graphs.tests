@@ -136,6 +136,24 @@ test "a graph reads as text" {
     """
 }
 
+test "DOT has each edge, with its count of runs" {
+  expect of_typical(runs_of("sab sabab sc"), 1.0).dot().lines() == [
+    `digraph {`,
+    `  n0 [shape=plaintext, label="(start)"];`,
+    `  n1 [shape=box, label="s"];`,
+    `  n2 [shape=box, label="a\nb"];`,
+    `  n3 [shape=plaintext, label="(end)"];`,
+    `  n4 [shape=box, label="c"];`,
+    `  n0 -> n1 [label="3"];`,
+    `  n1 -> n2 [label="2"];`,
+    `  n1 -> n4 [label="1"];`,
+    `  n2 -> n3 [label="2"];`,
+    `  n2 -> n2 [label="1"];`,
+    `  n4 -> n3 [label="1"];`,
+    `}`,
+  ]
+}
+
 test "no name can escape from its label in DOT" {
   run = Trace.of_names("job", [`say "hi" \N`, "a&lt;\nb"])
   expect of_typical([run], 1.0).dot().lines() == [

@@ -40,6 +40,10 @@ test "an exclusion isn't learned unless each of its events has the support" {
   expect evidence_for(rule("b", :excludes, "a"), "a a a b ab", usual) is none
 }
 
+test "a name that too few runs have is skipped, however often they have it" {
+  expect common_names(runs_of("baxxx aby"), 2).keys() == ["a", "b"]
+}
+
 test "runs with no events teach nothing" {
   expect mine([], Options {}).is_empty()
   expect mine(runs_of(".. ~"), Options {}).is_empty()
@@ -52,6 +56,8 @@ test "a habit says how many runs kept it and broke it" {
   }
 
   expect "{usual}" == `"a" and "b" are never in the same run (kept by 9 good runs, broken by 1)`
+  expect "{Habit { ..usual, evidence: Evidence { support: 1, exceptions: 4 } }}"
+    == `"a" and "b" are never in the same run (kept by 1 good run, broken by 4)`
 }
 
 fn plain_mine(runs: [Trace], min_support: Int, min_percent: Int) -> List<Habit> {

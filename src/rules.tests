@@ -30,6 +30,11 @@ test verdict_of {
   :never_followed_by, "baabb" => broken(3, :comes_after(1))
 }
 
+test "a breach is about the blamed event, and any earlier one that its fault names" {
+  expect Breach { at: 5, fault: each(Fault.none_before, :none_after) }.positions() == [5]
+  expect Breach { at: 5, fault: each(Fault.repeats(2), :comes_after(2)) }.positions() == [2, 5]
+}
+
 test "an event that's never followed by itself happens at most once" {
   once = rule("a", :never_followed_by, "a")
   expect once.verdict(run_of("bab")) == :kept
