@@ -11,14 +11,19 @@
 3. Dropping redundant rules never lets through a trace that the full set would reject, even if the trace is cut short.
 4. A trace that I mark as cut short is never blamed for an event that could still come.
 5. A report lists exactly the model's rules that my trace broke, with the best evidence first.
-6. The good run that's shown for contrast really triggers the broken rule, and keeps it.
-7. The graph shows only steps that good runs took.
+6. The good run that's shown for contrast really triggers the broken rule, and keeps it. Its marked events show that.
+7. The graph shows only steps that good runs took. It has all the steps of at least the share of runs that I asked for.
+8. Each event has the name that my function gave it, at its position in my own list.
+9. The event that's blamed is one of the rule's, and really breaks it.
+10. No rule is learned with less support or confidence than I asked for.
 
 ## Other rules
 - An event that no good run had is listed in the report, but doesn't by itself make a trace fail.
 - No rule says that an event has to happen, so an empty trace passes.
 - Of two events that exclude each other and are equally rare, the trigger is the one whose name sorts first.
 - A rule with exceptions may be dropped for others whose evidence is weaker. A strict rule is only dropped for strict ones.
+- The blamed event is the earliest at which the rule was beyond saving. If there's none, it's the earliest that nothing answered.
+- A rule of your own that an event excludes itself is broken by that event's first occurrence, whose fault then names its own position. No such rule is ever learned.
 - The run for contrast is the supporting run that needs the fewest events added or removed to have the same ones as the trace, in any order. A tie goes to the one that was supplied first.
 - The graph leaves out whole runs, starting with those whose rarest step was taken by the fewest runs. Runs that tie are all in or all out, and an edge counts only the runs that are in. `min_support` doesn't affect it.
 - A run that's cut short has no edge to the graph's end.

@@ -57,7 +57,7 @@ Rules, habits, reports and graphs print as text. A position in a field is an ind
 
 A rule's *support* counts the good runs that have its trigger and keep it, and its *exceptions* count those that break it. A *strict* rule has no exceptions. Broken rules are ranked by the odds (support + 1) to (exceptions + 1), and then by which broke first.
 
-By default every strict rule with any support is learned. `eventorder.Options { min_support: 5, min_confidence: 0.95 }` asks for five supporting runs, and also accepts a rule that 95% of the runs which tested it kept.
+By default every strict rule with any support is learned. `eventorder.Options { min_support: 5, min_confidence: 0.95 }` asks for five supporting runs, and also accepts a rule that 95% of the runs which tested it kept. An exclusion has to meet those from both sides, with each of its events as the trigger. So with `min_support: 5`, an event that only four runs had excludes nothing, however many runs had the other.
 
 ## Size
 Learning takes time for each pair of different names in each run, and memory for each pair of names. So keep ids out of names, or set `min_support` to 2, which skips a name that only one run has. A model keeps its good runs, to show them. These times are from bench/main.stet, on one core:
@@ -70,19 +70,40 @@ Learning takes time for each pair of different names in each run, and memory for
 | 500,000 | 10 million | 20 | 292 | 52 | 4 s | 150 ms |
 
 ## What's proved
-These hold for every call that returns. src/rules.stet defines what each rule means.
+These hold for every call that returns. The end of src/rules.stet defines what each rule means, and the end of src/graphs.stet what a step is.
+
+**Traces**
+- Each event has the name that your function returned for it, in its own position, and an ignored event has none. `Trace.of` only fails if your function does. This is proved for events that are text, and for any function whose answer depends on the event alone.
+
+**Learning**
 - Every strict rule holds in all the good runs. Support and exceptions are true counts, and a run without the trigger adds no support.
-- A trace is rejected if it breaks any rule that all the good runs keep and enough of them support.
+- Every learned rule reaches `min_support` and `min_confidence`. At a confidence of 1, every one is strict. An exclusion's trigger is the rarer of its events, or is as rare.
+- A trace is rejected if it breaks any rule that reaches those two. An exclusion has to reach them with each of its events as the trigger.
 - Dropping redundant rules never changes whether a trace passes, even one that's cut short. A trace that broke a strict rule still breaks a strict one.
+
+**Reports**
 - A trace that's cut short is only blamed for rules that it would break however it went on.
-- A report has all of the model's rules that the trace broke, and no others. None comes after one with less support and as many exceptions, or with more exceptions and as much support.
-- The run that's named for contrast triggers the rule and keeps it.
+- A report has all of the model's rules that the trace broke, and no others. None comes after one with less support and as many exceptions, or with more exceptions and as much support. Of two with the same counts, the earlier breach comes first.
+- The blamed event is one of the rule's two. Its fault is true of the trace, and is enough by itself to break the rule.
+- The run that's named for contrast triggers the rule and keeps it. Its `positions` are the rule's events, in an order that the rule allows. For an exclusion, that's the trigger, in a run that lacks the other event.
+- The unseen events are just those that the trace had and no good run did.
+
+**Graphs**
+- The typical runs make up the share that you asked for, or else 0.8. A run is one of them just if the runs that are more typical would be too few. A run is as typical as the number of runs that took its rarest step.
+- Every step in the graph, along an edge or inside a node, was taken by a typical run, and every step that they took is there. An edge's count of runs is true.
+
+A share or a confidence is compared with a quotient in floating point, so 9 runs in 10 reach 0.9.
 
 ## What's only tested
-- That `Trace.of` gives each event the name that your function returns.
-- Which rules with exceptions are learned, the exact odds, and the order of ties.
-- Which event is blamed, which good run is the closest, the unseen events, and all text.
-- The graph.
+- All text: that of rules, reports and graphs, the explanations and excerpts, and DOT. The proofs stop at the fields that it's made from.
+- `Trace.of` for other types of event, and for a naming function that keeps state. It's called once for each event, in order.
+- The options that `learn` and `all_habits` use if you give none, and which way round an exclusion goes if its events are equally rare.
+- How rules rank when both of their counts differ, and the order of a model's habits and of the unseen events.
+- Which event is blamed if several break a rule, which good run is the closest, and which of its events are marked if several would do.
+- The graph's shape: that straight stretches are merged, that no event or step is drawn twice, and the order of nodes and edges.
 - How many rules are dropped. That goes by a fixed list of implications (src/facts.stet), so a rule that only follows by a longer argument may stay.
 
-Verdicts, mining, reports and graphs are also compared with plain versions, on generated runs. Indexes and sums that aren't proved safe are checked at run time.
+Verdicts, blame, mining, reports and graphs are also compared with plain versions, on generated runs that have ignored events and either ending.
+
+## What's checked at run time
+No public call is proved never to panic. Indexes, lookups and sums that aren't proved safe are checked as they run, and so are the ranges of `min_support`, `min_confidence` and `min_share`.
