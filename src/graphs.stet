@@ -168,13 +168,11 @@ fn choose_typical(runs: [Trace], min_share: Share) -> List<Int> {
   claim are_typical(result, runs, min_share)
 
   counts = count_steps(runs, List.filled_by(runs.size, index => index))
-  prove every step: Step { (counts.get(step) else 0) == runs_taking(step, runs) }
   scores = runs.map(run => rarest_count(run, counts) else runs.size)
   prove every index, run in runs { scores[index] == typicality(run, runs) } by {
     typicality_is_least(run, runs)
   }
 
-  prove scores == runs.map(run => typicality(run, runs))
   top_share(scores, min_share)
 }
 

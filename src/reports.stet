@@ -129,9 +129,6 @@ fn broken_habits(habits: [Habit], run: Trace) -> List<(Habit, Breach)> {
 
   var found = List<(Habit, Breach)>()
   for done, habit in habits {
-    invariant found.size == habits[..done].count(earlier => not earlier.rule.holds_in(run))
-    invariant every entry in found { habits.has(entry.0) and not entry.0.rule.holds_in(run) }
-    invariant every entry in found { entry.1.is_true_of(entry.0.rule, run) }
     invariant every earlier in habits[..done] {
       earlier.rule.holds_in(run) or any entry in found { entry.0 == earlier }
     }

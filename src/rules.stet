@@ -70,8 +70,6 @@ pub fn Rule.verdict(self, run: Trace) -> Verdict {
     if result is :broken(breach) { positions_show_breach(self, run, breach) }
   }
 
-  proof traces.positions_ascend(run.positions_of(@first), run.events, @first)
-  proof traces.positions_ascend(run.positions_of(@second), run.events, @second)
   proof positions_decide(self, run, run.positions_of(@first), run.positions_of(@second))
   @kind.judge(run.positions_of(@first), run.positions_of(@second), run.ending)
 }

@@ -62,8 +62,6 @@ fn indexed(take label: Text, take events: List<Text?>, ending: Ending) -> Trace 
       are_positions_before(lookup(positions, name), events, name, at)
     }
 
-    invariant every _, found in positions { found.size > 0 }
-
     if event is some(name) { positions.get_or_insert(name, []).push(at) }
   }
 
@@ -72,9 +70,7 @@ fn indexed(take label: Text, take events: List<Text?>, ending: Ending) -> Trace 
 
 // Returns each event's name once, in the order that they first came.
 pub fn Trace.names(self) -> List<Text> {
-  claim every name: Text { result.has(name) == @events.has(name) } by {
-    positions_are_ranked(@positions_of(name), @events, name)
-  }
+  claim every name: Text { result.has(name) == @events.has(name) }
 
   @positions.keys()
 }

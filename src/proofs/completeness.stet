@@ -46,8 +46,6 @@ pub proof fn facts_of_one_run(rule: Rule, run: Trace) {
   }
 
   claim if rule.kind is :excludes { rule.holds_in(run) == mirrored(rule).holds_in(run) }
-
-  rules.positions_decide(rule, run, run.positions_of(rule.first), run.positions_of(rule.second))
 }
 
 proof fn support_needs_both_events(rule: Rule, runs: [Trace]) {

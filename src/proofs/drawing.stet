@@ -69,26 +69,6 @@ spec fn is_whole(chain: [Stop], links: Map<Stop, Stop>) -> Bool {
   chain.size > 0 and is_chain(chain, links) and not links.has(chain[chain.size - 1])
 }
 
-proof fn chains_never_return(
-  chain: [Stop],
-  links: Map<Stop, Stop>,
-  steps: Map<Step, Int>,
-  earlier: Int,
-  later: Int,
-) {
-  require are_straight(links, steps), is_chain(chain, links)
-  require 0 <= earlier < later < chain.size, not is_target(chain[0], links)
-
-  claim chain[earlier] != chain[later]
-
-  prove links.get(chain[later - 1]) == chain[later]
-
-  if earlier > 0 {
-    prove links.get(chain[earlier - 1]) == chain[earlier]
-    chains_never_return(chain, links, steps, earlier - 1, later - 1)
-  }
-}
-
 // A chain has no stop twice, so one that has used as many links as there are can't go on.
 proof fn chains_end(chain: [Stop], links: Map<Stop, Stop>, steps: Map<Step, Int>) {
   require are_straight(links, steps), is_chain(chain, links)
@@ -98,14 +78,10 @@ proof fn chains_end(chain: [Stop], links: Map<Stop, Stop>, steps: Map<Step, Int>
 
   prove every later in 0..chain.size {
     every earlier in 0..later { chain[earlier] != chain[later] }
-  } by {
-    chains_never_return(chain, links, steps, earlier, later)
   }
 
   if links.has(chain[chain.size - 1]) {
-    prove every at in 0..chain.size { links.has(chain[at]) } by {
-      if at + 1 < chain.size { prove links.get(chain[at]) == chain[at + 1] }
-    }
+    prove every at in 0..chain.size { links.has(chain[at]) }
 
     pigeonhole(chain, stop => stop, links.keys())
   }
@@ -130,17 +106,6 @@ proof fn steps_go_on(graph: Graph, steps: Map<Step, Int>, links: Map<Stop, Stop>
   }
 
   claim graph.goes_on_by(steps)
-
-  prove every step, _ in steps {
-    if graph.has_stop(step.0) { graph.shows(step) and graph.has_stop(step.1) }
-  } by {
-    if links.has(step.0)
-        and graph.nodes.first_where(node => node.stops().has(step.0)) is some(node) {
-      if node.stops().find(step.0) is some(at) {
-        prove at + 1 < node.stops().size and node.stops()[at + 1] == step.1
-      }
-    }
-  }
 }
 
 // A run begins at the start, so it never leaves a graph that goes on by all of its steps.
@@ -152,10 +117,7 @@ proof fn runs_stay_inside(graph: Graph, steps: Map<Step, Int>, run: Trace, at: I
 
   claim graph.has_stop(stop_before(run, at))
 
-  if 0 < at <= run.events.size {
-    runs_stay_inside(graph, steps, run, at - 1)
-    if step_at(run, at - 1) is some(step) { prove takes(run, step) }
-  }
+  if 0 < at <= run.events.size { runs_stay_inside(graph, steps, run, at - 1) }
 }
 
 proof fn none_is_left_out(graph: Graph, steps: Map<Step, Int>, runs: [Trace]) {
@@ -171,10 +133,6 @@ proof fn none_is_left_out(graph: Graph, steps: Map<Step, Int>, runs: [Trace]) {
       every at in 0..=runs[index].events.size { graph.has_stop(stop_before(runs[index], at)) }
     }
   } by {
-    prove every step: Step {
-      if takes(runs[index], step) { steps.has(step) }
-    }
-
     prove every at in 0..=runs[index].events.size {
       graph.has_stop(stop_before(runs[index], at))
     } by {

@@ -39,9 +39,6 @@ proof fn rank_bounds_counts(ranked: [Int], rank: Int, score: Int) {
   claim if score >= ranked[rank] { ranked.count(other => other > score) <= rank }
   claim if score < ranked[rank] { ranked.count(other => other > score) > rank }
   claim if score == ranked[rank] { ranked.count(other => other >= score) > rank }
-
-  prove ranked == ranked[..rank] + ranked[rank..]
-  prove ranked == ranked[..rank + 1] + ranked[rank + 1..]
 }
 
 // The scores that reach the one at this rank are enough, and any that beat one of them are too few.
@@ -50,7 +47,6 @@ proof fn cut_is_right(scores: [Int], ranked: [Int], rank: Int, min_share: Share)
   require not is_enough(rank, scores.size, min_share), is_enough(rank + 1, scores.size, min_share)
 
   claim is_enough(scores.count(other => other >= ranked[rank]), scores.size, min_share) by {
-    rank_bounds_counts(ranked, rank, ranked[rank])
     more_is_enough(rank + 1, scores.count(other => other >= ranked[rank]), scores.size, min_share)
   }
 
@@ -59,12 +55,5 @@ proof fn cut_is_right(scores: [Int], ranked: [Int], rank: Int, min_share: Share)
       == not is_enough(scores.count(other => other > score), scores.size, min_share)
   } by {
     rank_bounds_counts(ranked, rank, score)
-    spec better = scores.count(other => other > score)
-    prove better == ranked.count(other => other > score)
-    if better <= rank {
-      more_is_enough(better, rank, scores.size, min_share)
-    } else {
-      more_is_enough(rank + 1, better, scores.size, min_share)
-    }
   }
 }
