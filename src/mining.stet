@@ -31,7 +31,13 @@ pub spec fn Habit.is_learned_from(self, runs: [Trace], options: Options) -> Bool
 }
 
 pub spec fn Options.are_met_by(self, support: Int, exceptions: Int) -> Bool {
-  confidence = F64(support) / F64(support + exceptions)
+  // A count of runs always fits in an Int, but saying so here saves the prover a long search.
+  tested = support + exceptions
+  if min(support, tested) < Int.min_value() or max(support, tested) > Int.max_value() {
+    return false
+  }
+
+  confidence = F64(support) / F64(tested)
   support >= @min_support
     and (exceptions == 0 or (@min_confidence < 1.0 and confidence >= @min_confidence))
 }
