@@ -76,7 +76,7 @@ These hold for every call that returns. The end of src/rules.stet defines what e
 - Each event has the name that your function returned for it, in its own position, and an ignored event has none. `Trace.of` only fails if your function does. This is proved for events that are text, and for any function whose answer depends on the event alone.
 
 **Learning**
-- Every strict rule holds in all the good runs. Support and exceptions are true counts, and a run without the trigger adds no support.
+- A rule is called strict just if it holds in all the good runs. Support and exceptions are true counts, and a run without the trigger adds no support.
 - Every learned rule reaches `min_support` and `min_confidence`. At a confidence of 1, every one is strict. An exclusion's trigger is the rarer of its events, or is as rare.
 - A trace is rejected if it breaks any rule that reaches those two. An exclusion has to reach them with each of its events as the trigger.
 - Dropping redundant rules never changes whether a trace passes, even one that's cut short. A trace that broke a strict rule still breaks a strict one.

@@ -13,6 +13,13 @@ pub proof fn strict_rules_hold_in_every_good_run(model: Model) {
   }
 }
 
+// Without this, calling no rule strict would meet every claim about strict rules.
+pub proof fn rules_that_always_held_are_strict(model: Model) {
+  claim every habit in model.habits {
+    habit.is_strict() or any run in model.good_runs { not habit.rule.holds_in(run) }
+  }
+}
+
 pub proof fn only_triggered_runs_add_support(model: Model) {
   claim every habit in model.habits {
     habit.evidence.support <= model.good_runs.count(run => habit.rule.is_triggered_in(run))
