@@ -177,6 +177,17 @@ test "control characters are replaced wherever they print, and kept in the field
   expect graph.nodes[1] == :events(["a\n", "b\u{1b}"])
 }
 
+test "a name can't add a line to a habit or a rule, or control a terminal" {
+  model = learn([Trace.of_names("good", ["\u{1b}[2Jopen\nfake", "close\r"])])
+  expect model.habits.map(habit => "{habit}") == [
+    `"�[2Jopen�fake" and "close�" take turns (kept by 1 good run)`,
+    `"�[2Jopen�fake" happens at most once (kept by 1 good run)`,
+  ]
+
+  // These print alike, but are still two events.
+  expect "{rule("a\n", :never_followed_by, "a\r")}" == `"a�" is never followed by "a�"`
+}
+
 // Where an event would be if the ignored ones were taken out.
 fn without_gaps(run: Trace, at: Int) -> Int { run.events[..at].count(event => event is not none) }
 
