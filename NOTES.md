@@ -27,4 +27,4 @@
 - The run for contrast is the supporting run that needs the fewest events added or removed to have the same ones as the trace, in any order. A tie goes to the one that was supplied first.
 - The graph leaves out whole runs, starting with those whose rarest step was taken by the fewest runs. Runs that tie are all in or all out, and an edge counts only the runs that are in. `min_support` doesn't affect it.
 - A run that's cut short has no edge to the graph's end.
-- Reports and graphs print a control character in a name as U+FFFD. Their fields keep the name as it was.
+- Rules, habits, reports and graphs print a control character in a name as U+FFFD. Their fields keep the name as it was, even an `explanation` or an `excerpt`.

@@ -2,6 +2,7 @@
 
 part proofs/positions
 
+import printf
 import ./traces { Ending, Trace, are_positions, ascends, count_before }
 
 pub type Kind =
@@ -21,7 +22,7 @@ pub data Rule { kind: Kind, first: Text, second: Text }
 Rule is Shown {
   fn text(self) -> Text {
     (first, second) = ("\"{@first}\"", "\"{@second}\"")
-    match @kind {
+    words = match @kind {
       :precedes => "{first} precedes every {second}"
       :followed_by => "every {first} is followed by {second}"
       :alternates => "{first} and {second} take turns"
@@ -29,6 +30,8 @@ Rule is Shown {
       :never_followed_by if first == second => "{first} happens at most once"
       :never_followed_by => "{first} is never followed by {second}"
     }
+
+    printf.replace_control_chars(words)
   }
 }
 
