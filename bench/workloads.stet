@@ -3,15 +3,36 @@
 import eventorder { Trace }
 import random
 
-// Returns good runs with this many names. Half of them come first, in any order, and then the rest.
-pub fn two_phases(names: Int) -> List<Trace> {
+// How a run goes through the events of one phase.
+pub type Phase = in_line | any_order | nearly_in_line | optional | flaky | repeated | stops_early
+
+// Returns good runs that go through these phases, which share the names equally.
+pub fn good_runs(phases: [Phase], names: Int) -> List<Trace> {
   var rng = random.new(1)
   List.filled_by(20, index => {
-    var first = numbered("compile", names / 2), second = numbered("test", names / 2)
-    rng.shuffle(edit first)
-    rng.shuffle(edit second)
-    Trace.of("run {index}", first + second, name => name)
+    var events = List<Text>()
+    for at, phase in phases {
+      events.append(phase.steps(names / phases.size, edit rng).map(step => "{at}.{step}"))
+    }
+
+    Trace.of("run {index}", events, name => name)
   })
 }
 
-fn numbered(word: Str, count: Int) -> List<Text> { List.filled_by(count, at => "{word} {at}") }
+fn Phase.steps(self, count: Int, edit rng: random.Rng) -> List<Int> {
+  var steps = List.filled_by(count, step => step)
+  match self {
+    :in_line => {}
+    :any_order => rng.shuffle(edit steps)
+    :nearly_in_line => {
+      times = steps.map(step => step + rng.below(count / 4))
+      steps.sort_by(step => times[step])
+    }
+    :optional => steps.retain(_ => rng.below(2) == 0)
+    :flaky => steps.retain(_ => rng.below(100) != 0)
+    :repeated => steps = List.filled(1 + rng.below(3), steps).flat_map(round => round)
+    :stops_early => steps.truncate(count - rng.below(count))
+  }
+
+  steps
+}

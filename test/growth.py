@@ -7,15 +7,20 @@ import re
 import subprocess
 import sys
 
+PHASES = [
+    "in_line", "any_order", "nearly_in_line", "optional", "flaky", "repeated", "stops_early",
+]
 
-def work(code):
-    """Returns the units of work that a line of Stet takes, in bench/workloads.stet."""
-    command = ["stet", "eval", "bench/workloads.stet", "--cost", code]
+
+def work(code, sizes):
+    """Returns the units of work that some Stet takes, with each of these as its `size`."""
+    line = f"size = each{sizes}; {code}"
+    command = ["stet", "eval", "bench/workloads.stet", "--cost", line]
     printed = subprocess.run(command, capture_output=True, text=True, check=True).stdout
-    cost = re.search(r"=> \d+\n\s*cost: (\d+) units", printed)
-    if not cost:
+    costs = re.findall(r"cost for \d+: (\d+) units", printed)
+    if len(costs) != len(sizes) or printed.count("=> true") != 1 or printed.count("=> ") != 1:
         sys.exit(f"this didn't finish:\n{printed}")
-    return int(cost[1])
+    return [int(cost) for cost in costs]
 
 
 def is_within(limit, what, small, large):
@@ -24,10 +29,14 @@ def is_within(limit, what, small, large):
     return growth <= limit
 
 
-def learning_goes_by_pairs():
+def learning_goes_by_pairs(phases):
     # Twice the names make four times the pairs, and sorting them adds a little.
-    small, large = (work(f"eventorder.learn(two_phases({n})).habits.size") for n in (200, 400))
-    return is_within(4.5, "learning twice the names", small, large)
+    runs = f"good_runs([{', '.join(':' + phase for phase in phases)}], size)"
+    small, large = work(f"eventorder.learn({runs}).habits.size > 0", (200, 400))
+    return is_within(4.5, f"learning twice the names in {' > '.join(phases)}", small, large)
 
 
-sys.exit(0 if learning_goes_by_pairs() else 1)
+# Each kind of phase comes twice in a row, and on both sides of one whose events are in any order.
+workflows = [[phase, phase] for phase in PHASES] + [[phase, "any_order", phase] for phase in PHASES]
+results = [learning_goes_by_pairs(phases) for phases in workflows]
+sys.exit(0 if all(results) else 1)
