@@ -6,6 +6,7 @@
 
 part proofs/implications
 
+import ./knowledge { Knowledge, Premise }
 import ./rules { Kind, Rule }
 import ./traces { Trace, count_before }
 
@@ -22,7 +23,7 @@ pub fn Fact.of(rule: Rule) -> Fact {
 }
 
 // Whether the known facts imply this one, by an argument that needs no other event.
-pub fn is_implied(fact: Fact, known: Set<Fact>) -> Bool {
+pub fn is_implied(fact: Fact, known: Knowledge) -> Bool {
   claim every run: Trace {
     if result and all_hold(known, run) { fact.holds_in(run) }
   } by {
@@ -32,65 +33,79 @@ pub fn is_implied(fact: Fact, known: Set<Fact>) -> Bool {
   (a, b) = (fact.first, fact.second)
   known.has(fact) or match fact.relation {
     :leads | :rule(:precedes) | :rule(:followed_by) => has(known, a, :alternates, b)
-    :rule(:alternates) => a != b and leads(known, a, b) and is_once(known, a)
-    :rule(:excludes) | :rule(:never_followed_by) => are_apart(known, a, b)
+    :rule(:alternates) => a != b and leads(known, a, b) and has(known, a, :never_followed_by, a)
+    :rule(:excludes) | :rule(:never_followed_by) => {
+      has(known, a, :excludes, b) or has(known, b, :excludes, a)
+    }
   }
 }
 
+// In a premise, this stands for the third event, which may be any.
+const via: Str? = none
+
 // Whether the known facts imply this one, by an argument about one more event.
-pub fn is_implied_via(fact: Fact, via: Str, known: Set<Fact>) -> Bool {
+pub fn is_implied_via_another(fact: Fact, known: Knowledge) -> Bool {
   claim every run: Trace {
     if result and all_hold(known, run) { fact.holds_in(run) }
   } by {
-    pair_laws(run, via, fact.second)
-    pair_laws(run, via, fact.first)
     pair_laws(run, fact.first, fact.second)
-    order_laws(run, fact.first, via, fact.second)
-    turn_laws(run, fact.first, via, fact.second)
-    exclusion_laws(run, fact.first, via, fact.second)
-    exclusion_laws(run, fact.second, via, fact.first)
+    order_laws(run, fact.first, fact.second)
+    turn_laws(run, fact.first, fact.second)
+    exclusion_laws(run, fact.first, fact.second)
+    exclusion_laws(run, fact.second, fact.first)
   }
 
   (a, b) = (fact.first, fact.second)
   match fact.relation {
-    :leads => leads(known, a, via) and leads(known, via, b)
-    :rule(:precedes) => has(known, a, :precedes, via) and has(known, via, :precedes, b)
+    :leads => known.has_both(lead(a, via), lead(via, b))
+    :rule(:precedes) => known.has_both(premise(a, :precedes, via), premise(via, :precedes, b))
     :rule(:followed_by) => {
-      is_chained = has(known, a, :followed_by, via)
+      if is_via_followed(known, premise(a, :followed_by, via), b) { return true }
 
       // An a means that there was a via, and so a b, and no b can have come before that a.
-      is_forced = a != b and has(known, via, :precedes, a) and has(known, b, :never_followed_by, a)
-      (is_chained or is_forced) and is_followed(known, via, b)
+      a != b
+        and has(known, b, :never_followed_by, a)
+        and is_via_followed(known, premise(via, :precedes, a), b)
     }
 
     // The two lie inside a longer alternation, which keeps a from getting two ahead.
     :rule(:alternates) => a != b
       and leads(known, a, b)
-      and ((leads(known, b, via) and has(known, a, :alternates, via))
-        or (leads(known, via, a) and has(known, via, :alternates, b)))
-    :rule(:excludes) => (has(known, via, :precedes, a) and are_apart(known, via, b))
-      or (has(known, via, :precedes, b) and are_apart(known, via, a))
-    :rule(:never_followed_by) => (a == b and leads(known, via, a) and is_once(known, via))
-      or (has(known, via, :precedes, a) and has(known, via, :never_followed_by, b))
+      and (known.has_both(lead(b, via), premise(a, :alternates, via))
+        or known.has_both(lead(via, a), premise(via, :alternates, b)))
+    :rule(:excludes) => is_via_apart(known, premise(via, :precedes, a), b)
+      or is_via_apart(known, premise(via, :precedes, b), a)
+    :rule(:never_followed_by) => {
+      is_once = a == b and known.has_both(lead(via, a), premise(via, :never_followed_by, via))
+      is_once or known.has_both(premise(via, :precedes, a), premise(via, :never_followed_by, b))
+    }
   }
 }
 
-fn has(known: Set<Fact>, first: Str, kind: Kind, second: Str) -> Bool {
+fn has(known: Knowledge, first: Str, kind: Kind, second: Str) -> Bool {
   known.has(Fact { relation: :rule(kind), first, second })
 }
 
-fn leads(known: Set<Fact>, first: Str, second: Str) -> Bool {
+fn leads(known: Knowledge, first: Str, second: Str) -> Bool {
   known.has(Fact { relation: :leads, first, second })
 }
 
-fn is_once(known: Set<Fact>, name: Str) -> Bool { has(known, name, :never_followed_by, name) }
-
-fn is_followed(known: Set<Fact>, first: Str, second: Str) -> Bool {
-  has(known, first, :followed_by, second) or has(known, first, :alternates, second)
+fn premise(first: Str?, kind: Kind, second: Str?) -> Premise {
+  Premise { relation: :rule(kind), first, second }
 }
 
-fn are_apart(known: Set<Fact>, a: Str, b: Str) -> Bool {
-  has(known, a, :excludes, b) or has(known, b, :excludes, a)
+fn lead(first: Str?, second: Str?) -> Premise { Premise { relation: :leads, first, second } }
+
+// Whether an event that meets the premise is always followed by the one that's named.
+fn is_via_followed(known: Knowledge, given: Premise, name: Str) -> Bool {
+  known.has_both(given, premise(via, :followed_by, name))
+    or known.has_both(given, premise(via, :alternates, name))
+}
+
+// Whether an event that meets the premise is never in a run with the one that's named.
+fn is_via_apart(known: Knowledge, given: Premise, name: Str) -> Bool {
+  known.has_both(given, premise(via, :excludes, name))
+    or known.has_both(given, premise(name, :excludes, via))
 }
 
 pub spec fn Fact.holds_in(self, run: Trace) -> Bool {
@@ -100,6 +115,8 @@ pub spec fn Fact.holds_in(self, run: Trace) -> Bool {
   }
 }
 
-pub spec fn all_hold(known: Set<Fact>, run: Trace) -> Bool {
-  every fact in known { fact.holds_in(run) }
+pub spec fn all_hold(known: Knowledge, run: Trace) -> Bool {
+  every fact: Fact {
+    if known.has(fact) { fact.holds_in(run) }
+  }
 }

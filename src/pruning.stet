@@ -4,6 +4,7 @@
 // two rules that imply each other can't both go. The order only decides how many are dropped.
 
 import ./facts { Fact }
+import ./knowledge { Knowledge }
 import ./mining { Habit }
 import ./rules { Rule }
 import ./traces { Trace }
@@ -42,10 +43,7 @@ type Basis {
   kept: List<Habit> = [],
 
   // Facts that follow from the kept rules.
-  known: Set<Fact> = Set(),
-
-  // The events that a kept rule puts before or after each one. Only these are tried in an argument.
-  neighbors: Map<Str, Set<Str>> = Map(),
+  known: Knowledge = Knowledge(),
 }
 
 spec fn Basis.is_sound(self) -> Bool {
@@ -110,33 +108,21 @@ fn Basis.implies(self, fact: Fact) -> Bool {
     if result and facts.all_hold(@known, run) { fact.holds_in(run) }
   }
 
-  facts.is_implied(fact, @known)
-    or @implies_near(fact, fact.first)
-    or @implies_near(fact, fact.second)
-}
-
-fn Basis.implies_near(self, fact: Fact, name: Str) -> Bool {
-  claim every run: Trace {
-    if result and facts.all_hold(@known, run) { fact.holds_in(run) }
-  }
-
-  @neighbors.get(name) is some(near) and near.any(via => facts.is_implied_via(fact, via, @known))
+  facts.is_implied(fact, @known) or facts.is_implied_via_another(fact, @known)
 }
 
 fn Basis.keep(edit self, habit: Habit) {
   from habit
 
   claim @kept == old @kept + [habit] and @known.has(Fact.of(habit.rule))
-  claim every fact in old @known { @known.has(fact) }
+  claim every fact: Fact {
+    if (old @known).has(fact) { @known.has(fact) }
+  }
+
   claim if (old self).is_sound() { @is_sound() }
 
-  rule = habit.rule
   @kept.push(habit)
-  @known.add(Fact.of(rule))
-  if rule.kind is :precedes | :followed_by | :alternates {
-    @neighbors.get_or_insert(rule.first, Set()).add(rule.second)
-    @neighbors.get_or_insert(rule.second, Set()).add(rule.first)
-  }
+  @known.add(Fact.of(habit.rule))
 }
 
 // How many events have to come before each one, and how many after it.

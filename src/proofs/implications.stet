@@ -58,53 +58,95 @@ pub proof fn pair_laws(run: Trace, a: Str, b: Str) {
   by_positions(run, a, :alternates, b)
 }
 
-proof fn order_laws(run: Trace, a: Str, via: Str, b: Str) {
-  claim if holds(run, a, :precedes, via) and holds(run, via, :precedes, b) {
-    holds(run, a, :precedes, b)
+proof fn order_laws(run: Trace, a: Str, b: Str) {
+  claim every middle: Str {
+    if holds(run, a, :precedes, middle) and holds(run, middle, :precedes, b) {
+      holds(run, a, :precedes, b)
+    }
+  } by {
+    by_positions(run, a, :precedes, middle)
   }
 
-  claim if holds(run, a, :followed_by, via) and holds(run, via, :followed_by, b) {
-    holds(run, a, :followed_by, b)
+  claim every middle: Str {
+    if holds(run, middle, :alternates, b) { holds(run, middle, :followed_by, b) }
+  } by {
+    pair_laws(run, middle, b)
   }
 
-  claim if a != b
-      and holds(run, via, :precedes, a)
-      and holds(run, via, :followed_by, b)
-      and holds(run, b, :never_followed_by, a) {
-    holds(run, a, :followed_by, b)
+  claim every middle: Str {
+    if holds(run, a, :followed_by, middle) and holds(run, middle, :followed_by, b) {
+      holds(run, a, :followed_by, b)
+    }
+  } by {
+    by_positions(run, a, :precedes, middle)
   }
 
-  by_positions(run, a, :precedes, via)
+  claim every middle: Str {
+    if a != b
+        and holds(run, middle, :precedes, a)
+        and holds(run, middle, :followed_by, b)
+        and holds(run, b, :never_followed_by, a) {
+      holds(run, a, :followed_by, b)
+    }
+  } by {
+    by_positions(run, a, :precedes, middle)
+  }
 }
 
-proof fn turn_laws(run: Trace, a: Str, via: Str, b: Str) {
-  claim if stays_ahead(run, a, via) and stays_ahead(run, via, b) { stays_ahead(run, a, b) }
-  claim if a != b
-      and stays_ahead(run, a, b)
-      and stays_ahead(run, b, via)
-      and holds(run, a, :alternates, via) {
-    holds(run, a, :alternates, b)
+proof fn turn_laws(run: Trace, a: Str, b: Str) {
+  claim every middle: Str {
+    if stays_ahead(run, a, middle) and stays_ahead(run, middle, b) { stays_ahead(run, a, b) }
   }
 
-  claim if a != b
-      and stays_ahead(run, a, b)
-      and stays_ahead(run, via, a)
-      and holds(run, via, :alternates, b) {
-    holds(run, a, :alternates, b)
+  claim every middle: Str {
+    if a != b
+        and stays_ahead(run, a, b)
+        and stays_ahead(run, b, middle)
+        and holds(run, a, :alternates, middle) {
+      holds(run, a, :alternates, b)
+    }
+  } by {
+    alternation_is_a_gap(run, a, middle)
+  }
+
+  claim every middle: Str {
+    if a != b
+        and stays_ahead(run, a, b)
+        and stays_ahead(run, middle, a)
+        and holds(run, middle, :alternates, b) {
+      holds(run, a, :alternates, b)
+    }
+  } by {
+    alternation_is_a_gap(run, middle, b)
+  }
+
+  claim every middle: Str {
+    if stays_ahead(run, middle, a) and holds(run, middle, :never_followed_by, middle) {
+      holds(run, a, :never_followed_by, a)
+    }
+  } by {
+    pair_laws(run, middle, a)
   }
 
   alternation_is_a_gap(run, a, b)
-  alternation_is_a_gap(run, via, b)
 }
 
-proof fn exclusion_laws(run: Trace, a: Str, via: Str, b: Str) {
-  claim if holds(run, via, :precedes, a) and holds(run, via, :excludes, b) {
-    holds(run, a, :excludes, b)
+proof fn exclusion_laws(run: Trace, a: Str, b: Str) {
+  claim every middle: Str {
+    if holds(run, middle, :precedes, a)
+        and (holds(run, middle, :excludes, b) or holds(run, b, :excludes, middle)) {
+      holds(run, a, :excludes, b)
+    }
+  } by {
+    pair_laws(run, middle, b)
+    by_positions(run, middle, :precedes, a)
   }
 
-  claim if holds(run, via, :precedes, a) and holds(run, via, :never_followed_by, b) {
-    holds(run, a, :never_followed_by, b)
+  claim every middle: Str {
+    if holds(run, middle, :precedes, a) and holds(run, middle, :never_followed_by, b) {
+      holds(run, a, :never_followed_by, b)
+    }
+  } by {
+    by_positions(run, middle, :precedes, a)
   }
-
-  by_positions(run, via, :precedes, a)
 }
