@@ -36,3 +36,20 @@ fn Phase.steps(self, count: Int, edit rng: random.Rng) -> List<Int> {
 
   steps
 }
+
+// Checks a build that linked before it compiled its files, and so broke a rule for each of them.
+// Its log begins with some lines that are ignored.
+pub fn early_link(files: Int, ignored: Int) -> eventorder.Report {
+  var rng = random.new(1)
+  good = List.filled_by(files, index => {
+    Trace.of("run {index}", compiles(files, edit rng) + ["link"], name => name)
+  })
+
+  lines = List.filled(ignored, "debug") + ["link"] + compiles(files, edit rng)
+  eventorder.learn(good)
+    .check(Trace.of("bad", lines, line => if line == "debug" { none } else { line }))
+}
+
+fn compiles(files: Int, edit rng: random.Rng) -> List<Text> {
+  Phase.any_order.steps(files, edit rng).map(file => "compile {file}")
+}

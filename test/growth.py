@@ -36,7 +36,17 @@ def learning_goes_by_pairs(phases):
     return is_within(4.5, f"learning twice the names in {' > '.join(phases)}", small, large)
 
 
+def ignored_lines_are_read_once():
+    # What the lines add shouldn't depend on how many rules were broken.
+    plain, padded = (
+        work(f"early_link(size, {lines}).violations.size >= size", (30, 60)) for lines in (0, 20_000)
+    )
+    small, large = (more - less for more, less in zip(padded, plain))
+    return is_within(1.1, "passing ignored lines for twice the broken rules", small, large)
+
+
 # Each kind of phase comes twice in a row, and on both sides of one whose events are in any order.
 workflows = [[phase, phase] for phase in PHASES] + [[phase, "any_order", phase] for phase in PHASES]
 results = [learning_goes_by_pairs(phases) for phases in workflows]
+results.append(ignored_lines_are_read_once())
 sys.exit(0 if all(results) else 1)
