@@ -37,17 +37,33 @@ fn Phase.steps(self, count: Int, edit rng: random.Rng) -> List<Int> {
   steps
 }
 
+// What makes a log long: lines that are ignored, one known event repeated, or new names.
+pub type Filler = ignored | repeated | unseen
+
 // Checks a build that linked before it compiled its files, and so broke a rule for each of them.
-// Its log begins with some lines that are ignored.
-pub fn early_link(files: Int, ignored: Int) -> eventorder.Report {
+// There are as many good runs as files. Filler goes at both ends of the log, and beside the link.
+pub fn early_link(files: Int, filler: Filler, lines: Int) -> eventorder.Report {
   var rng = random.new(1)
   good = List.filled_by(files, index => {
-    Trace.of("run {index}", compiles(files, edit rng) + ["link"], name => name)
+    // All of the good runs are equally close, so the first is shown. It gets ignored lines.
+    gap = Filler.ignored.lines(if index == 0 { lines } else { 0 })
+    trace_of(gap + compiles(files, edit rng) + gap + ["link"] + gap)
   })
 
-  lines = List.filled(ignored, "debug") + ["link"] + compiles(files, edit rng)
-  eventorder.learn(good)
-    .check(Trace.of("bad", lines, line => if line == "debug" { none } else { line }))
+  gap = filler.lines(lines)
+  eventorder.learn(good).check(trace_of(gap + ["link"] + gap + compiles(files, edit rng) + gap))
+}
+
+fn Filler.lines(self, count: Int) -> List<Text> {
+  List.filled_by(count, at => match self {
+    :ignored => "debug"
+    :repeated => "compile 0"
+    :unseen => "retry {at}"
+  })
+}
+
+fn trace_of(lines: [Text]) -> Trace {
+  Trace.of("build", lines, line => if line == "debug" { none } else { line })
 }
 
 fn compiles(files: Int, edit rng: random.Rng) -> List<Text> {

@@ -10,6 +10,7 @@ import sys
 PHASES = [
     "in_line", "any_order", "nearly_in_line", "optional", "flaky", "repeated", "stops_early",
 ]
+FILLERS = ["ignored", "repeated", "unseen"]
 
 
 def work(code, sizes):
@@ -25,7 +26,7 @@ def work(code, sizes):
 
 def is_within(limit, what, small, large):
     growth = large / small
-    print(f"{'ok' if growth <= limit else 'FAILED'}: {what} took {growth:.1f} times the work")
+    print(f"{'ok' if growth <= limit else 'FAILED'}: {what} took {growth:.2f} times the work")
     return growth <= limit
 
 
@@ -36,17 +37,18 @@ def learning_goes_by_pairs(phases):
     return is_within(4.5, f"learning twice the names in {' > '.join(phases)}", small, large)
 
 
-def ignored_lines_are_read_once():
-    # What the lines add shouldn't depend on how many rules were broken.
-    plain, padded = (
-        work(f"early_link(size, {lines}).violations.size >= size", (30, 60)) for lines in (0, 20_000)
+def long_logs_are_read_once(filler):
+    # What the filler adds shouldn't depend on the number of broken rules, or of good runs.
+    short, long = (
+        work(f"early_link(size, :{filler}, {lines}).violations.size >= size - 1", (30, 60))
+        for lines in (0, 10_000)
     )
-    small, large = (more - less for more, less in zip(padded, plain))
-    return is_within(1.1, "passing ignored lines for twice the broken rules", small, large)
+    small, large = (more - less for more, less in zip(long, short))
+    return is_within(1.05, f"{filler} lines, with twice the broken rules and runs,", small, large)
 
 
 # Each kind of phase comes twice in a row, and on both sides of one whose events are in any order.
 workflows = [[phase, phase] for phase in PHASES] + [[phase, "any_order", phase] for phase in PHASES]
 results = [learning_goes_by_pairs(phases) for phases in workflows]
-results.append(ignored_lines_are_read_once())
+results += [long_logs_are_read_once(filler) for filler in FILLERS]
 sys.exit(0 if all(results) else 1)
