@@ -65,14 +65,12 @@ pub fn by_likeness(good_runs: [Trace], run: Trace) -> List<Int> {
 
 // How many events would have to be added or removed to give two runs the same ones, in any order.
 fn distance(good: Trace, run: Trace) -> Int {
-  var events = 0, shared = 0
-  for _, positions in run.positions { events += positions.size }
+  var shared = 0
   for name, positions in good.positions {
-    events += positions.size
     shared += min(positions.size, run.positions_of(name).size)
   }
 
-  events - 2 * shared
+  good.named.size + run.named.size - 2 * shared
 }
 
 // Returns the first of the candidates that supports the rule.

@@ -16,6 +16,9 @@ pub type Trace {
 
   // Where each name occurs in `events`, in ascending order.
   internal readonly positions: Map<Text, List<Int>>,
+
+  // Where the events that aren't ignored occur, in ascending order.
+  internal readonly named: List<Int>,
 }
   claim every name: Text { are_positions(lookup(@positions, name), @events, name) }
   claim every _, found in @positions { found.size > 0 }
@@ -65,7 +68,8 @@ fn indexed(take label: Text, take events: List<Text?>, ending: Ending) -> Trace 
     if event is some(name) { positions.get_or_insert(name, []).push(at) }
   }
 
-  Trace { label, events, ending, positions }
+  named = List.filled_by(events.size, at => at).filter(at => events[at] is not none)
+  Trace { label, events, ending, positions, named }
 }
 
 // Returns each event's name once, in the order that they first came.

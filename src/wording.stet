@@ -27,37 +27,22 @@ fn name_at(run: Trace, at: Int) -> Str {
 // Shows the events at these positions in brackets, with a few on each side. "..." stands for those
 // that are left out, apart from ignored ones.
 pub fn excerpt(run: Trace, marks: [Int]) -> Text {
+  require marks.is_sorted()
   require every mark in marks { 0 <= mark < run.events.size and run.events[mark] is not none }
 
-  var shown = copy marks
+  // An event's rank is its place among those that aren't ignored.
+  var parts = List<Text>(), next_rank = 0
   for mark in marks {
-    shown.append(named_events(run, mark, -1, context))
-    shown.append(named_events(run, mark, 1, context))
+    rank = run.named.partition_point(at => at < mark)
+    start = max(rank - context, next_rank)
+    if start > next_rank { parts.push("...") }
+    next_rank = min(rank + context + 1, run.named.size)
+    for at in run.named[start..next_rank] {
+      parts.push(if marks.has(at) { "[{name_at(run, at)}]" } else { name_at(run, at) })
+    }
   }
 
-  shown.sort()
-  shown.dedup()
-
-  var parts = List<Text>(), previous = -1
-  for at in shown {
-    if named_events(run, previous, 1, 1) != [at] { parts.push("...") }
-    parts.push(if marks.has(at) { "[{name_at(run, at)}]" } else { name_at(run, at) })
-    previous = at
-  }
-
-  if not named_events(run, previous, 1, 1).is_empty() { parts.push("...") }
+  if next_rank < run.named.size { parts.push("...") }
   if run.ending is :cut_short { parts.push("(cut short)") }
   parts.join(" > ")
-}
-
-// Returns the positions of the next few events that aren't ignored, going backward if step is -1.
-fn named_events(run: Trace, start: Int, step: Int, count: Int) -> List<Int> {
-  var found = List<Int>()
-  for distance in 1..=run.events.size {
-    at = start + step * distance
-    if found.size == count or at < 0 or at >= run.events.size { break }
-    if run.events[at] is not none { found.push(at) }
-  }
-
-  found
 }
