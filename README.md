@@ -55,7 +55,7 @@ Rules, habits, reports and graphs print as text. A position in a field is an ind
 | `excludes` | No run has both. | first, which is the rarer |
 | `never_followed_by` | No second comes after a first. For one event, it happens at most once. | both together |
 
-A rule's *support* counts the good runs that have its trigger and keep it, and its *exceptions* count those that break it. A *strict* rule has no exceptions. Broken rules are ranked by the odds (support + 1) to (exceptions + 1), and then by which broke first.
+A rule's *support* counts the good runs that have its trigger and keep it, and its *exceptions* count those that break it. A *strict* rule has no exceptions. Broken rules are ranked by the odds (support + 1) to (exceptions + 1), and then by which broke first. Only the rules that were kept are ranked, and one of them may have weaker evidence than a rule that was dropped for it.
 
 By default every strict rule with any support is learned. `eventorder.Options { min_support: 5, min_confidence: 0.95 }` asks for five supporting runs, and also accepts a rule that 95% of the runs which tested it kept. An exclusion has to meet those from both sides, with each of its events as the trigger. So with `min_support: 5`, an event that only four runs had excludes nothing, however many runs had the other.
 
@@ -73,7 +73,7 @@ Learning takes time for each pair of different names in each run, and memory for
 These hold for every call that returns. The end of src/rules.stet defines what each rule means, and the end of src/graphs.stet what a step is.
 
 **Traces**
-- Each event has the name that your function returned for it, in its own position, and an ignored event has none. `Trace.of` only fails if your function does. This is proved for events that are text, and for any function whose answer depends on the event alone.
+- Each event has the name that your function returned for it, in its own position, and an ignored event has none. `Trace.of` only fails if your function does. This is proved where the events are text and your function's answer depends on the event alone.
 
 **Learning**
 - A rule is called strict just if it holds in all the good runs. Support and exceptions are true counts, and a run without the trigger adds no support.
@@ -83,14 +83,14 @@ These hold for every call that returns. The end of src/rules.stet defines what e
 
 **Reports**
 - A trace that's cut short is only blamed for rules that it would break however it went on.
-- A report has all of the model's rules that the trace broke, and no others. None comes after one with less support and as many exceptions, or with more exceptions and as much support. Of two with the same counts, the earlier breach comes first.
+- A report has all of the model's rules that the trace broke, and no others. Of two with as many exceptions, the one with more support comes first. Of two with as much support, the one with fewer exceptions does. If both counts tie, the earlier breach does.
 - The blamed event is one of the rule's two. Its fault is true of the trace, and is enough by itself to break the rule.
-- The run that's named for contrast triggers the rule and keeps it. Its `positions` are the rule's events, in an order that the rule allows. For an exclusion, that's the trigger, in a run that lacks the other event.
+- The run that's named for contrast triggers the rule and keeps it, though if it was cut short, only as far as it got. Its `positions` are the rule's events, in an order that the rule allows. For an exclusion, that's the trigger, in a run that lacks the other event.
 - The unseen events are just those that the trace had and no good run did.
 
 **Graphs**
-- The typical runs make up the share that you asked for, or else 0.8. A run is one of them just if the runs that are more typical would be too few. A run is as typical as the number of runs that took its rarest step.
-- Every step in the graph, along an edge or inside a node, was taken by a typical run, and every step that they took is there. An edge's count of runs is true.
+- A run is as typical as the number of runs that took its rarest step. The graph takes runs from the most typical down, with all that tie, until it has at least the share that you asked for, or else 0.8.
+- Every step in the graph, along an edge or inside a node, was taken by a typical run, and every step that they took is there. An edge counts just the typical runs that took it.
 
 A share or a confidence is compared with a quotient in floating point, so 9 runs in 10 reach 0.9.
 
@@ -102,6 +102,7 @@ A share or a confidence is compared with a quotient in floating point, so 9 runs
 - Which event is blamed if several break a rule, which good run is the closest, and which of its events are marked if several would do.
 - The graph's shape: that straight stretches are merged, that no event or step is drawn twice, and the order of nodes and edges.
 - How many rules are dropped. That goes by a fixed list of implications (src/facts.stet), so a rule that only follows by a longer argument may stay.
+- How the work grows with the number of names and the length of a log (test/growth.py).
 
 Verdicts, blame, mining, reports and graphs are also compared with plain versions, on generated runs that have ignored events and either ending.
 
