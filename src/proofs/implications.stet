@@ -69,16 +69,12 @@ proof fn order_laws(run: Trace, a: Str, b: Str) {
 
   claim every middle: Str {
     if holds(run, middle, :alternates, b) { holds(run, middle, :followed_by, b) }
-  } by {
-    pair_laws(run, middle, b)
   }
 
   claim every middle: Str {
     if holds(run, a, :followed_by, middle) and holds(run, middle, :followed_by, b) {
       holds(run, a, :followed_by, b)
     }
-  } by {
-    by_positions(run, a, :precedes, middle)
   }
 
   claim every middle: Str {
@@ -88,8 +84,6 @@ proof fn order_laws(run: Trace, a: Str, b: Str) {
         and holds(run, b, :never_followed_by, a) {
       holds(run, a, :followed_by, b)
     }
-  } by {
-    by_positions(run, a, :precedes, middle)
   }
 }
 
@@ -105,8 +99,6 @@ proof fn turn_laws(run: Trace, a: Str, b: Str) {
         and holds(run, a, :alternates, middle) {
       holds(run, a, :alternates, b)
     }
-  } by {
-    alternation_is_a_gap(run, a, middle)
   }
 
   claim every middle: Str {
@@ -146,7 +138,5 @@ proof fn exclusion_laws(run: Trace, a: Str, b: Str) {
     if holds(run, middle, :precedes, a) and holds(run, middle, :never_followed_by, b) {
       holds(run, a, :never_followed_by, b)
     }
-  } by {
-    by_positions(run, middle, :precedes, a)
   }
 }
