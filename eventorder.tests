@@ -37,6 +37,24 @@ test "the same events are only at fault if the trace is complete" {
   expect broken_rules(model.check(run_of("ac~"))) == [rule("b", :alternates, "c")]
 }
 
+// Makes a run with one event for each word.
+fn job(words: Str, ending: Ending = :complete) -> Trace {
+  Trace.of_names(words, words.words().list(), ending)
+}
+
+test "a log that hadn't reached an event doesn't get a run with it rejected" {
+  good = List.filled(3, job("start work done")) + [job("start retry", :cut_short)]
+  expect learn(good).check(job("start retry work done")).passes()
+  expect not all_habits(good).any(habit => habit.rule.kind is :excludes)
+}
+
+test "a complete run without an event does get a run with it rejected" {
+  good = List.filled(3, job("start work done")) + [job("start retry")]
+  report = learn(good).check(job("start retry work done"))
+  expect broken_rules(report) == [rule("retry", :excludes, "work")]
+  expect report.violations[0].habit.evidence == Evidence { support: 1 }
+}
+
 test "an event that no good run had is listed, and breaks no rule" {
   report = learn(runs_of("ab abq"), Options { min_support: 2 }).check(run_of("zaybzq"))
   expect report.passes() and report.unseen == ["z", "y"]
