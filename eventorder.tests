@@ -55,6 +55,21 @@ test "a complete run without an event does get a run with it rejected" {
   expect report.violations[0].habit.evidence == Evidence { support: 1 }
 }
 
+fn exclusions(runs: [Trace], options: Options) -> List<(Rule, Int)> {
+  all_habits(runs, options)
+    .filter(habit => habit.rule.kind is :excludes)
+    .map(habit => (habit.rule, habit.evidence.support))
+}
+
+test "runs that are cut short never add an exclusion, turn it round or support it" (
+  samples: Samples,
+) {
+  options = Options { min_support: each(1, 2), min_confidence: each(1.0, 0.5) }
+  runs = samples.map(sample => sample.run())
+  from_complete = exclusions(runs.filter(run => run.ending is :complete), options)
+  expect exclusions(runs, options).all(found => from_complete.has(found))
+}
+
 test "an event that no good run had is listed, and breaks no rule" {
   report = learn(runs_of("ab abq"), Options { min_support: 2 }).check(run_of("zaybzq"))
   expect report.passes() and report.unseen == ["z", "y"]

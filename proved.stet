@@ -26,6 +26,21 @@ pub proof fn only_triggered_runs_add_support(model: Model) {
   }
 }
 
+spec fn ended_without(runs: [Trace], had: Str, lacked: Str) -> Int {
+  runs.count(run => run.ending is :complete and run.events.has(had) and not run.events.has(lacked))
+}
+
+// A run that was cut short is never evidence that two events don't share a run. This counts the
+// runs by their events, so it doesn't depend on how support is defined.
+pub proof fn only_complete_runs_keep_events_apart(habit: Habit, runs: [Trace], options: Options) {
+  require habit.is_learned_from(runs, options), habit.rule.kind is :excludes
+
+  claim habit.evidence.support == ended_without(runs, habit.rule.first, habit.rule.second)
+  claim options.min_support
+    <= habit.evidence.support
+    <= ended_without(runs, habit.rule.second, habit.rule.first)
+}
+
 // The runs that broke a learned rule are within the share that the caller allowed, give or take
 // rounding. With the default options there are none.
 pub proof fn exceptions_stay_within_bounds(habit: Habit, runs: [Trace], options: Options) {
