@@ -52,12 +52,12 @@ Rules, habits, reports and graphs print as text. A position in a field is an ind
 | `precedes` | Every second has an earlier first. | second |
 | `followed_by` | Every first has a later second. | first |
 | `alternates` | They take turns, starting with first and ending with second. | first |
-| `excludes` | No run has both. | first, which is the rarer |
+| `excludes` | No run has both. | first, which is the rarer in complete runs |
 | `never_followed_by` | No second comes after a first. For one event, it happens at most once. | both together |
 
-A rule's *support* counts the good runs that have its trigger and keep it, and its *exceptions* count those that break it. A *strict* rule has no exceptions. Broken rules are ranked by the odds (support + 1) to (exceptions + 1), and then by which broke first. Only the rules that were kept are ranked, and one of them may have weaker evidence than a rule that was dropped for it.
+A rule's *support* counts the good runs that have its trigger and keep it, and its *exceptions* count those that break it. A *strict* rule has no exceptions. A good run that's cut short counts for as far as it got, and neither way for a rule that it leaves `:waiting`. It leaves an exclusion waiting if it has only the trigger, so only complete runs support one. Broken rules are ranked by the odds (support + 1) to (exceptions + 1), and then by which broke first. Only the rules that were kept are ranked, and one of them may have weaker evidence than a rule that was dropped for it.
 
-By default every strict rule with any support is learned. `eventorder.Options { min_support: 5, min_confidence: 0.95 }` asks for five supporting runs, and also accepts a rule that 95% of the runs which tested it kept. An exclusion has to meet those from both sides, with each of its events as the trigger. So with `min_support: 5`, an event that only four runs had excludes nothing, however many runs had the other.
+By default every strict rule with any support is learned. `eventorder.Options { min_support: 5, min_confidence: 0.95 }` asks for five supporting runs, and also accepts a rule that 95% of the runs which tested it kept. An exclusion has to meet those from both sides, with each of its events as the trigger. So with `min_support: 5`, an event that only four complete runs had excludes nothing, however many runs had the other.
 
 ## Size
 Learning takes time for each pair of different names in each run, and memory for each pair of names. So keep ids out of names, or set `min_support` to 2, which skips a name that only one run has. A model keeps its good runs, to show them. These times are from bench/main.stet, on one core:
@@ -77,7 +77,8 @@ These hold for every call that returns. The end of src/rules.stet defines what e
 
 **Learning**
 - A rule is called strict just if it holds in all the good runs. Support and exceptions are true counts, and a run without the trigger adds no support.
-- Every learned rule reaches `min_support` and `min_confidence`. At a confidence of 1, every one is strict. An exclusion's trigger is the rarer of its events, or is as rare.
+- Every learned rule reaches `min_support` and `min_confidence`. At a confidence of 1, every one is strict. An exclusion's trigger is the rarer of its events in complete runs, or is as rare.
+- A run that was cut short adds no support to an exclusion. Each of the two events was in at least `min_support` complete runs that lacked the other.
 - A trace is rejected if it breaks any rule that reaches those two. An exclusion has to reach them with each of its events as the trigger.
 - Dropping redundant rules never changes whether a trace passes, even one that's cut short. A trace that broke a strict rule still breaks a strict one.
 
@@ -85,7 +86,7 @@ These hold for every call that returns. The end of src/rules.stet defines what e
 - A trace that's cut short is only blamed for rules that it would break however it went on.
 - A report has all of the model's rules that the trace broke, and no others. Of two with as many exceptions, the one with more support comes first. Of two with as much support, the one with fewer exceptions does. If both counts tie, the earlier breach does.
 - The blamed event is one of the rule's two. Its fault is true of the trace, and is enough by itself to break the rule.
-- The run that's named for contrast triggers the rule and keeps it, though if it was cut short, only as far as it got. Its `positions` are the rule's events, in an order that the rule allows. For an exclusion, that's the trigger, in a run that lacks the other event.
+- The run that's named for contrast triggers the rule and keeps it, though if it was cut short, only as far as it got. Its `positions` are the rule's events, in an order that the rule allows. For an exclusion, that's the trigger, in a complete run that lacks the other event.
 - The unseen events are just those that the trace had and no good run did.
 
 **Graphs**

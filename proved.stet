@@ -1,9 +1,11 @@
 // The spec's promises, stated for the calls that a user makes. This file is only here for its
 // proofs, and the package's users can't import it.
 
-import ./eventorder { Ending, Habit, Model, Options, Trace }
+import ./eventorder { Ending, Habit, Model, Options, Rule, Trace }
 import ./src/graphs
+import ./src/mining
 import ./src/rules
+import ./src/traces
 
 pub proof fn strict_rules_hold_in_every_good_run(model: Model) {
   claim every habit in model.habits {
@@ -39,6 +41,24 @@ pub proof fn only_complete_runs_keep_events_apart(habit: Habit, runs: [Trace], o
   claim options.min_support
     <= habit.evidence.support
     <= ended_without(runs, habit.rule.second, habit.rule.first)
+
+  exclusion_support(habit.rule, runs)
+  exclusion_support(mining.mirrored(habit.rule), runs)
+}
+
+proof fn exclusion_support(rule: Rule, runs: [Trace]) {
+  require rule.kind is :excludes
+
+  claim mining.support_for(rule, runs) == ended_without(runs, rule.first, rule.second)
+
+  prove every run in runs {
+    rule.is_supported_by(run)
+      == (run.ending is :complete
+        and run.events.has(rule.first)
+        and not run.events.has(rule.second))
+  } by {
+    traces.positions_are_ranked(run.positions_of(rule.second), run.events, rule.second)
+  }
 }
 
 // The runs that broke a learned rule are within the share that the caller allowed, give or take

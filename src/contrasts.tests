@@ -13,6 +13,7 @@ test contrast_for {
 
   // A closer run is passed over if it lacks the trigger, breaks the rule or leaves it waiting.
   :followed_by, "x xa xa~ bx.ayb", "xa" => (3, [3, 5])
+  :excludes, "a~ xya", "ab"             => (1, [2])
 
   // Ignored events make no difference.
   :alternates, "abx a....b", "a"        => (1, [0, 5])

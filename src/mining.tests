@@ -28,6 +28,22 @@ test "an exclusion is learned once, and its support comes from the rarer event" 
   expect evidence_for(rule("a", :excludes, "b"), "a a a b") is none
 }
 
+test "an exclusion's support and rarity are counted in complete runs" {
+  expect evidence_for(rule("b", :excludes, "a"), "a a a b b b~ b~") == (2, 0)
+  expect evidence_for(rule("a", :excludes, "b"), "a a a b b b~ b~") is none
+}
+
+test "a run that's cut short with both events is still an exception to their exclusion" {
+  words = "a a a b b b~ b~ ab~"
+  expect not mine(runs_of(words), Options {}).any(habit => habit.rule.kind is :excludes)
+  expect evidence_for(rule("b", :excludes, "a"), words, Options { min_confidence: 0.5 }) == (2, 1)
+}
+
+test "runs that are cut short still support a rule that one event never follows another" {
+  expect evidence_for(rule("b", :never_followed_by, "a"), "ab ab~") == (2, 0)
+  expect evidence_for(rule("a", :never_followed_by, "a"), "a~ a~") == (2, 0)
+}
+
 test "an exclusion isn't learned unless each of its events has the support" {
   options = Options { min_support: 2 }
   expect evidence_for(rule("a", :excludes, "b"), "a a a b", options) is none
@@ -82,7 +98,7 @@ fn plain_mine(runs: [Trace], min_support: Int, min_percent: Int) -> List<Habit> 
 }
 
 fn rarity(runs: [Trace], name: Str) -> (Int, Text) {
-  (runs.count(run => run.events.has(name)), name)
+  (runs.count(run => run.ending is :complete and run.events.has(name)), name)
 }
 
 test "mining agrees with trying every rule on every run" (samples: Samples) {

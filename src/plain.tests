@@ -46,13 +46,14 @@ pub fn is_broken(rule: Rule, run: Trace) -> Bool { breaks(rule, run.events, run.
 pub fn is_supported(rule: Rule, run: Trace) -> Bool {
   has_first = run.events.has(rule.first)
   has_second = run.events.has(rule.second)
-  is_triggered = match rule.kind {
+  is_tested = match rule.kind {
     :precedes => has_second
+    :excludes => has_first and run.ending is :complete
     :never_followed_by => has_first and has_second
     else => has_first
   }
 
-  is_triggered and not breaks(rule, run.events, :complete)
+  is_tested and not breaks(rule, run.events, :complete)
 }
 
 // Blames the event at which the rule was first beyond saving, or else the first that's unanswered.

@@ -61,7 +61,7 @@ pub type Verdict =
   // The rule's trigger never occurred, so the trace says nothing about it.
   | untested
   | kept
-  // The trace was cut short while an event was still due.
+  // The trace was cut short while an event was still due, or an excluded one could still come.
   | waiting
   | broken(Breach)
 
@@ -81,7 +81,7 @@ pub fn Rule.verdict(self, run: Trace) -> Verdict {
 // Mining calls this for each pair of events in each run, and is twice as fast with it inlined.
 internal inline fn Kind.judge(self, firsts: [Int], seconds: [Int], ending: Ending) -> Verdict {
   claim (result is :broken(_)) == not @fits(firsts, seconds, ending)
-  claim (result is :kept) == @is_supported_at(firsts, seconds)
+  claim (result is :kept) == @is_supported_at(firsts, seconds, ending)
   claim (result is :untested)
     == (@fits(firsts, seconds, ending) and not @is_triggered(firsts.size, seconds.size))
   claim if result is :broken(breach) and ascends(firsts) and ascends(seconds) {
@@ -97,7 +97,8 @@ internal inline fn Kind.judge(self, firsts: [Int], seconds: [Int], ending: Endin
     }
   }
 
-  if @is_triggered(firsts.size, seconds.size) { :kept } else { :untested }
+  if not @is_triggered(firsts.size, seconds.size) { return :untested }
+  if self is :excludes and ending is :cut_short { :waiting } else { :kept }
 }
 
 // Whether a run with this many of each event puts the rule to the test.
@@ -200,9 +201,12 @@ pub proof fn true_breaches_break(rule: Rule, run: Trace, breach: Breach) {
 
 pub spec fn Rule.holds_in(self, run: Trace) -> Bool { @holds_for(run.events, run.ending) }
 
-// A run supports a rule if it has the trigger, and would keep the rule if it ended here.
+// A run supports a rule if it has the trigger, and would keep the rule if it ended here. Only a
+// complete run supports an exclusion, since another may just not have reached the other event.
 pub spec fn Rule.is_supported_by(self, run: Trace) -> Bool {
-  @is_triggered_in(run) and @holds_for(run.events, :complete)
+  @is_triggered_in(run)
+    and @holds_for(run.events, :complete)
+    and if @kind is :excludes { run.ending is :complete }
 }
 
 pub spec fn Rule.is_triggered_in(self, run: Trace) -> Bool {

@@ -23,6 +23,8 @@ test verdict_of {
   :alternates, "aba~"         => :waiting
   :alternates, "aca~"         => broken(2, :repeats(0))
   :excludes, "aca"            => :kept
+  :excludes, "aca~"           => :waiting
+  :excludes, "b~"             => :untested
   :excludes, "b"              => :untested
   :excludes, "bbca~"          => broken(3, :comes_after(0))
   :never_followed_by, "bba"   => :kept

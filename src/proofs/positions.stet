@@ -18,8 +18,10 @@ internal spec fn Kind.fits(self, firsts: [Int], seconds: [Int], ending: Ending) 
   }
 }
 
-internal spec fn Kind.is_supported_at(self, firsts: [Int], seconds: [Int]) -> Bool {
-  @is_triggered(firsts.size, seconds.size) and @fits(firsts, seconds, :complete)
+internal spec fn Kind.is_supported_at(self, firsts: [Int], seconds: [Int], ending: Ending) -> Bool {
+  @is_triggered(firsts.size, seconds.size)
+    and @fits(firsts, seconds, :complete)
+    and if self is :excludes { ending is :complete }
 }
 
 spec fn take_turns(firsts: [Int], seconds: [Int]) -> Bool {
@@ -33,7 +35,7 @@ internal proof fn positions_decide(rule: Rule, run: Trace, firsts: [Int], second
   require are_positions(seconds, run.events, rule.second)
 
   claim rule.holds_in(run) == rule.kind.fits(firsts, seconds, run.ending)
-  claim rule.is_supported_by(run) == rule.kind.is_supported_at(firsts, seconds)
+  claim rule.is_supported_by(run) == rule.kind.is_supported_at(firsts, seconds, run.ending)
 
   traces.positions_are_ranked(firsts, run.events, rule.first)
   traces.positions_are_ranked(seconds, run.events, rule.second)

@@ -23,7 +23,7 @@ spec fn weight(kind: Kind, firsts: [Int], seconds: [Int], ending: Ending) -> Cou
   claim if firsts.size == 0 and seconds.size == 0 { result.support == 0 and result.exceptions == 0 }
 
   Counts {
-    support: Int(kind.is_supported_at(firsts, seconds)),
+    support: Int(kind.is_supported_at(firsts, seconds, ending)),
     exceptions: Int(not kind.fits(firsts, seconds, ending)),
   }
 }
