@@ -28,6 +28,42 @@ test kept_from {
   "sabe sxye"        => "a!a a#x a~b e!a e!b e!x e!y s!s s<a s<x s~e x!x x~y"
 }
 
+fn keeps(words: Str, wanted: Rule) -> Bool {
+  prune(mining.mine(runs_of(words), Options {})).any(habit => habit.rule == wanted)
+}
+
+// Rules that tie are taken in order of their names, which could hide a mistake in how they're
+// ranked. So these tests try every way of naming their three events.
+const namings: List<(Str, Str, Str)> = [
+  ("a", "b", "d"),
+  ("a", "d", "b"),
+  ("b", "a", "d"),
+  ("b", "d", "a"),
+  ("d", "a", "b"),
+  ("d", "b", "a"),
+]
+
+test "a rule that an event follows is dropped for the two steps that lead to it" {
+  (a, b, d) = each(namings)
+  words = "{a}{a}{d}{b}"
+  expect keeps(words, rule(a, :followed_by, d)) and keeps(words, rule(d, :alternates, b))
+  expect not keeps(words, rule(a, :followed_by, b))
+}
+
+test "a rule that an event never follows is only kept for the earliest event that rules it out" {
+  (a, b, d) = each(namings)
+  words = "{a}{a}{d}{b}"
+  expect keeps(words, rule(d, :never_followed_by, a))
+  expect not keeps(words, rule(b, :never_followed_by, a))
+}
+
+test "an exclusion is only kept for the earliest event of a branch" {
+  (a, b, d) = each(namings)
+  words = "{d}{b} {a}"
+  expect keeps(words, rule(min(a, d), :excludes, max(a, d)))
+  expect not keeps(words, rule(a, :excludes, b)) and not keeps(words, rule(b, :excludes, a))
+}
+
 test "an exclusion that only a complete trace would get from other rules is kept" {
   // Every a is followed by b, which excludes c. That doesn't reject "ac~".
   kept = prune(mining.mine(runs_of("ab b c c c"), Options {}))
