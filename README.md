@@ -41,7 +41,7 @@ Without `:cut_short`, the last write would also be blamed for having no close af
 | `learn(good_runs, options)` | Returns a `Model`. Its `habits` are the rules that are left once redundant ones are dropped, each with its `evidence`. |
 | `all_habits(good_runs, options)` | Returns the rules before any is dropped. |
 | `model.check(trace)` | Returns a `Report`, with `passes()`, `violations`, and the `unseen` events that no good run had. A violation has its `habit`, its `breach` and a `contrast`. |
-| `model.graph(min_share)` | Returns a `Graph` of at least that share of the good runs (0.8 by default), with straight stretches merged into one node. `dot()` writes it for Graphviz. |
+| `model.graph(min_share)` | Returns a `Graph` of at least that share of the good runs (0.8 by default) and of the complete ones, with straight stretches merged into one node. `dot()` writes it for Graphviz. |
 | `rule.verdict(trace)` | Judges one rule, even one that you wrote: `:kept`, `:untested`, `:waiting` or `:broken(breach)`. |
 
 Rules, habits, reports and graphs print as text. A position in a field is an index into the events that you passed, ignored ones included. In text, events are counted from 1, as a log's lines are.
@@ -90,7 +90,7 @@ These hold for every call that returns. The end of src/rules.stet defines what e
 - The unseen events are just those that the trace had and no good run did.
 
 **Graphs**
-- A run is as typical as the number of runs that took its rarest step. The graph takes runs from the most typical down, with all that tie, until it has at least the share that you asked for, or else 0.8.
+- A run is as typical as the number of runs that took its rarest step. The graph takes runs from the most typical down, with all that tie, until it has at least the share that you asked for, or else 0.8, both of all the runs and of the complete ones.
 - Every step in the graph, along an edge or inside a node, was taken by a typical run, and every step that they took is there. An edge counts just the typical runs that took it.
 
 A share or a confidence is compared with a quotient in floating point, so 9 runs in 10 reach 0.9.

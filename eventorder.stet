@@ -133,8 +133,8 @@ pub fn Model.check(self, run: Trace) -> Report {
   }
 }
 
-// Draws what the good runs typically do. The graph covers at least this share of them, and leaves
-// out those that took the rarest steps.
+// Draws what the good runs typically do. The graph covers at least this share of them, and of
+// the complete ones, and leaves out those that took the rarest steps.
 pub fn Model.graph(self, min_share: Share = 0.8) -> Graph {
   claim graphs.are_typical(result.typical_runs, @good_runs, min_share)
   claim result.shows_only_steps_of(@good_runs) and result.shows_all_steps_of(@good_runs)

@@ -262,3 +262,14 @@ test "a graph covers the share that it's given, or else 0.8" {
   // So 79 in 100 are too few for the default, and 80 are enough.
   expect learn(runs_of("a ".repeat(80) + "b ".repeat(20))).graph().typical_runs.size == 80
 }
+
+test "a graph reaches the end, though most runs were cut short early" {
+  good = List.filled(8, job("start", :cut_short)) + List.filled(2, job("start work done"))
+  graph = learn(good).graph()
+  expect graph.typical_runs.size == 10
+  expect "{graph}" == """
+    0. (start) -> 1 (10 runs)
+    1. start > work > done -> 2 (2 runs)
+    2. (end)
+    """
+}

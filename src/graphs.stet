@@ -79,8 +79,9 @@ fn dot_escaped(text: Str) -> Text {
 type Stop = start | event(Str) | end
 type Step = (Stop, Stop)
 
-// Draws at least this share of the runs, leaving out those that took the rarest steps. Whole runs
-// are left out, and not single steps, so that no part of the graph is stranded.
+// Draws at least this share of the runs, and of the complete ones, leaving out those that took the
+// rarest steps. Whole runs are left out, and not single steps, so that no part of the graph is
+// stranded.
 pub fn of_typical(runs: [Trace], min_share: Share) -> Graph {
   claim are_typical(result.typical_runs, runs, min_share)
   claim result.shows_only_steps_of(runs)
@@ -167,13 +168,30 @@ fn edges_between(
 fn choose_typical(runs: [Trace], min_share: Share) -> List<Int> {
   claim are_typical(result, runs, min_share)
 
-  counts = count_steps(runs, List.filled_by(runs.size, index => index))
+  indexes = List.filled_by(runs.size, index => index)
+  counts = count_steps(runs, indexes)
   scores = runs.map(run => rarest_count(run, counts) else runs.size)
   prove every index, run in runs { scores[index] == typicality(run, runs) } by {
     typicality_is_least(run, runs)
   }
 
-  top_share(scores, min_share)
+  // A run that was cut short early has few steps that could be rare. Such runs might make up the
+  // share by themselves, so the complete ones have to reach it too.
+  complete_scores =
+    indexes.filter(index => runs[index].ending is :complete).map(index => scores[index])
+  for_all = lowest_needed(scores, min_share) else return []
+  lowest = min(for_all, lowest_needed(complete_scores, min_share) else for_all)
+  chosen = indexes.filter(index => scores[index] >= lowest)
+  prove scores == runs.map(run => typicality(run, runs))
+  proof complete_runs_by_index(runs, scores, lowest, runs.size)
+  prove indexes == range_list(0, runs.size)
+  prove complete_scores
+    == runs.filter(run => run.ending is :complete).map(run => typicality(run, runs))
+  prove chosen.size == scores.count(other => other >= lowest)
+  prove chosen.count(index => runs.get(index)?.ending == :complete)
+    == complete_scores.count(other => other >= lowest)
+  prove ascends(chosen)
+  chosen
 }
 
 fn rarest_count(run: Trace, counts: Map<Step, Int>) -> Int? {
@@ -188,10 +206,17 @@ fn rarest_count(run: Trace, counts: Map<Step, Int>) -> Int? {
   steps_of(run).map(step => counts[step]).min()
 }
 
-// Returns the indexes of the fewest best scores that make up the share, with any that tie with
-// them.
-fn top_share(scores: [Int], min_share: Share) -> List<Int> {
-  claim are_top_share(result, scores, min_share)
+// Returns the lowest of the fewest best scores that make up the share, unless there are no scores.
+fn lowest_needed(scores: [Int], min_share: Share) -> Int? {
+  claim (result is none) == (scores.size == 0)
+  claim if result is some(lowest) {
+    every score: Int {
+      (score >= lowest) == is_needed(score, scores, min_share)
+        and if score <= lowest {
+          is_enough(scores.count(other => other >= score), scores.size, min_share)
+        }
+    }
+  }
 
   ranked = scores.sorted().reversed()
   proof all_are_enough(scores.size, min_share)
@@ -199,15 +224,12 @@ fn top_share(scores: [Int], min_share: Share) -> List<Int> {
     invariant scores.size == 0 or not is_enough(rank, scores.size, min_share)
 
     if F64(rank + 1) / F64(scores.size) >= min_share {
-      chosen = List.filled_by(scores.size, index => index).filter(index => scores[index] >= score)
-      prove chosen.size == scores.count(other => other >= score)
-      prove ascends(chosen)
       proof cut_is_right(scores, ranked, rank, min_share)
-      return chosen
+      return score
     }
   }
 
-  []
+  none
 }
 
 // Returns how many of the chosen runs took each step.
@@ -402,19 +424,25 @@ spec fn typicality_before(run: Trace, runs: [Trace], end: Int) -> Int {
   if step_at(run, end - 1) is some(step) { min(so_far, runs_taking(step, runs)) } else { so_far }
 }
 
+// The chosen runs make up the share of all the runs, and of the complete ones. A run is chosen,
+// once, just if the runs that are more typical fall short of one of those.
 pub spec fn are_typical(chosen: [Int], runs: [Trace], min_share: Share) -> Bool {
-  are_top_share(chosen, runs.map(run => typicality(run, runs)), min_share)
-}
-
-// An index is chosen, once, just if the scores that beat its own are too few without it.
-spec fn are_top_share(chosen: [Int], scores: [Int], min_share: Share) -> Bool {
+  scores = runs.map(run => typicality(run, runs))
+  complete_scores = runs.filter(run => run.ending is :complete).map(run => typicality(run, runs))
+  chosen_complete = chosen.count(index => runs.get(index)?.ending == :complete)
   ascends(chosen)
-    and (every index in chosen { 0 <= index < scores.size })
-    and (scores.size == 0 or is_enough(chosen.size, scores.size, min_share))
+    and (every index in chosen { 0 <= index < runs.size })
+    and (runs.size == 0 or is_enough(chosen.size, runs.size, min_share))
+    and (complete_scores.size == 0 or is_enough(chosen_complete, complete_scores.size, min_share))
     and every index, score in scores {
       chosen.has(index)
-        == not is_enough(scores.count(other => other > score), scores.size, min_share)
+        == (is_needed(score, scores, min_share) or is_needed(score, complete_scores, min_share))
     }
+}
+
+// Whether the scores that beat this one are too few to make up the share.
+spec fn is_needed(score: Int, scores: [Int], min_share: Share) -> Bool {
+  scores.size > 0 and not is_enough(scores.count(other => other > score), scores.size, min_share)
 }
 
 pub spec fn is_enough(count: Int, total: Int, min_share: Share) -> Bool {

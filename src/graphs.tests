@@ -49,6 +49,8 @@ test "the graph has just the steps of its typical runs" (samples: Samples) {
   for percent in [1, 50, 80, 100] {
     graph = of_typical(runs, F64(percent) / 100.0)
     expect graph.typical_runs.size * 100 >= runs.size * percent
+    expect graph.typical_runs.count(index => runs[index].ending is :complete) * 100
+      >= runs.count(run => run.ending is :complete) * percent
     typical = graph.typical_runs.map(index => spelled(runs[index]))
     words = graph.nodes.map(node => node.word())
     letters = words.join("").char_list()
@@ -82,21 +84,31 @@ fn typical_of(words: Str, min_share: Share) -> List<Int> {
 
 test typical_of {
   // A run is left out though its rarest step was taken by only one run fewer.
-  "a b a b a", 0.6      => [0, 2, 4]
+  "a b a b a", 0.6                  => [0, 2, 4]
 
   // Runs that tie are all in or all out.
-  "a a b c", 0.5        => [0, 1]
-  "a a b c", 0.51       => [0, 1, 2, 3]
+  "a a b c", 0.5                    => [0, 1]
+  "a a b c", 0.51                   => [0, 1, 2, 3]
 
   // One rare step is enough to leave a run out, even if it's the step to the end.
-  "abc abc ab", 0.5     => [0, 1]
+  "abc abc ab", 0.5                 => [0, 1]
 
   // A step counts once for each run, however often the run took it.
-  "ab ab aaaab", 0.5    => [0, 1]
+  "ab ab aaaab", 0.5                => [0, 1]
 
   // A run that's cut short takes no step to the end, so it may have taken none at all.
-  "abc abc ab~ x", 0.25 => [2]
-  "a a .~", 0.3         => [2]
+  "abc~ abc~ ab~ x~", 0.25          => [2]
+  "a~ a~ .~", 0.3                   => [2]
+
+  // More runs are taken until the complete ones have their share too.
+  "abc abc ab~ x", 0.25             => [0, 1, 2]
+  "a a .~", 0.3                     => [0, 1, 2]
+
+  // Those include any that were cut short, and are as typical as the last complete one.
+  "a~ a~ a~ ab ab ac~ ac~ ad~", 0.3 => [0, 1, 2, 3, 4, 5, 6]
+
+  // The complete runs may have their share before all the runs do.
+  "a a b~ c~", 0.75                 => [0, 1, 2, 3]
 }
 
 // Drops the runs that took the rarest step, for as long as enough would be left.
@@ -108,7 +120,9 @@ fn plain_typical(words: [Text], percent: Int) -> List<Int> {
   var kept = List.filled_by(words.size, index => index)
   for rarest in 0..=words.size {
     rest = kept.filter(index => scores[index] > rarest)
+    complete = rest.count(index => words[index].ends_with("$"))
     if rest.size * 100 < words.size * percent { break }
+    if complete * 100 < words.count(word => word.ends_with("$")) * percent { break }
     kept = rest
   }
 

@@ -14,6 +14,28 @@ proof fn typicality_is_least(run: Trace, runs: [Trace]) {
     or any step: Step { takes(run, step) and least == runs_taking(step, runs) }
 }
 
+// Picking out the complete runs by their indexes gives the same scores and counts.
+proof fn complete_runs_by_index(runs: [Trace], scores: [Int], lowest: Int, end: Int) {
+  require 0 <= end <= runs.size, scores == runs.map(run => typicality(run, runs))
+
+  spec indexes = range_list(0, end)
+  spec complete_scores =
+    indexes.filter(index => runs[index].ending is :complete).map(index => scores[index])
+
+  claim complete_scores
+    == runs[..end].filter(run => run.ending is :complete).map(run => typicality(run, runs))
+  claim complete_scores.count(other => other >= lowest)
+    == indexes
+      .filter(index => scores[index] >= lowest)
+      .count(index => runs.get(index)?.ending == :complete)
+
+  if end > 0 {
+    complete_runs_by_index(runs, scores, lowest, end - 1)
+    prove indexes == range_list(0, end - 1) + [end - 1]
+    prove runs[..end] == runs[..end - 1] + [runs[end - 1]]
+  }
+}
+
 proof fn more_is_enough(fewer: Int, more: Int, total: Int, min_share: Share) {
   require 0 <= fewer <= more <= total <= 1 << 48, total > 0
 
@@ -38,7 +60,7 @@ proof fn rank_bounds_counts(ranked: [Int], rank: Int, score: Int) {
 
   claim if score >= ranked[rank] { ranked.count(other => other > score) <= rank }
   claim if score < ranked[rank] { ranked.count(other => other > score) > rank }
-  claim if score == ranked[rank] { ranked.count(other => other >= score) > rank }
+  claim if score <= ranked[rank] { ranked.count(other => other >= score) > rank }
 }
 
 // The scores that reach the one at this rank are enough, and any that beat one of them are too few.
@@ -46,13 +68,17 @@ proof fn cut_is_right(scores: [Int], ranked: [Int], rank: Int, min_share: Share)
   require is_permutation(ranked, scores), descends(ranked), 0 <= rank < scores.size <= 1 << 48
   require not is_enough(rank, scores.size, min_share), is_enough(rank + 1, scores.size, min_share)
 
-  claim is_enough(scores.count(other => other >= ranked[rank]), scores.size, min_share) by {
-    more_is_enough(rank + 1, scores.count(other => other >= ranked[rank]), scores.size, min_share)
+  claim every score: Int {
+    if score <= ranked[rank] {
+      is_enough(scores.count(other => other >= score), scores.size, min_share)
+    }
+  } by {
+    rank_bounds_counts(ranked, rank, score)
+    more_is_enough(rank + 1, scores.count(other => other >= score), scores.size, min_share)
   }
 
-  claim every score in scores {
-    (score >= ranked[rank])
-      == not is_enough(scores.count(other => other > score), scores.size, min_share)
+  claim every score: Int {
+    (score >= ranked[rank]) == is_needed(score, scores, min_share)
   } by {
     rank_bounds_counts(ranked, rank, score)
   }
