@@ -25,7 +25,7 @@ fn name_at(run: Trace, at: Int) -> Str {
 }
 
 // Shows the events at these positions in brackets, with a few on each side. "..." stands for those
-// that are left out, apart from ignored ones.
+// that are left out, apart from ignored ones. If none is marked, it shows how the run ended.
 pub fn excerpt(run: Trace, marks: [Int]) -> Text {
   require marks.is_sorted()
   require every mark in marks { 0 <= mark < run.events.size and run.events[mark] is not none }
@@ -42,7 +42,14 @@ pub fn excerpt(run: Trace, marks: [Int]) -> Text {
     }
   }
 
-  if next_rank < run.named.size { parts.push("...") }
+  if marks.is_empty() {
+    if run.named.is_empty() { parts.push("(no events)") }
+    if run.named.size > context { parts.push("...") }
+    for at in run.named.last_items(context) { parts.push(name_at(run, at)) }
+  } else if next_rank < run.named.size {
+    parts.push("...")
+  }
+
   if run.ending is :cut_short { parts.push("(cut short)") }
   parts.join(" > ")
 }

@@ -33,5 +33,11 @@ test excerpt_of {
   "AbcdefG"    => "[a] > b > c > ... > e > f > [g]"
   "..a..b.C.." => "a > b > [c]"
   "AB~"        => "[a] > [b] > (cut short)"
-  ""           => ""
+
+  // With no marks, it's the last two events that aren't ignored.
+  "abc."       => "... > b > c"
+  ".a.b"       => "a > b"
+  "a"          => "a"
+  ".."         => "(no events)"
+  ""           => "(no events)"
 }
