@@ -44,7 +44,7 @@ Without `:cut_short`, the last write would also be blamed for having no close af
 | `model.graph(min_share)` | Returns a `Graph` of at least that share of the good runs (0.8 by default) and of the complete ones, with straight stretches merged into one node. `dot()` writes it for Graphviz. |
 | `rule.verdict(trace)` | Judges one rule, even one that you wrote: `:kept`, `:untested`, `:waiting` or `:broken(breach)`. |
 
-Rules, habits, reports and graphs print as text. A position in a field is an index into the events that you passed, ignored ones included. In text, events are counted from 1, as a log's lines are.
+Rules, habits, reports and graphs print as text. A position in a field is an index into the events that you passed, ignored ones included. In text, events are counted from 1, as a log's lines are. If a run ended without an event that always happens, no event is blamed: the fault is `:none_at_all`, and its position is the number of events that you passed.
 
 ## Rules
 | Kind | What it says of `first` and `second` | Its trigger |
@@ -54,8 +54,9 @@ Rules, habits, reports and graphs print as text. A position in a field is an ind
 | `alternates` | They take turns, starting with first and ending with second. | first |
 | `excludes` | No run has both. | first, which is the rarer in complete runs |
 | `never_followed_by` | No second comes after a first. For one event, it happens at most once. | both together |
+| `happens` | Every complete run has first. Its second is ignored, and in a learned rule is the same event. | a run's end |
 
-A rule's *support* counts the good runs that have its trigger and keep it, and its *exceptions* count those that break it. A *strict* rule has no exceptions. A good run that's cut short counts for as far as it got, and neither way for a rule that it leaves `:waiting`. It leaves an exclusion waiting if it has only the trigger, so only complete runs support one. Broken rules are ranked by the odds (support + 1) to (exceptions + 1), and then by which broke first. Only the rules that were kept are ranked, and one of them may have weaker evidence than a rule that was dropped for it.
+A rule's *support* counts the good runs that have its trigger and keep it, and its *exceptions* count those that break it. A *strict* rule has no exceptions. A good run that's cut short counts for as far as it got, and neither way for a rule that it leaves `:waiting`. It leaves an exclusion waiting if it has only the trigger, so only complete runs support one. It leaves a `happens` rule `:untested`, whatever events it has. Broken rules are ranked by the odds (support + 1) to (exceptions + 1), and then by which broke first. Only the rules that were kept are ranked, and one of them may have weaker evidence than a rule that was dropped for it.
 
 By default every strict rule with any support is learned. `eventorder.Options { min_support: 5, min_confidence: 0.95 }` asks for five supporting runs, and also accepts a rule that 95% of the runs which tested it kept. An exclusion has to meet those from both sides, with each of its events as the trigger. So with `min_support: 5`, an event that only four complete runs had excludes nothing, however many runs had the other.
 
@@ -80,13 +81,14 @@ These hold for every call that returns. The end of src/rules.stet defines what e
 - Every learned rule reaches `min_support` and `min_confidence`. At a confidence of 1, every one is strict. An exclusion's trigger is the rarer of its events in complete runs, or is as rare.
 - A run that was cut short adds no support to an exclusion. Each of the two events was in at least `min_support` complete runs that lacked the other.
 - A trace is rejected if it breaks any rule that reaches those two. An exclusion has to reach them with each of its events as the trigger.
+- A complete trace is rejected if it lacks an event that every complete good run had, so long as there were `min_support` of those.
 - Dropping redundant rules never changes whether a trace passes, even one that's cut short. A trace that broke a strict rule still breaks a strict one.
 
 **Reports**
 - A trace that's cut short is only blamed for rules that it would break however it went on.
 - A report has all of the model's rules that the trace broke, and no others. Of two with as many exceptions, the one with more support comes first. Of two with as much support, the one with fewer exceptions does. If both counts tie, the earlier breach does.
-- The blamed event is one of the rule's two. Its fault is true of the trace, and is enough by itself to break the rule.
-- The run that's named for contrast triggers the rule and keeps it, though if it was cut short, only as far as it got. Its `positions` are the rule's events, in an order that the rule allows. For an exclusion, that's the trigger, in a complete run that lacks the other event.
+- The blamed event is one of the rule's two. Its fault is true of the trace, and is enough by itself to break the rule. A `happens` rule blames no event. Only a complete trace that lacks its event breaks it, at the position just past the end.
+- The run that's named for contrast triggers the rule and keeps it, though if it was cut short, only as far as it got. Its `positions` are the rule's events, in an order that the rule allows. For an exclusion, that's the trigger, in a complete run that lacks the other event. For a `happens` rule, it's the event's first occurrence in a complete run.
 - The unseen events are just those that the trace had and no good run did.
 
 **Graphs**

@@ -46,6 +46,8 @@ test "a log that hadn't reached an event doesn't get a run with it rejected" {
   good = List.filled(3, job("start work done")) + [job("start retry", :cut_short)]
   expect learn(good).check(job("start retry work done")).passes()
   expect not all_habits(good).any(habit => habit.rule.kind is :excludes)
+  expect all_habits(good)
+    .has(Habit { rule: rule("start", :happens, "start"), evidence: Evidence { support: 3 } })
 }
 
 test "a complete run without an event does get a run with it rejected" {
@@ -183,6 +185,68 @@ test "a report on a missing event counts ignored lines, and gives the rule's exc
     """
 }
 
+// Five good runs of a straight line, of which the first is labeled monday.
+fn good_week() -> List<Trace> {
+  [Trace.of_names("monday", ["start", "work", "done"])] + List.filled(4, job("start work done"))
+}
+
+fn always_happening(habits: [Habit]) -> List<Text> {
+  habits.filter(habit => habit.rule.kind is :happens).map(habit => habit.rule.first).sorted()
+}
+
+test "a run that did nothing breaks one rule" {
+  model = learn(good_week())
+  expect always_happening(all_habits(good_week())) == ["done", "start", "work"]
+  expect always_happening(model.habits) == ["start"]
+
+  report = model.check(Trace.of_names("bad", []))
+  expect report.violations[0].breach == Breach { at: 0, fault: :none_at_all }
+  expect "{report}" == """
+    bad broke 1 rule.
+
+    1. "start" happens in every run (kept by 5 good runs)
+       the run ended with no "start"
+       this run: (no events)
+       good run: [start] > work > done  (monday)
+    """
+}
+
+test "a log whose format changed is rejected, unless it was cut short" {
+  model = learn(good_week())
+  names: List<Text?> = ["START", "WORK", "DONE", none]
+  report = model.check(Trace.of("bad", names, name => name))
+  expect broken_rules(report) == [rule("start", :happens, "start")]
+  expect report.violations[0].breach.at == 4
+  expect report.violations[0].excerpt == "... > WORK > DONE"
+  expect report.unseen == ["START", "WORK", "DONE"]
+
+  expect model.check(Trace.of("bad", names, name => name, :cut_short)).passes()
+  expect model.check(job("", :cut_short)).passes()
+}
+
+test "with equal evidence, an event that never happened comes last" {
+  expect broken_rules(learn(good_week()).check(job("work done")))
+    == [rule("start", :alternates, "work"), rule("start", :happens, "start")]
+}
+
+test "a complete trace needs each event that every complete good run had" (
+  samples: Samples,
+  bad: Sample,
+) {
+  options = Options { min_support: each(1, 2), min_confidence: each(1.0, 0.5) }
+  complete = samples.filter(sample => sample.ending is :complete)
+  report = learn(samples.map(sample => sample.run()), options).check(bad.run())
+  is_lacking = Letter.all.any(letter => {
+    complete.all(good => good.letters.has(letter)) and not bad.letters.has(letter)
+  })
+
+  if bad.ending is :cut_short {
+    expect not broken_rules(report).any(broken => broken.kind is :happens)
+  } else if is_lacking and complete.size >= options.min_support {
+    expect not report.passes()
+  }
+}
+
 test "a name can't add a line to a report, or control a terminal" {
   text = "{learn([]).check(Trace.of_names("job", ["a\nb\u{1b}[2J"]))}"
   expect text.lines().size == 3 and not text.contains("\u{1b}")
@@ -215,6 +279,7 @@ test "a name can't add a line to a habit or a rule, or control a terminal" {
   expect model.habits.map(habit => "{habit}") == [
     `"�[2Jopen�fake" and "close�" take turns (kept by 1 good run)`,
     `"�[2Jopen�fake" happens at most once (kept by 1 good run)`,
+    `"�[2Jopen�fake" happens in every run (kept by 1 good run)`,
   ]
 
   // These print alike, but are still two events.
@@ -241,6 +306,7 @@ test "ignored events move the positions, and change nothing else" (samples: Samp
   expect report.unseen == dense_report.unseen
   for rank, found in report.violations {
     dense = dense_report.violations[rank]
+    expect without_gaps(run, found.breach.at) == dense.breach.at
     expect found.breach.positions().map(at => without_gaps(run, at)) == dense.breach.positions()
     expect found.excerpt == dense.excerpt
 

@@ -94,6 +94,30 @@ pub proof fn nothing_still_to_come_is_blamed(model: Model, cut: Trace, longer: T
   }
 }
 
+// A complete trace is rejected if it lacks an event that every complete good run had. The
+// result is whether it passes.
+pub fn missing_events_are_noticed(good_runs: List<Trace>, options: Options, run: Trace) -> Bool {
+  claim every name: Text {
+    if good_runs.count(good => good.ending is :complete) >= options.min_support
+        and (every good in good_runs { good.ending is :cut_short or good.events.has(name) })
+        and run.ending is :complete
+        and not run.events.has(name) {
+      not result
+    }
+  } by {
+    always_is_enough(Rule { kind: :happens, first: name, second: name }, good_runs, options)
+  }
+
+  eventorder.learn(good_runs, options).check(run).passes()
+}
+
+proof fn always_is_enough(rule: Rule, runs: [Trace], options: Options) {
+  require rule.kind is :happens, runs.count(run => run.ending is :complete) >= options.min_support
+  require every run in runs { run.ending is :cut_short or run.events.has(rule.first) }
+
+  claim mining.has_enough_evidence(rule, runs, options)
+}
+
 pub proof fn graphs_cover_four_runs_in_five_by_default(model: Model) {
   claim if model.graph() returns graph {
     graphs.are_typical(graph.typical_runs, model.good_runs, 0.8)

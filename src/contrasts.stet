@@ -52,6 +52,10 @@ pub spec fn are_witnesses(marks: [Int], rule: Rule, good: Trace) -> Bool {
       and good.has_at(rule.first, first)
       and good.lacks(rule.second, second + 1, end)
       and good.lacks(rule.first, 0, first)
+
+    // The first time that the event happened.
+    :happens =>
+      marks is [first] and good.has_at(rule.first, first) and good.lacks(rule.first, 0, first)
   }
 }
 
@@ -111,6 +115,6 @@ fn witnesses(rule: Rule, good: Trace) -> List<Int> {
       [first, first_after(seconds, first) else panic("the run keeps the rule")]
     }
     :never_followed_by if rule.first != rule.second => [seconds[seconds.size - 1], first]
-    :never_followed_by | :excludes => [first]
+    :never_followed_by | :excludes | :happens => [first]
   }
 }

@@ -26,5 +26,6 @@ test "the marks are the earliest pair that shows the rule" {
   expect contrast_for(:followed_by, "b.aabab", "a") == (0, [2, 4])
   expect contrast_for(:alternates, ".a.bab", "a") == (0, [1, 3])
   expect contrast_for(:excludes, ".axa", "ab") == (0, [1])
+  expect contrast_for(:happens, "xa~ x.axa", "x") == (1, [2])
   expect choose(rule("a", :never_followed_by, "a"), runs_of("x.ab"), [0]).positions == [2]
 }

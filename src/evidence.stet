@@ -47,6 +47,40 @@ fn Evidence.minus(self, other: Evidence) -> Evidence {
   Evidence { support: @support - other.support, exceptions: @exceptions - other.exceptions }
 }
 
+// Returns the evidence that each of these events happens in every run.
+pub fn of_happening(names: Set<Text>, runs: [Trace]) -> List<Evidence> {
+  claim result.size == names.size
+  claim every number, found in result {
+    found.is_for(rule_at(:happens, names, number, number), runs)
+  } by {
+    happening_counts(rule_at(:happens, names, number, number), runs)
+  }
+
+  var supports = List.filled(names.size, 0)
+  for done, run in runs {
+    invariant supports.size == names.size
+    invariant every number in 0..names.size {
+      supports[number] == complete_runs_with(names.key_at(number), runs[..done])
+    }
+
+    if run.ending is :cut_short { continue }
+    for name, _ in run.positions {
+      invariant supports.size == names.size
+      invariant every number in 0..names.size {
+        known = names.key_at(number)
+        supports[number]
+          == complete_runs_with(known, runs[..done])
+            + Int(run.positions.has(known) and not _rest.has(known))
+      }
+
+      if names.position(name) is some(number) { supports[number] += 1 }
+    }
+  }
+
+  complete = runs.count(run => run.ending is :complete)
+  supports.map(support => Evidence { support, exceptions: complete - support })
+}
+
 // The evidence for every pair of names, which are known by their numbers.
 //
 // Most runs lack most events. So each event is first tallied as if the other were missing, and a
@@ -63,6 +97,8 @@ type Sightings = Map<Int, [Int]>
 
 // A name's number is its position in `names`.
 pub fn tally(kind: Kind, names: Set<Text>, runs: [Trace]) -> Tallies {
+  proved require kind is not :happens
+
   claim result.kind == kind and result.has_size(names.size)
   claim result.are_for(names, runs)
 
@@ -109,7 +145,7 @@ fn sightings_in(run: Trace, names: Set<Text>) -> Sightings {
 
 fn Tallies.add(edit self, sightings: Sightings, ending: Ending) {
   spec size = (old @first_alone).size
-  proved require @has_size(size)
+  proved require @has_size(size), @kind is not :happens
 
   claim @kind == old @kind and @has_size(size)
   claim @grew_by(old self, sightings, ending)
@@ -147,6 +183,8 @@ fn Tallies.add(edit self, sightings: Sightings, ending: Ending) {
 }
 
 fn correct(edit row: [Evidence], kind: Kind, firsts: [Int], sightings: Sightings, ending: Ending) {
+  proved require kind is not :happens
+
   claim is_corrected(row, old row, kind, firsts, sightings, ending)
 
   first_alone = weigh(kind, firsts, [], ending)
@@ -167,6 +205,8 @@ fn correct(edit row: [Evidence], kind: Kind, firsts: [Int], sightings: Sightings
 
 // Returns the evidence that one run gives.
 inline fn weigh(kind: Kind, firsts: [Int], seconds: [Int], ending: Ending) -> Evidence {
+  proved require kind is not :happens
+
   claim exact(result) == weight(kind, firsts, seconds, ending)
 
   match kind.judge(firsts, seconds, ending) {

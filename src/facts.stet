@@ -37,6 +37,7 @@ pub fn is_implied(fact: Fact, known: Knowledge) -> Bool {
     :rule(:excludes) | :rule(:never_followed_by) => {
       has(known, a, :excludes, b) or has(known, b, :excludes, a)
     }
+    :rule(:happens) => false
   }
 }
 
@@ -53,6 +54,7 @@ pub fn is_implied_via_another(fact: Fact, known: Knowledge) -> Bool {
     turn_laws(run, fact.first, fact.second)
     exclusion_laws(run, fact.first, fact.second)
     exclusion_laws(run, fact.second, fact.first)
+    happening_laws(run, fact.first, fact.second)
   }
 
   (a, b) = (fact.first, fact.second)
@@ -79,6 +81,8 @@ pub fn is_implied_via_another(fact: Fact, known: Knowledge) -> Bool {
       is_once = a == b and known.has_both(lead(via, a), premise(via, :never_followed_by, via))
       is_once or known.has_both(premise(via, :precedes, a), premise(via, :never_followed_by, b))
     }
+    :rule(:happens) => known.has_both(premise(via, :happens, via), premise(a, :precedes, via))
+      or known.has_both(premise(via, :happens, via), premise(via, :followed_by, a))
   }
 }
 

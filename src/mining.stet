@@ -59,8 +59,10 @@ pub spec fn has_enough_evidence(rule: Rule, runs: [Trace], options: Options) -> 
     }
 }
 
-// Whether the rule is among the habits. An exclusion may be either way round.
+// Whether the rule is among the habits. An exclusion may be either way round, and a rule that an
+// event happens has that event as its second too.
 pub spec fn is_among(rule: Rule, habits: [Habit]) -> Bool {
+  if rule.kind is :happens { return has_rule(habits, Rule { ..rule, second: rule.first }) }
   has_rule(habits, rule) or (rule.kind is :excludes and has_rule(habits, mirrored(rule)))
 }
 
@@ -73,7 +75,9 @@ pub fn mine(runs: [Trace], options: Options) -> List<Habit> {
 
   names = common_names(runs, options.min_support)
   prove every rule: Rule {
-    if has_enough_evidence(rule, runs, options) { names.has(rule.first) and names.has(rule.second) }
+    if has_enough_evidence(rule, runs, options) {
+      names.has(rule.first) and (rule.kind is :happens or names.has(rule.second))
+    }
   } by {
     support_needs_both_events(rule, runs)
   }
@@ -86,13 +90,49 @@ pub fn mine(runs: [Trace], options: Options) -> List<Habit> {
       }
     }
 
-    habits.append(mine_kind(kind, names, runs, options))
+    habits.append(
+      if kind is :happens {
+        mine_happening(names, runs, options)
+      } else {
+        mine_pairs(kind, names, runs, options)
+      }
+    )
   }
 
   habits
 }
 
-fn mine_kind(kind: Kind, names: Set<Text>, runs: [Trace], options: Options) -> List<Habit> {
+fn mine_happening(names: Set<Text>, runs: [Trace], options: Options) -> List<Habit> {
+  claim every habit in result { habit.is_learned_from(runs, options) }
+  claim every rule: Rule {
+    if rule.kind is :happens
+        and names.has(rule.first)
+        and has_enough_evidence(rule, runs, options) {
+      is_among(rule, result)
+    }
+  } by {
+    second_is_ignored(rule, runs, options)
+  }
+
+  var habits = List<Habit>()
+  for number, found in evidence.of_happening(names, runs) {
+    invariant every habit in habits { habit.is_learned_from(runs, options) }
+    invariant every earlier in 0..number {
+      rule = evidence.rule_at(:happens, names, earlier, earlier)
+      if has_enough_evidence(rule, runs, options) { has_rule(habits, rule) }
+    }
+
+    if not options.accepts(found) { continue }
+    name = names.key_at(number)
+    habits.push(Habit { rule: Rule { kind: :happens, first: name, second: name }, evidence: found })
+  }
+
+  habits
+}
+
+fn mine_pairs(kind: Kind, names: Set<Text>, runs: [Trace], options: Options) -> List<Habit> {
+  proved require kind is not :happens
+
   claim every habit in result { habit.is_learned_from(runs, options) }
   claim every rule: Rule {
     if rule.kind == kind

@@ -56,6 +56,19 @@ test "an exclusion isn't learned unless each of its events has the support" {
   expect evidence_for(rule("b", :excludes, "a"), "a a a b ab", usual) is none
 }
 
+test "a run that's cut short counts neither way for a rule that an event happens" {
+  happens = rule("a", :happens, "a")
+  expect evidence_for(happens, "a aba a~ b~ ~") == (2, 0)
+  expect evidence_for(happens, "a aba a~", Options { min_support: 3 }) is none
+  expect evidence_for(happens, "a~ a~") is none
+}
+
+test "a complete run without an event is an exception to the rule that it happens" {
+  (happens, words) = (rule("b", :happens, "b"), "ab ".repeat(9) + each("a", "."))
+  expect evidence_for(happens, words, Options { min_confidence: each(1.0, 0.91) }) is none
+  expect evidence_for(happens, words, Options { min_confidence: each(0.9, 0.5) }) == (9, 1)
+}
+
 test "a name that too few runs have is skipped, however often they have it" {
   expect common_names(runs_of("baxxx aby"), 2).keys() == ["a", "b"]
 }
@@ -81,6 +94,7 @@ fn plain_mine(runs: [Trace], min_support: Int, min_percent: Int) -> List<Habit> 
   for kind in Kind.all {
     for first in Letter.all {
       for second in Letter.all {
+        if kind is :happens and second != first { continue }
         tried = rule(first.name, kind, second.name)
         support = runs.count(run => plain.is_supported(tried, run))
         exceptions = runs.count(run => plain.is_broken(tried, run))

@@ -50,6 +50,7 @@ pub fn is_supported(rule: Rule, run: Trace) -> Bool {
     :precedes => has_second
     :excludes => has_first and run.ending is :complete
     :never_followed_by => has_first and has_second
+    :happens => run.ending is :complete
     else => has_first
   }
 
@@ -74,6 +75,7 @@ pub fn breach_in(rule: Rule, run: Trace) -> Breach? {
   }
 
   if not is_broken(rule, run) { return none }
+  if rule.kind is :happens { return Breach { at: events.size, fault: :none_at_all } }
   for at, event in events {
     if event == rule.first and not events[at + 1..].has(rule.second) {
       return Breach { at, fault: :none_after }
@@ -89,7 +91,7 @@ fn breaks(rule: Rule, events: [Text?], ending: Ending) -> Bool {
     (is_first, is_second) = (event == rule.first, event == rule.second)
     is_wrong = match rule.kind {
       :precedes => is_second and not has_first
-      :followed_by => false
+      :followed_by | :happens => false
       :alternates => if is_second_due { is_first } else { is_second }
       :excludes => (is_first or has_first) and (is_second or has_second)
       :never_followed_by => is_second and has_first
@@ -100,5 +102,6 @@ fn breaks(rule: Rule, events: [Text?], ending: Ending) -> Bool {
     if is_first { (has_first, is_second_due) = (true, true) }
   }
 
+  if rule.kind is :happens { return not has_first and ending is :complete }
   rule.kind is :followed_by | :alternates and is_second_due and ending is :complete
 }

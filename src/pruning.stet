@@ -153,5 +153,6 @@ fn Depths.turn(self, rule: Rule) -> (Int, Int) {
     :excludes => (3, @count_before(rule.first) + @count_before(rule.second))
     :never_followed_by => (4, @count_before(rule.first))
     :followed_by => (5, @count_after(rule.first) - @count_after(rule.second))
+    :happens => (6, @count_before(rule.first))
   }
 }

@@ -3,12 +3,12 @@ import ./mining { Options }
 import ./plain { Samples, all_runs, rule, runs_of }
 import ./traces { Trace }
 
-// Writes each rule in three characters: < precedes, > followed by, ~ alternates, # excludes and
-// ! never followed by.
+// Writes each rule in three characters: < precedes, > followed by, ~ alternates, # excludes,
+// ! never followed by and * happens.
 fn kept_from(words: Str) -> Text {
   prune(mining.mine(runs_of(words), Options {}))
     .map(habit => {
-      "{habit.rule.first}{Char("<>~#!"[Int(habit.rule.kind)])}{habit.rule.second}"
+      "{habit.rule.first}{Char("<>~#!*"[Int(habit.rule.kind)])}{habit.rule.second}"
     })
     .sorted()
     .join(" ")
@@ -16,16 +16,16 @@ fn kept_from(words: Str) -> Text {
 
 test kept_from {
   // A straight line.
-  "edcba"            => "b~a c~b d~c e!e e~d"
+  "edcba"            => "b~a c~b d~c e!e e*e e~d"
 
   // A loop needs its links, and the alternation that closes it.
-  "abcde abcdeabcde" => "a~b a~e b~c c~d d~e"
+  "abcde abcdeabcde" => "a*a a~b a~e b~c c~d d~e"
 
   // Alternation isn't transitive, so a and c don't take turns here.
-  "abacbc"           => "a~b b~c c!a"
+  "abacbc"           => "a*a a~b b~c c!a"
 
   // A branch. Only e!a rejects "sea~", whose b is still to come.
-  "sabe sxye"        => "a!a a#x a~b e!a e!b e!x e!y s!s s<a s<x s~e x!x x~y"
+  "sabe sxye"        => "a!a a#x a~b e!a e!b e!x e!y s!s s*s s<a s<x s~e x!x x~y"
 }
 
 fn keeps(words: Str, wanted: Rule) -> Bool {

@@ -51,7 +51,7 @@ pub data Violation {
   // The breach in words.
   explanation: Text,
 
-  // The events of the breach in brackets, with a few on each side.
+  // The events of the breach in brackets, with a few on each side, or else the trace's last events.
   excerpt: Text,
 
   // Of the good runs that support the rule, the one that's most like the trace.

@@ -16,6 +16,8 @@ pub type Kind =
   | excludes
   // No `second` comes after a `first`. If they're the same event, it happens at most once.
   | never_followed_by
+  // Every complete run has `first`. Its `second` is ignored, and a learned one repeats `first`.
+  | happens
 
 pub data Rule { kind: Kind, first: Text, second: Text }
 
@@ -29,13 +31,15 @@ Rule is Shown {
       :excludes => "{first} and {second} are never in the same run"
       :never_followed_by if first == second => "{first} happens at most once"
       :never_followed_by => "{first} is never followed by {second}"
+      :happens => "{first} happens in every run"
     }
 
     printf.replace_control_chars(words)
   }
 }
 
-// What's wrong with the event that broke a rule. A number is the position of an earlier event.
+// What's wrong with the event, or the run, that broke a rule. A number is the position of an
+// earlier event.
 pub type Fault =
   // The rule's other event should have come before it.
   | none_before
@@ -45,8 +49,11 @@ pub type Fault =
   | repeats(Int)
   // An earlier event ruled it out.
   | comes_after(Int)
+  // The run ended without the rule's event. No event is blamed for that.
+  | none_at_all
 
-// `at` is a position in the trace's events, counted from 0.
+// `at` is a position in the trace's events, counted from 0. If no event is blamed, it's the number
+// of events.
 pub data Breach { at: Int, fault: Fault }
 
 // Returns the events that a breach is about, in ascending order.
@@ -54,6 +61,7 @@ pub fn Breach.positions(self) -> List<Int> {
   match @fault {
     :none_before | :none_after => [@at]
     :repeats(earlier) | :comes_after(earlier) => [earlier, @at]
+    :none_at_all => []
   }
 }
 
@@ -74,16 +82,24 @@ pub fn Rule.verdict(self, run: Trace) -> Verdict {
   }
 
   proof positions_decide(self, run, run.positions_of(@first), run.positions_of(@second))
+  if @kind is :happens {
+    if run.ending is :cut_short { return :untested }
+    if not run.positions_of(@first).is_empty() { return :kept }
+    return :broken(Breach { at: run.events.size, fault: :none_at_all })
+  }
+
   @kind.judge(run.positions_of(@first), run.positions_of(@second), run.ending)
 }
 
 // Judges a run by the positions of a rule's two events, each in ascending order.
 // Mining calls this for each pair of events in each run, and is twice as fast with it inlined.
 internal inline fn Kind.judge(self, firsts: [Int], seconds: [Int], ending: Ending) -> Verdict {
+  proved require self is not :happens
+
   claim (result is :broken(_)) == not @fits(firsts, seconds, ending)
   claim (result is :kept) == @is_supported_at(firsts, seconds, ending)
   claim (result is :untested)
-    == (@fits(firsts, seconds, ending) and not @is_triggered(firsts.size, seconds.size))
+    == (@fits(firsts, seconds, ending) and not @is_triggered(firsts.size, seconds.size, ending))
   claim if result is :broken(breach) and ascends(firsts) and ascends(seconds) {
     breach.is_true_at(self, firsts, seconds, ending)
   }
@@ -97,18 +113,19 @@ internal inline fn Kind.judge(self, firsts: [Int], seconds: [Int], ending: Endin
     }
   }
 
-  if not @is_triggered(firsts.size, seconds.size) { return :untested }
+  if not @is_triggered(firsts.size, seconds.size, ending) { return :untested }
   if self is :excludes and ending is :cut_short { :waiting } else { :kept }
 }
 
 // Whether a run with this many of each event puts the rule to the test.
-fn Kind.is_triggered(self, firsts: Int, seconds: Int) -> Bool {
+fn Kind.is_triggered(self, firsts: Int, seconds: Int, ending: Ending) -> Bool {
   match self {
     :precedes => seconds > 0
     :followed_by | :alternates | :excludes => firsts > 0
 
     // A run that lacks either event says nothing about their order.
     :never_followed_by => firsts > 0 and seconds > 0
+    :happens => ending is :complete
   }
 }
 
@@ -125,7 +142,7 @@ inline fn Kind.lasting_breach(self, firsts: [Int], seconds: [Int]) -> Breach? {
       if firsts.first() is some(first) and first < at { return none }
       Breach { at, fault: :none_before }
     }
-    :followed_by => none
+    :followed_by | :happens => none
     :alternates => first_out_of_turn(firsts, seconds)
     :excludes => {
       (first, second) = (try firsts.first(), try seconds.first())
@@ -214,10 +231,12 @@ pub spec fn Rule.is_triggered_in(self, run: Trace) -> Bool {
     :precedes => run.events.has(@second)
     :followed_by | :alternates | :excludes => run.events.has(@first)
     :never_followed_by => run.events.has(@first) and run.events.has(@second)
+    :happens => run.ending is :complete
   }
 }
 
 pub spec fn Rule.holds_for(self, events: [Text?], ending: Ending) -> Bool {
+  if @kind is :happens { return ending is :cut_short or events.has(@first) }
   every at in 0..events.size { @allows(events, ending, at) }
 }
 
@@ -236,10 +255,12 @@ pub spec fn Rule.allows(self, events: [Text?], ending: Ending, at: Int) -> Bool 
       and (if is_second { firsts_before == seconds_before + 1 })
     :excludes => if is_first { seconds == 0 }
     :never_followed_by => if is_second { firsts_before == 0 }
+    :happens => true
   }
 }
 
-// Whether the blamed event is one of the rule's, and really has a fault that the rule forbids.
+// Whether the blamed event is one of the rule's, and really has a fault that the rule forbids. If
+// none is blamed, the run has really ended without the rule's event.
 pub spec fn Breach.is_true_of(self, rule: Rule, run: Trace) -> Bool {
   (is_first, is_second) = (run.has_at(rule.first, @at), run.has_at(rule.second, @at))
   match @fault {
@@ -261,8 +282,12 @@ pub spec fn Breach.is_true_of(self, rule: Rule, run: Trace) -> Bool {
 
         // These are only the same position if an event excludes itself.
         :excludes => earlier <= @at and (is_in_order or is_reversed)
-        :precedes | :followed_by | :alternates => false
+        :precedes | :followed_by | :alternates | :happens => false
       }
     }
+    :none_at_all => rule.kind is :happens
+      and run.ending is :complete
+      and @at == run.events.size
+      and run.lacks(rule.first, 0, @at)
   }
 }

@@ -30,11 +30,17 @@ test verdict_of {
   :never_followed_by, "bba"   => :kept
   :never_followed_by, "a"     => :untested
   :never_followed_by, "baabb" => broken(3, :comes_after(1))
+  :happens, "ca"              => :kept
+  :happens, ""                => broken(0, :none_at_all)
+  :happens, "bc."             => broken(3, :none_at_all)
+  :happens, "a~"              => :untested
+  :happens, "b~"              => :untested
 }
 
 test "a breach is about the blamed event, and any earlier one that its fault names" {
   expect Breach { at: 5, fault: each(Fault.none_before, :none_after) }.positions() == [5]
   expect Breach { at: 5, fault: each(Fault.repeats(2), :comes_after(2)) }.positions() == [2, 5]
+  expect Breach { at: 5, fault: :none_at_all }.positions().is_empty()
 }
 
 test "an event that's never followed by itself happens at most once" {
@@ -78,4 +84,5 @@ test reading_of {
   :alternates        => (`"a" and "b" take turns`, "ba")
   :excludes          => (`"a" and "b" are never in the same run`, "ab ba")
   :never_followed_by => (`"a" is never followed by "b"`, "ab")
+  :happens           => (`"a" happens in every run`, "")
 }

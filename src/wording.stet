@@ -8,13 +8,20 @@ const context = 2
 
 // Says what went wrong. Events are counted from 1 here, as a log's lines are.
 pub fn explain(rule: Rule, breach: Breach, run: Trace) -> Text {
-  other = if name_at(run, breach.at) == rule.second { rule.first } else { rule.second }
-  culprit = mention(run, breach.at)
+  at = breach.at
+  other = if run.events.get(at) is some(event) and event == rule.second {
+    rule.first
+  } else {
+    rule.second
+  }
+
   match breach.fault {
-    :none_before => "{culprit} has no \"{other}\" before it"
-    :none_after => "{culprit} has no \"{other}\" after it"
-    :repeats(earlier) => "{culprit} came again, with no \"{other}\" since event {earlier + 1}"
-    :comes_after(earlier) => "{culprit} came after {mention(run, earlier)}"
+    :none_before => "{mention(run, at)} has no \"{other}\" before it"
+    :none_after => "{mention(run, at)} has no \"{other}\" after it"
+    :repeats(earlier) =>
+      "{mention(run, at)} came again, with no \"{other}\" since event {earlier + 1}"
+    :comes_after(earlier) => "{mention(run, at)} came after {mention(run, earlier)}"
+    :none_at_all => "the run ended with no \"{rule.first}\""
   }
 }
 

@@ -16,6 +16,7 @@ test explanation {
   :alternates, "abb"       => `"b" at event 3 came again, with no "a" since event 2`
   :excludes, "a.b"         => `"b" at event 3 came after "a" at event 1`
   :excludes, "bxa"         => `"a" at event 3 came after "b" at event 1`
+  :happens, "b."           => `the run ended with no "a"`
   :never_followed_by, "ab" => `"b" at event 2 came after "a" at event 1`
 }
 

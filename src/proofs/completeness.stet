@@ -41,7 +41,7 @@ pub proof fn facts_of_one_run(rule: Rule, run: Trace) {
       and if rule.kind is :excludes {
         rule.first != rule.second
       } else {
-        run.positions.has(rule.second)
+        rule.kind is :happens or run.positions.has(rule.second)
       }
   }
 
@@ -50,12 +50,15 @@ pub proof fn facts_of_one_run(rule: Rule, run: Trace) {
 
 proof fn support_needs_both_events(rule: Rule, runs: [Trace]) {
   claim support_for(rule, runs) <= runs_with(rule.first, runs)
-  claim support_for(if rule.kind is :excludes { mirrored(rule) } else { rule }, runs)
-    <= runs_with(rule.second, runs)
+  claim if rule.kind is not :happens {
+    support_for(if rule.kind is :excludes { mirrored(rule) } else { rule }, runs)
+      <= runs_with(rule.second, runs)
+  }
 
   prove every run in runs {
     (if rule.is_supported_by(run) {
-      run.positions.has(rule.first) and (rule.kind is :excludes or run.positions.has(rule.second))
+      run.positions.has(rule.first)
+        and (rule.kind is :excludes | :happens or run.positions.has(rule.second))
     }) and if mirrored(rule).is_supported_by(run) { run.positions.has(rule.second) }
   }
 }
@@ -73,6 +76,12 @@ proof fn exclusions_are_mutual(rule: Rule, runs: [Trace], options: Options) {
   }
 }
 
+proof fn second_is_ignored(rule: Rule, runs: [Trace], options: Options) {
+  require rule.kind is :happens, has_enough_evidence(rule, runs, options)
+
+  claim has_enough_evidence(Rule { ..rule, second: rule.first }, runs, options)
+}
+
 proof fn none_is_missed(
   rule: Rule,
   names: Set<Text>,
@@ -80,6 +89,7 @@ proof fn none_is_missed(
   options: Options,
   habits: [Habit],
 ) {
+  require rule.kind is not :happens
   require names.has(rule.first), names.has(rule.second), has_enough_evidence(rule, runs, options)
   require every a in 0..names.size {
     every b in 0..names.size { is_settled(rule.kind, names, a, b, runs, options, habits) }

@@ -15,11 +15,12 @@ internal spec fn Kind.fits(self, firsts: [Int], seconds: [Int], ending: Ending) 
     :never_followed_by => {
       firsts.size == 0 or seconds.size == 0 or seconds[seconds.size - 1] <= firsts[0]
     }
+    :happens => ending is :cut_short or firsts.size > 0
   }
 }
 
 internal spec fn Kind.is_supported_at(self, firsts: [Int], seconds: [Int], ending: Ending) -> Bool {
-  @is_triggered(firsts.size, seconds.size)
+  @is_triggered(firsts.size, seconds.size, ending)
     and @fits(firsts, seconds, :complete)
     and if self is :excludes { ending is :complete }
 }
@@ -74,6 +75,7 @@ spec fn Breach.is_true_at(self, kind: Kind, firsts: [Int], seconds: [Int], endin
       (kind is :never_followed_by and earlier < @at and is_in_order)
         or (kind is :excludes and earlier <= @at and (is_in_order or is_reversed))
     }
+    :none_at_all => false
   }
 }
 
@@ -81,7 +83,9 @@ proof fn positions_show_breach(rule: Rule, run: Trace, breach: Breach) {
   spec firsts = run.positions_of(rule.first)
   spec seconds = run.positions_of(rule.second)
 
-  claim breach.is_true_at(rule.kind, firsts, seconds, run.ending) == breach.is_true_of(rule, run)
+  claim if rule.kind is not :happens {
+    breach.is_true_at(rule.kind, firsts, seconds, run.ending) == breach.is_true_of(rule, run)
+  }
 
   traces.positions_ascend(firsts, run.events, rule.first)
   traces.positions_ascend(seconds, run.events, rule.second)

@@ -20,7 +20,9 @@ spec fn Counts.minus(self, other: Counts) -> Counts {
 spec fn weight(kind: Kind, firsts: [Int], seconds: [Int], ending: Ending) -> Counts {
   opaque
 
-  claim if firsts.size == 0 and seconds.size == 0 { result.support == 0 and result.exceptions == 0 }
+  claim if kind is not :happens and firsts.size == 0 and seconds.size == 0 {
+    result.support == 0 and result.exceptions == 0
+  }
 
   Counts {
     support: Int(kind.is_supported_at(firsts, seconds, ending)),
@@ -145,4 +147,19 @@ proof fn one_more_count(rule: Rule, runs: [Trace], done: Int, firsts: [Int], sec
     == counted(rule, runs[..done]).plus(weight(rule.kind, firsts, seconds, runs[done].ending))
 
   rules.positions_decide(rule, runs[done], firsts, seconds)
+}
+
+spec fn complete_runs_with(name: Str, runs: [Trace]) -> Int {
+  runs.count(run => run.ending is :complete and run.positions.has(name))
+}
+
+proof fn happening_counts(rule: Rule, runs: [Trace]) {
+  require rule.kind is :happens
+
+  spec support = complete_runs_with(rule.first, runs)
+
+  claim counted(rule, runs)
+    == Counts { support, exceptions: runs.count(run => run.ending is :complete) - support }
+
+  prove every run in runs { run.positions.has(rule.first) == run.events.has(rule.first) }
 }
