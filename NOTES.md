@@ -21,7 +21,7 @@ None.
 - An event that no good run had is listed in the report, but doesn't by itself make a trace fail.
 - Of two events that exclude each other and are in equally many complete runs, the trigger is the one whose name sorts first.
 - A strict rule is only dropped for strict ones.
-- A rule that an event happens in every run is dropped if a kept one implies it, because its event is known always to precede, or always to follow, the kept one's. Of a straight line, only the first event's is kept.
+- A rule that an event happens in every run is dropped if a kept one implies it, because its event is known always to precede, or always to follow, the kept one's. It may also be dropped by a chain of such steps. Of a straight line, only the first event's is kept.
 - The blamed event is the earliest at which the rule was beyond saving. If there's none, it's the earliest that nothing answered.
 - No event is blamed for one that never happened. The explanation is `the run ended with no "start"`, and the excerpt is the last two named events, or `(no events)`. The contrast marks the event's first occurrence.
 - A rule of your own that an event excludes itself is broken by that event's first occurrence, whose fault then names its own position. No such rule is ever learned.

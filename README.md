@@ -65,10 +65,10 @@ Learning takes time for each pair of different names in each run, and memory for
 
 | Runs | Events | Names | Rules found | Kept | Learn | Check |
 |-:|-:|-:|-:|-:|-:|-:|
-| 1,000 | 100,000 | 100 | 7,220 | 276 | 0.1 s | 1 ms |
-| 10,000 | 2 million | 200 | 28,840 | 556 | 3 s | 21 ms |
-| 1,000 | 1 million | 1,000 | 720,200 | 2,796 | 12 s | 10 ms |
-| 500,000 | 10 million | 20 | 292 | 52 | 4 s | 150 ms |
+| 1,000 | 100,000 | 100 | 7,240 | 277 | 0.1 s | 1 ms |
+| 10,000 | 2 million | 200 | 28,880 | 557 | 3 s | 21 ms |
+| 1,000 | 1 million | 1,000 | 720,400 | 2,797 | 12 s | 10 ms |
+| 500,000 | 10 million | 20 | 296 | 53 | 4 s | 150 ms |
 
 ## What's proved
 These hold for every call that returns. The end of src/rules.stet defines what each rule means, and the end of src/graphs.stet what a step is.
@@ -104,7 +104,7 @@ A share or a confidence is compared with a quotient in floating point, so 9 runs
 - How rules rank when both of their counts differ, and the order of a model's habits and of the unseen events.
 - Which event is blamed if several break a rule, which good run is the closest, and which of its events are marked if several would do.
 - The graph's shape: that straight stretches are merged, that no event or step is drawn twice, and the order of nodes and edges.
-- How many rules are dropped. That goes by a fixed list of implications (src/facts.stet), so a rule that only follows by a longer argument may stay.
+- How many rules are dropped. That goes by a fixed list of implications (src/facts.stet), so a rule that only follows by a longer argument may stay. Which `happens` rules are kept is only tested too.
 - How the work grows with the number of names and the length of a log (test/growth.py).
 
 Verdicts, blame, mining, reports and graphs are also compared with plain versions, on generated runs that have ignored events and either ending.

@@ -88,12 +88,47 @@ fn Basis.cover(edit self, habits: [Habit]) {
   }
 
   turns = positions_by(habits, habit => depths.turn(habit.rule))
+  happenings = turns.filter(at => habits[at].rule.kind is :happens)
+  _ = @take_in_order(habits, turns.filter(at => habits[at].rule.kind is not :happens))
+
+  // A rule that an event happens may be implied by an earlier event's or a later one's: in "a b a",
+  // only b's implies the other. So a trial takes them forward, and the ones that it keeps are then
+  // taken backward. That leaves none which another implies, and the rest follow from those.
+  var trial = copy self
+  needed = trial.take_in_order(habits, happenings)
+  _ = @take_in_order(habits, needed.reversed() + happenings)
+}
+
+// Keeps each of the habits at these positions unless it's implied by then, and returns the
+// positions of those that it kept.
+fn Basis.take_in_order(edit self, habits: [Habit], turns: [Int]) -> List<Int> {
+  from habits
+
+  proved require @is_sound(), every at in turns { 0 <= at < habits.size }
+
+  claim @is_sound() and @grew_from(old @kept, habits)
+  claim every at in turns { @known.has(Fact.of(habits[at].rule)) }
+  claim every fact: Fact {
+    if (old @known).has(fact) { @known.has(fact) }
+  }
+
+  claim every at in result { 0 <= at < habits.size }
+
+  var needed = List<Int>()
   for done, at in turns {
+    invariant @is_sound() and @grew_from(old @kept, habits)
     invariant every earlier in turns[..done] { @known.has(Fact.of(habits[earlier].rule)) }
 
     fact = Fact.of(habits[at].rule)
-    if @implies(fact) { @known.add(fact) } else { @keep(habits[at]) }
+    if @implies(fact) {
+      @known.add(fact)
+    } else {
+      @keep(habits[at])
+      needed.push(at)
+    }
   }
+
+  needed
 }
 
 fn positions_by<K: Ordered>(habits: [Habit], key: fn(Habit) -> K) -> List<Int> {

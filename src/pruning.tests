@@ -1,6 +1,6 @@
 import ./evidence
-import ./mining { Options }
-import ./plain { Samples, all_runs, rule, runs_of }
+import ./mining { Options, Share }
+import ./plain { Letter, Samples, all_runs, rule, run_of, runs_of }
 import ./traces { Trace }
 
 // Writes each rule in three characters: < precedes, > followed by, ~ alternates, # excludes,
@@ -68,6 +68,62 @@ test "an exclusion that only a complete trace would get from other rules is kept
   // Every a is followed by b, which excludes c. That doesn't reject "ac~".
   kept = prune(mining.mine(runs_of("ab b c c c"), Options {}))
   expect kept.any(habit => habit.rule == rule("a", :excludes, "c"))
+}
+
+// The events that the kept rules say happen in every run.
+fn kept_happening(words: Str, min_confidence: Share = 1.0) -> Text {
+  prune(mining.mine(runs_of(words), Options { min_confidence }))
+    .filter(habit => habit.rule.kind is :happens)
+    .map(habit => habit.rule.first)
+    .sorted()
+    .join("")
+}
+
+test kept_happening {
+  // Of a straight line, the first event is kept, whatever its name.
+  "abc", 1.0            => "a"
+  "cab cabcab", 1.0     => "c"
+  "cba b~", 1.0         => "c"
+  "cba cba cba .", 0.75 => "c"
+
+  // Neither event implies the other.
+  "ab ba", 1.0          => "ab"
+  "abc bac", 1.0        => "ab"
+
+  // A b means that there was an a, but an a needn't be followed by a b.
+  "aba", 1.0            => "b"
+  "ab aba", 1.0         => "b"
+  "abcba", 1.0          => "c"
+
+  // A b is always followed by an a, but an a needn't have a b before it.
+  "ba aba", 1.0         => "b"
+
+  // A strict rule isn't dropped for one that has exceptions.
+  "aba aba aba a", 0.75 => "ab"
+}
+
+test "no kept rule that an event happens is implied by another" (samples: Samples) {
+  // Each run gets any letters that it lacks at its end, so that many such rules are learned.
+  runs = samples.map(sample => {
+    lacked = Letter.all.filter(letter => not sample.letters.has(letter))
+    run_of(sample.run().label.trim_suffix("~") + lacked.map(letter => letter.name).join(""))
+  })
+
+  all = mining.mine(runs + each(runs_of(""), runs_of("ab")), Options {
+    min_confidence: each(1.0, 0.6),
+  })
+
+  happening = prune(all).filter(habit => habit.rule.kind is :happens)
+  for habit in happening {
+    // A strict rule may only be dropped for strict ones.
+    usable = all.filter(other => other.is_strict() or not habit.is_strict())
+    for other in happening.filter(other => other != habit and usable.has(other)) {
+      (event, given) = (habit.rule.first, other.rule.first)
+      expect not usable.any(link => {
+        link.rule == rule(event, :precedes, given) or link.rule == rule(given, :followed_by, event)
+      })
+    }
+  }
 }
 
 test "of two usual rules that imply each other, one stays" {
