@@ -5,7 +5,6 @@ import ./eventorder { Ending, Habit, Model, Options, Rule, Trace }
 import ./src/graphs
 import ./src/mining
 import ./src/rules
-import ./src/traces
 
 pub proof fn strict_rules_hold_in_every_good_run(model: Model) {
   claim every habit in model.habits {
@@ -42,6 +41,7 @@ pub proof fn only_complete_runs_keep_events_apart(habit: Habit, runs: [Trace], o
     <= habit.evidence.support
     <= ended_without(runs, habit.rule.second, habit.rule.first)
 
+  // The rule's own support is the first count, and its mirror image's is the second.
   exclusion_support(habit.rule, runs)
   exclusion_support(mining.mirrored(habit.rule), runs)
 }
@@ -56,8 +56,6 @@ proof fn exclusion_support(rule: Rule, runs: [Trace]) {
       == (run.ending is :complete
         and run.events.has(rule.first)
         and not run.events.has(rule.second))
-  } by {
-    traces.positions_are_ranked(run.positions_of(rule.second), run.events, rule.second)
   }
 }
 

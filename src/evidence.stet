@@ -58,14 +58,12 @@ pub fn of_happening(names: Set<Text>, runs: [Trace]) -> List<Evidence> {
 
   var supports = List.filled(names.size, 0)
   for done, run in runs {
-    invariant supports.size == names.size
     invariant every number in 0..names.size {
       supports[number] == complete_runs_with(names.key_at(number), runs[..done])
     }
 
     if run.ending is :cut_short { continue }
     for name, _ in run.positions {
-      invariant supports.size == names.size
       invariant every number in 0..names.size {
         known = names.key_at(number)
         supports[number]

@@ -115,10 +115,7 @@ fn Basis.take_in_order(edit self, habits: [Habit], turns: [Int]) -> List<Int> {
   claim every at in result { 0 <= at < habits.size }
 
   var needed = List<Int>()
-  for done, at in turns {
-    invariant @is_sound() and @grew_from(old @kept, habits)
-    invariant every earlier in turns[..done] { @known.has(Fact.of(habits[earlier].rule)) }
-
+  for at in turns {
     fact = Fact.of(habits[at].rule)
     if @implies(fact) {
       @known.add(fact)

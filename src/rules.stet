@@ -196,12 +196,14 @@ pub proof fn blame_is_final(rule: Rule, cut: Trace, longer: Trace) {
 
   claim if not rule.holds_in(cut) { not rule.holds_in(longer) }
 
+  // The two traces have the same counts up to the cut.
   prove every end in 0..=cut.events.size {
     count_before(cut.events, rule.first, end) == count_before(longer.events, rule.first, end)
       and count_before(cut.events, rule.second, end)
         == count_before(longer.events, rule.second, end)
   }
 
+  // A second that came before the cut is still there after it.
   traces.count_grows(longer.events, rule.second, cut.events.size, longer.events.size)
 }
 

@@ -147,10 +147,5 @@ proof fn happening_laws(run: Trace, a: Str, b: Str) {
         and (holds(run, a, :precedes, middle) or holds(run, middle, :followed_by, a)) {
       holds(run, a, :happens, b)
     }
-  } by {
-    by_positions(run, middle, :happens, middle)
-    by_positions(run, a, :precedes, middle)
-    by_positions(run, middle, :followed_by, a)
-    by_positions(run, a, :happens, b)
   }
 }

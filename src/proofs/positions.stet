@@ -48,7 +48,6 @@ proof fn holding_fits(rule: Rule, events: [Text?], ending: Ending, firsts: [Int]
 
   claim if rule.holds_for(events, ending) { rule.kind.fits(firsts, seconds, ending) } by {
     traces.positions_are_ranked(firsts, events, rule.first)
-    traces.positions_are_ranked(seconds, events, rule.second)
   }
 }
 
