@@ -56,7 +56,9 @@ Rules, habits, reports and graphs print as text. A position in a field is an ind
 | `never_followed_by` | No second comes after a first. For one event, it happens at most once. | both together |
 | `happens` | Every complete run has first. Its second is ignored, and in a learned rule is the same event. | a run's end |
 
-A rule's *support* counts the good runs that have its trigger and keep it, and its *exceptions* count those that break it. A *strict* rule has no exceptions. A good run that's cut short counts for as far as it got, and neither way for a rule that it leaves `:waiting`. It leaves an exclusion waiting if it has only the trigger, so only complete runs support one. It leaves a `happens` rule `:untested`, whatever events it has. Broken rules are ranked by the odds (support + 1) to (exceptions + 1), and then by which broke first. Only the rules that were kept are ranked, and one of them may have weaker evidence than a rule that was dropped for it.
+A rule's *support* counts the good runs that have its trigger and keep it, and its *exceptions* count those that break it. A *strict* rule has no exceptions. Broken rules are ranked by the odds (support + 1) to (exceptions + 1), and then by which broke first. Only the rules that were kept are ranked, and one of them may have weaker evidence than a rule that was dropped for it.
+
+A good run that's cut short counts for as far as it got, and neither way for a rule that it leaves `:waiting`. It leaves an exclusion waiting if it has only the trigger, so only complete runs support one. It leaves a `happens` rule `:untested`, whatever events it has.
 
 By default every strict rule with any support is learned. `eventorder.Options { min_support: 5, min_confidence: 0.95 }` asks for five supporting runs, and also accepts a rule that 95% of the runs which tested it kept. An exclusion has to meet those from both sides, with each of its events as the trigger. So with `min_support: 5`, an event that only four complete runs had excludes nothing, however many runs had the other.
 
@@ -79,8 +81,8 @@ These hold for every call that returns. The end of src/rules.stet defines what e
 **Learning**
 - A rule is called strict just if it holds in all the good runs. Support and exceptions are true counts, and a run without the trigger adds no support.
 - Every learned rule reaches `min_support` and `min_confidence`. At a confidence of 1, every one is strict. An exclusion's trigger is the rarer of its events in complete runs, or is as rare.
-- A run that was cut short adds no support to an exclusion. Each of the two events was in at least `min_support` complete runs that lacked the other.
 - A trace is rejected if it breaks any rule that reaches those two. An exclusion has to reach them with each of its events as the trigger.
+- A run that was cut short adds no support to an exclusion. Each of the two events was in at least `min_support` complete runs that lacked the other.
 - A complete trace is rejected if it lacks an event that every complete good run had, so long as there were `min_support` of those.
 - Dropping redundant rules never changes whether a trace passes, even one that's cut short. A trace that broke a strict rule still breaks a strict one.
 
