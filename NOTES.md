@@ -16,16 +16,23 @@ None.
 10. No rule is learned with less support or confidence than I asked for.
 11. A run that was cut short is never evidence that two events don't share a run.
 12. A complete trace is rejected if it lacks an event that every complete good run had, given enough of those for `min_support`. A trace that's cut short is never blamed for that.
+13. One object's events never answer, excuse or break a rule for another. If every history stays the same, interleaving them differently changes no object rule's evidence, nor whether a trace breaks it.
+14. Rules 1 to 12 also hold for object rules, whose evidence still counts runs. In a sort's graph, histories take the place of runs. For rule 12, a complete trace is rejected if one of its objects lacks an event that every object of that sort had in the complete good runs.
 
 ## Other rules
 - An event that no good run had is listed in the report, but doesn't by itself make a trace fail.
-- Of two events that exclude each other and are in equally many complete runs, the trigger is the one whose name sorts first.
-- A strict rule is only dropped for strict ones.
+- Of two events that exclude each other and are in equally many complete runs, the trigger is the one whose name sorts first. For an object rule, a run only counts if an object of that sort had the event.
+- A strict rule is only dropped for strict ones, and any rule only for those of its own sort. Rules about whole runs count as a sort of their own.
 - A rule that an event happens in every run is dropped if a kept one implies it, because its event is known always to precede, or always to follow, the kept one's. It may also be dropped by a chain of such steps. Of a straight line, only the first event's is kept.
 - The blamed event is the earliest at which the rule was beyond saving. If there's none, it's the earliest that nothing answered.
 - No event is blamed for one that never happened. The explanation is `the run ended with no "start"`, and the excerpt is the last two named events, or `(no events)`. The contrast marks the event's first occurrence.
 - A rule of your own that an event excludes itself is broken by that event's first occurrence, whose fault then names its own position. No such rule is ever learned.
 - The run for contrast is the supporting run that needs the fewest events added or removed to have the same ones as the trace, in any order. A tie goes to the one that was supplied first.
+- Objects come in the order of their first events. Those that begin at the same event come in the order that I listed them.
+- A broken object rule is one violation. It lists the objects' ids by the position of each one's breach, and then by which came first. The first is blamed, and the explanation and the excerpt are its history's. The explanation begins with `file "a": `, and ends with ` (and 2 more)` if two others broke the rule too.
+- The contrast for an object rule is an object that keeps it, in a good run that supports it. It's the one whose history is closest to the blamed one, measured as for runs. A tie goes to the earlier run, and then to the object that came first.
+- Of two violations whose evidence and position both tie, an object rule comes before a rule about whole runs.
+- Unseen events, the rules about whole runs and their graph take no notice of objects.
 - The graph leaves out whole runs, starting with those whose rarest step was taken by the fewest runs. Complete runs and those that are cut short are ranked together, and are taken until both shares are met. Runs that tie are all in or all out, and an edge counts only the runs that are in. `min_support` doesn't affect it.
 - A run that's cut short has no edge to the graph's end.
-- Rules, habits, reports and graphs print a control character in a name as U+FFFD. Their fields keep the name as it was, even an `explanation` or an `excerpt`.
+- Rules, habits, reports and graphs print a control character in a name, a sort or an id as U+FFFD. Their fields keep it as it was, even an `explanation` or an `excerpt`.
