@@ -16,6 +16,7 @@ import ./src/traces
 
 pub type Trace = traces.Trace
 pub type Ending = traces.Ending
+pub type Object = traces.Object
 
 pub type Rule = rules.Rule
 pub type Kind = rules.Kind

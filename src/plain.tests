@@ -2,7 +2,7 @@
 // is written from the rules' descriptions, and calls none of the code that judges a trace.
 
 import ./rules { Breach, Fault, Kind, Rule }
-import ./traces { Ending, Trace }
+import ./traces { Ending, Object, Trace }
 
 // With so few events, generated runs often share habits. A letter that's none is an ignored event.
 pub type Letter = a | b | c | d
@@ -25,6 +25,63 @@ pub fn Sample.run(self) -> Trace {
   run_of(
     @letters.map(letter => letter?.name else ".").join("")
       + if @ending is :cut_short { "~" } else { "" }
+  )
+}
+
+// Makes a run with one event for each word. "open:a" is about file "a", and "get:conn=1,request=2"
+// is about two objects of other sorts. A "." is an ignored event, and a final "~" is as above.
+pub fn log_of(words: Str, label: Str = "log") -> Trace {
+  ending: Ending = if words.ends_with("~") { :cut_short } else { :complete }
+  Trace.with_objects(label, words.trim_suffix("~").words().list(), word => {
+    if word.starts_with(".") { none } else { copy word.cut(':').0 }
+  }, objects_in, ending)
+}
+
+pub fn logs_of(logs: Str) -> List<Trace> { logs.split('|').map(words => log_of(words.trim())) }
+
+fn objects_in(word: Str) -> List<Object> {
+  listed = word.cut(':').1 else return []
+  listed.split(',').map(object => match object.cut('=') {
+    (sort, some(id)) => Object { sort, id }
+    (id, none) => Object { sort: "file", id }
+  })
+}
+
+// Generated logs have few objects too, and each id is used in both sorts.
+pub type Sort = file | lock
+pub type Id = x | y | z
+pub type Mentions = List<(Sort, Id)> where it.size <= 3
+pub data Line { letter: Letter?, about: Mentions }
+pub type Lines = List<Line> where it.size <= 12
+pub data SampleLog { lines: Lines, ending: Ending }
+pub type SampleLogs = List<SampleLog> where it.size <= 5
+
+pub fn SampleLog.run(self) -> Trace {
+  Trace.with_objects(
+    "log",
+    @lines,
+    line => line.name(),
+    line => {
+      line.about.map(((sort, id)) => Object { sort: sort.name, id: id.name })
+    },
+    @ending,
+  )
+}
+
+fn Line.name(self) -> Text? { copy (try @letter).name }
+
+// Returns a run for each object of a sort, labeled by its id, in which all other events are
+// ignored.
+pub fn SampleLog.histories(self, sort: Str) -> List<Trace> {
+  var objects = List<(Sort, Id)>()
+  for line in @lines.filter(line => line.letter is not none) {
+    for object in line.about.filter(object => object.0.name == sort) { objects.push_unique(object) }
+  }
+
+  objects.map(
+    object => Trace.of(object.1.name, @lines, line => {
+      if line.about.has(object) { line.name() } else { none }
+    }, @ending)
   )
 }
 

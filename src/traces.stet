@@ -1,6 +1,6 @@
 // A run's events by name, with an index of where each name occurs.
 
-part proofs/counts
+part histories, proofs/counts
 
 // A run that's cut short was still going when its log ended, so more events might have come.
 pub type Ending = complete | cut_short
@@ -19,6 +19,9 @@ pub type Trace {
 
   // Where the events that aren't ignored occur, in ascending order.
   internal readonly named: List<Int>,
+
+  // The objects that the events are about, by their sort.
+  internal readonly objects: Map<Text, Objects>,
 }
   claim every name: Text { are_positions(lookup(@positions, name), @events, name) }
   claim every _, found in @positions { found.size > 0 }
@@ -69,7 +72,7 @@ fn indexed(take label: Text, take events: List<Text?>, ending: Ending) -> Trace 
   }
 
   named = List.filled_by(events.size, at => at).filter(at => events[at] is not none)
-  Trace { label, events, ending, positions, named }
+  Trace { label, events, ending, positions, named, objects: Map() }
 }
 
 // Returns each event's name once, in the order that they first came.
