@@ -76,3 +76,5 @@ pub fn Objects.holders_of(self, name: Str) -> [Int] { lookup(@holders, name) }
 pub spec fn numbers_with(name: Str, histories: [Trace]) -> [Int] {
   range_list(0, histories.size).filter(number => histories[number].events.has(name))
 }
+
+pub spec fn Trace.histories(self, sort: Str) -> [Trace] { @objects_of(sort).histories }

@@ -1,7 +1,7 @@
 // Small runs for tests, and a plain version of the rules that reads a run one letter at a time. It
 // is written from the rules' descriptions, and calls none of the code that judges a trace.
 
-import ./rules { Breach, Fault, Kind, Rule }
+import ./rules { Breach, Fault, Kind, Rule, Verdict }
 import ./traces { Ending, Object, Trace }
 
 // With so few events, generated runs often share habits. A letter that's none is an ignored event.
@@ -97,6 +97,26 @@ pub fn all_runs(letters: Str, max_size: Int) -> List<Trace> {
 }
 
 pub fn rule(first: Str, kind: Kind, second: Str) -> Rule { Rule { kind, first, second } }
+
+pub fn file_rule(first: Str, kind: Kind, second: Str) -> Rule {
+  Rule { kind, first, second, sort: "file" }
+}
+
+// Judges a rule about objects, given their histories.
+pub fn verdict_for_each(rule: Rule, histories: [Trace]) -> Verdict {
+  breaches = histories.filter_map(history => breach_in(rule, history))
+  if breaches.min_by(breach => breach.at) is some(breach) { return :broken(breach) }
+  if histories.any(history => is_waiting(rule, history)) { return :waiting }
+  if histories.any(history => is_supported(rule, history)) { :kept } else { :untested }
+}
+
+fn is_waiting(rule: Rule, run: Trace) -> Bool {
+  run.ending is :cut_short and match rule.kind {
+    :followed_by | :alternates => breaks(rule, run.events, :complete)
+    :excludes => run.events.has(rule.first)
+    else => false
+  }
+}
 
 pub fn is_broken(rule: Rule, run: Trace) -> Bool { breaks(rule, run.events, run.ending) }
 

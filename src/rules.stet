@@ -1,9 +1,9 @@
 // The kinds of rule, and how one trace fares against one rule.
 
-part proofs/positions
+part object_rules, proofs/positions
 
 import printf
-import ./traces { Ending, Trace, are_positions, ascends, count_before }
+import ./traces { Ending, Objects, Trace, are_positions, ascends, count_before }
 
 pub type Kind =
   // Every `second` has an earlier `first`.
@@ -19,7 +19,14 @@ pub type Kind =
   // Every complete run has `first`. Its `second` is ignored, and a learned one repeats `first`.
   | happens
 
-pub data Rule { kind: Kind, first: Text, second: Text }
+pub data Rule {
+  kind: Kind,
+  first: Text,
+  second: Text,
+
+  // With a sort, the rule is about the history of each such object, and not about whole runs.
+  sort: Text? = none,
+}
 
 Rule is Shown {
   fn text(self) -> Text {
@@ -34,7 +41,12 @@ Rule is Shown {
       :happens => "{first} happens in every run"
     }
 
-    printf.replace_control_chars(words)
+    printf.replace_control_chars(match (@sort, @kind) {
+      (none, _) => words
+      (some(sort), :excludes) => "no {sort} has both {first} and {second}"
+      (some(sort), :happens) => "every {sort} has {first}"
+      (some(sort), _) => "for each {sort}, {words}"
+    })
   }
 }
 
@@ -73,11 +85,23 @@ pub type Verdict =
   | waiting
   | broken(Breach)
 
+// For a rule about objects, this is the first of broken, waiting and kept that any of their
+// histories gets, or else untested. The breach is the earliest.
 pub fn Rule.verdict(self, run: Trace) -> Verdict {
   claim (result is :broken(_)) == not @holds_in(run)
   claim (result is :kept) == @is_supported_by(run)
   claim (result is :untested) == (@holds_in(run) and not @is_triggered_in(run))
-  claim if result is :broken(breach) { breach.is_true_of(self, run) } by {
+  claim if result is :broken(breach) { breach.is_true_of(self, run) }
+
+  if @sort is some(sort) { @verdict_for_each(sort, run) } else { @verdict_along(run) }
+}
+
+// Judges one sequence of events, which is a whole run or one history, whatever the rule's sort.
+internal fn Rule.verdict_along(self, run: Trace) -> Verdict {
+  claim (result is :broken(_)) == not @holds_along(run)
+  claim (result is :kept) == @is_supported_along(run)
+  claim (result is :untested) == (@holds_along(run) and not @is_triggered_along(run))
+  claim if result is :broken(breach) { breach.is_true_along(self, run) } by {
     if result is :broken(breach) { positions_show_breach(self, run, breach) }
   }
 
@@ -194,7 +218,7 @@ internal fn first_after(positions: [Int], at: Int) -> Int? {
 pub proof fn blame_is_final(rule: Rule, cut: Trace, longer: Trace) {
   require cut.ending is :cut_short, cut.events.is_prefix_of(longer.events)
 
-  claim if not rule.holds_in(cut) { not rule.holds_in(longer) }
+  claim if not rule.holds_along(cut) { not rule.holds_along(longer) }
 
   // The two traces have the same counts up to the cut.
   prove every end in 0..=cut.events.size {
@@ -209,7 +233,7 @@ pub proof fn blame_is_final(rule: Rule, cut: Trace, longer: Trace) {
 
 // A true breach is enough by itself to break its rule, so no event is blamed for what's allowed.
 pub proof fn true_breaches_break(rule: Rule, run: Trace, breach: Breach) {
-  claim if breach.is_true_of(rule, run) { not rule.holds_in(run) }
+  claim if breach.is_true_along(rule, run) { not rule.holds_along(run) }
 
   positions_decide(rule, run, run.positions_of(rule.first), run.positions_of(rule.second))
   traces.positions_ascend(run.positions_of(rule.first), run.events, rule.first)
@@ -218,17 +242,64 @@ pub proof fn true_breaches_break(rule: Rule, run: Trace, breach: Breach) {
 
 // The claims are written in terms of these definitions, which say what each rule means.
 
-pub spec fn Rule.holds_in(self, run: Trace) -> Bool { @holds_for(run.events, run.ending) }
+pub spec fn Rule.holds_in(self, run: Trace) -> Bool {
+  sort = @sort else return @holds_along(run)
+  every history in run.histories(sort) { @holds_along(history) }
+}
+
+// A run supports an object rule if some history does, and none breaks it or leaves it waiting.
+pub spec fn Rule.is_supported_by(self, run: Trace) -> Bool {
+  sort = @sort else return @is_supported_along(run)
+  @is_triggered_in(run) and every history in run.histories(sort) {
+    @holds_along(history) and if @is_triggered_along(history) { @is_supported_along(history) }
+  }
+}
+
+pub spec fn Rule.is_triggered_in(self, run: Trace) -> Bool {
+  sort = @sort else return @is_triggered_along(run)
+  any history in run.histories(sort) { @is_triggered_along(history) }
+}
+
+// For an object rule, the breach has to be true of one history, at that history's places in the
+// run.
+pub spec fn Breach.is_true_of(self, rule: Rule, run: Trace) -> Bool {
+  sort = rule.sort else return @is_true_along(rule, run)
+  any number in 0..run.histories(sort).size { @is_true_of_object(rule, run, sort, number) }
+}
+
+pub spec fn Breach.is_true_of_object(self, rule: Rule, run: Trace, sort: Str, number: Int) -> Bool {
+  objects = run.objects_of(sort)
+  0 <= number < objects.histories.size and any own: Breach {
+    own.is_true_along(rule, objects.histories[number])
+      and own.is_placed_as(self, objects.places[number], run)
+  }
+}
+
+spec fn Breach.is_placed_as(self, placed: Breach, places: [Int], run: Trace) -> Bool {
+  is_same_event = places.get(@at) == placed.at
+  match @fault {
+    :none_before | :none_after => is_same_event and placed.fault == @fault
+    :repeats(earlier) =>
+      is_same_event and placed.fault is :repeats(at) and places.get(earlier) == at
+    :comes_after(earlier) =>
+      is_same_event and placed.fault is :comes_after(at) and places.get(earlier) == at
+    :none_at_all => placed.at == run.events.size and placed.fault is :none_at_all
+  }
+}
+
+// The rest take no notice of a rule's sort, and read one sequence: a whole run, or one history.
+
+pub spec fn Rule.holds_along(self, run: Trace) -> Bool { @holds_for(run.events, run.ending) }
 
 // A run supports a rule if it has the trigger, and would keep the rule if it ended here. Only a
 // complete run supports an exclusion, since another may just not have reached the other event.
-pub spec fn Rule.is_supported_by(self, run: Trace) -> Bool {
-  @is_triggered_in(run)
+pub spec fn Rule.is_supported_along(self, run: Trace) -> Bool {
+  @is_triggered_along(run)
     and @holds_for(run.events, :complete)
     and if @kind is :excludes { run.ending is :complete }
 }
 
-pub spec fn Rule.is_triggered_in(self, run: Trace) -> Bool {
+pub spec fn Rule.is_triggered_along(self, run: Trace) -> Bool {
   match @kind {
     :precedes => run.events.has(@second)
     :followed_by | :alternates | :excludes => run.events.has(@first)
@@ -263,7 +334,7 @@ pub spec fn Rule.allows(self, events: [Text?], ending: Ending, at: Int) -> Bool 
 
 // Whether the blamed event is one of the rule's, and really has a fault that the rule forbids. If
 // none is blamed, the run has really ended without the rule's event.
-pub spec fn Breach.is_true_of(self, rule: Rule, run: Trace) -> Bool {
+pub spec fn Breach.is_true_along(self, rule: Rule, run: Trace) -> Bool {
   (is_first, is_second) = (run.has_at(rule.first, @at), run.has_at(rule.second, @at))
   match @fault {
     :none_before =>

@@ -1,4 +1,4 @@
-import ./plain { all_runs, rule, run_of }
+import ./plain { Letter, SampleLog, all_runs, file_rule, log_of, rule, run_of }
 
 fn verdict_of(kind: Kind, word: Str) -> Verdict { rule("a", kind, "b").verdict(run_of(word)) }
 
@@ -85,4 +85,55 @@ test reading_of {
   :excludes          => (`"a" and "b" are never in the same run`, "ab ba")
   :never_followed_by => (`"a" is never followed by "b"`, "ab")
   :happens           => (`"a" happens in every run`, "")
+}
+
+fn file_verdict_of(kind: Kind, words: Str) -> Verdict {
+  file_rule("a", kind, "b").verdict(log_of(words))
+}
+
+test file_verdict_of {
+  // One file's events don't answer, excuse or break a rule for another.
+  :followed_by, "a:x a:y b:y"      => broken(0, :none_after)
+  :precedes, "a:x b:y"             => broken(1, :none_before)
+  :alternates, "a:x a:y b:x b:y"   => :kept
+  :excludes, "a:x b:y"             => :kept
+  :never_followed_by, "a:x b:y"    => :untested
+  :happens, "a:x b:y ."            => broken(3, :none_at_all)
+
+  // Nor do events that are about no file.
+  :followed_by, "a:x b b:lock=x"   => broken(0, :none_after)
+  :happens, "b b:lock=x"           => :untested
+
+  // Broken comes before waiting, and that before kept.
+  :alternates, "a:x a:y b:y b:y~"  => broken(3, :repeats(2))
+  :alternates, "a:x b:x a:y~"      => :waiting
+  :alternates, "a:x b:x c:y~"      => :kept
+  :excludes, "a:x b:y~"            => :waiting
+
+  // The earliest breach is blamed, and then the file that came first.
+  :excludes, "a:x . a:y b:y b:x"   => broken(3, :comes_after(2))
+  :excludes, "c:x a:y a:x b:y,x"   => broken(3, :comes_after(2))
+  :alternates, "c:x a:y b:y b:y,x" => broken(3, :none_before)
+}
+
+test "verdicts about objects agree with the plain version" (log: SampleLog) {
+  (run, files) = (log.run(), log.histories("file"))
+  for kind in Kind.all {
+    for second in Letter.all {
+      tried = file_rule("a", kind, second.name)
+      expect tried.verdict(run) == plain.verdict_for_each(tried, files)
+    }
+  }
+}
+
+fn file_text_of(kind: Kind, second: Str) -> Text { "{file_rule("a", kind, second)}" }
+
+test file_text_of {
+  :precedes, "b"          => `for each file, "a" precedes every "b"`
+  :followed_by, "b"       => `for each file, every "a" is followed by "b"`
+  :alternates, "b"        => `for each file, "a" and "b" take turns`
+  :excludes, "b"          => `no file has both "a" and "b"`
+  :never_followed_by, "b" => `for each file, "a" is never followed by "b"`
+  :never_followed_by, "a" => `for each file, "a" happens at most once`
+  :happens, "a"           => `every file has "a"`
 }

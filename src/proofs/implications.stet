@@ -4,7 +4,7 @@ part of facts
 
 pub spec fn holds(run: Trace, first: Str, kind: Kind, second: Str) -> Bool {
   opaque
-  Rule { kind, first, second }.holds_in(run)
+  Rule { kind, first, second }.holds_along(run)
 }
 
 pub spec fn stays_ahead(run: Trace, a: Str, b: Str) -> Bool {

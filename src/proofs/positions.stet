@@ -35,8 +35,8 @@ internal proof fn positions_decide(rule: Rule, run: Trace, firsts: [Int], second
   require are_positions(firsts, run.events, rule.first)
   require are_positions(seconds, run.events, rule.second)
 
-  claim rule.holds_in(run) == rule.kind.fits(firsts, seconds, run.ending)
-  claim rule.is_supported_by(run) == rule.kind.is_supported_at(firsts, seconds, run.ending)
+  claim rule.holds_along(run) == rule.kind.fits(firsts, seconds, run.ending)
+  claim rule.is_supported_along(run) == rule.kind.is_supported_at(firsts, seconds, run.ending)
 
   traces.positions_are_ranked(firsts, run.events, rule.first)
   traces.positions_are_ranked(seconds, run.events, rule.second)
@@ -83,7 +83,7 @@ proof fn positions_show_breach(rule: Rule, run: Trace, breach: Breach) {
   spec seconds = run.positions_of(rule.second)
 
   claim if rule.kind is not :happens {
-    breach.is_true_at(rule.kind, firsts, seconds, run.ending) == breach.is_true_of(rule, run)
+    breach.is_true_at(rule.kind, firsts, seconds, run.ending) == breach.is_true_along(rule, run)
   }
 
   traces.positions_ascend(firsts, run.events, rule.first)
