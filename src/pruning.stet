@@ -9,7 +9,8 @@ import ./mining { Habit }
 import ./rules { Rule }
 import ./traces { Trace }
 
-// Returns the habits that are needed, in no particular order.
+// Returns the habits that are needed, in no particular order. A rule is only dropped for others of
+// its sort, which should be next to it.
 pub fn prune(habits: [Habit]) -> List<Habit> {
   claim every habit in result { habits.has(habit) }
   claim every run: Trace {
@@ -18,6 +19,20 @@ pub fn prune(habits: [Habit]) -> List<Habit> {
 
   claim every run: Trace {
     if strict_ones_hold(result, run) { strict_ones_hold(habits, run) }
+  }
+
+  habits.chunks_by(habit => habit.rule.sort).flat_map(alike => prune_alike(alike))
+}
+
+// The implications are about one sequence of events, so they hold of a history as of a whole run.
+fn prune_alike(habits: [Habit]) -> List<Habit> {
+  claim every habit in result { habits.has(habit) }
+  claim every run: Trace {
+    if all_hold_along(result, run) { all_hold_along(habits, run) }
+  }
+
+  claim every run: Trace {
+    if strict_ones_hold_along(result, run) { strict_ones_hold_along(habits, run) }
   }
 
   var basis = Basis {}
@@ -39,6 +54,16 @@ pub spec fn strict_ones_hold(habits: [Habit], run: Trace) -> Bool {
   }
 }
 
+spec fn all_hold_along(habits: [Habit], run: Trace) -> Bool {
+  every habit in habits { habit.rule.holds_along(run) }
+}
+
+spec fn strict_ones_hold_along(habits: [Habit], run: Trace) -> Bool {
+  every habit in habits {
+    if habit.is_strict() { habit.rule.holds_along(run) }
+  }
+}
+
 type Basis {
   kept: List<Habit> = [],
 
@@ -48,7 +73,7 @@ type Basis {
 
 spec fn Basis.is_sound(self) -> Bool {
   every run: Trace {
-    if all_hold(@kept, run) { facts.all_hold(@known, run) }
+    if all_hold_along(@kept, run) { facts.all_hold(@known, run) }
   }
 }
 
@@ -79,7 +104,7 @@ fn Basis.cover(edit self, habits: [Habit]) {
     lead = Fact { relation: :leads, first: rule.first, second: rule.second }
     if not @implies(lead) { @keep(habits[at]) }
     prove every run: Trace {
-      if all_hold(@kept, run) { lead.holds_in(run) }
+      if all_hold_along(@kept, run) { lead.holds_in(run) }
     } by {
       facts.pair_laws(run, rule.first, rule.second)
     }

@@ -152,3 +152,15 @@ test "the kept rules reject the same traces as all the rules" (samples: Samples,
     expect rejects(kept_strict, run) == rejects(strict, run)
   }
 }
+
+fn of_sort(habits: [Habit], sort: Str) -> List<Habit> {
+  habits.map(habit => Habit { ..habit, rule: Rule { ..habit.rule, sort } })
+}
+
+test "each sort is pruned as if there were no others" (a: Samples, b: Samples) {
+  options = Options { min_confidence: each(1.0, 0.5) }
+  from_a = mining.mine(a.map(sample => sample.run()), options)
+  from_b = mining.mine(b.map(sample => sample.run()), options)
+  expect prune(from_a + of_sort(from_a, "") + of_sort(from_b, "file"))
+    == prune(from_a) + of_sort(prune(from_a), "") + of_sort(prune(from_b), "file")
+}
