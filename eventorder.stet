@@ -117,6 +117,7 @@ pub fn Model.check(self, run: Trace) -> Report {
     violation.breach.is_true_of(violation.habit.rule, run)
   }
 
+  claim every violation in result.violations { violation.lists_culprits_in(run) }
   claim every violation in result.violations {
     violation.contrast.shows(violation.habit.rule, @good_runs)
   }

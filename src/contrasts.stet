@@ -1,7 +1,7 @@
 // Chooses a good run to show beside a broken rule.
 
 import ./rules { Rule, first_after }
-import ./traces { Trace }
+import ./traces { Objects, Trace }
 import ./wording
 
 // A good run that triggered a rule and kept it.
@@ -15,13 +15,31 @@ pub data Contrast {
 
   // Those events in brackets, with a few on each side.
   excerpt: Text,
+
+  // For a rule about objects, the one that kept it. The excerpt shows only that one's history.
+  id: Text? = none,
 }
 
 pub spec fn Contrast.shows(self, rule: Rule, good_runs: [Trace]) -> Bool {
   0 <= @index < good_runs.size
     and rule.is_supported_by(good_runs[@index])
     and @label == good_runs[@index].label
-    and are_witnesses(@positions, rule, good_runs[@index])
+    and if rule.sort is some(sort) {
+      @shows_one_of(rule, good_runs[@index].objects_of(sort))
+    } else {
+      @id is none and are_witnesses(@positions, rule, good_runs[@index])
+    }
+}
+
+// Whether the object that's named keeps the rule, and the marked events are its own and show that.
+spec fn Contrast.shows_one_of(self, rule: Rule, objects: Objects) -> Bool {
+  any number, history in objects.histories {
+    @id == history.label and rule.is_supported_along(history) and any marks: List<Int> {
+      are_witnesses(marks, rule, history)
+        and marks.size == @positions.size
+        and every turn, mark in marks { objects.places[number].get(mark) == @positions[turn] }
+    }
+  }
 }
 
 // Whether the events at these positions show the rule being kept.
@@ -79,6 +97,7 @@ fn distance(good: Trace, run: Trace) -> Int {
 
 // Returns the first of the candidates that supports the rule.
 pub fn choose(rule: Rule, good_runs: [Trace], candidates: [Int]) -> Contrast {
+  proved require rule.sort is none
   proved require any index in candidates {
     0 <= index < good_runs.size and rule.is_supported_by(good_runs[index])
   }
@@ -93,9 +112,41 @@ pub fn choose(rule: Rule, good_runs: [Trace], candidates: [Int]) -> Contrast {
   Contrast { index, label: good.label, positions, excerpt: wording.excerpt(good, positions) }
 }
 
-// Returns the events that show a rule being kept, in a run that supports it.
+// Returns the object that's most like the blamed one, of those that keep the rule in a run that
+// supports it. Of those that tie, it's the first.
+pub fn choose_object(rule: Rule, sort: Str, good_runs: [Trace], blamed: Trace) -> Contrast {
+  proved require rule.sort == sort, any good in good_runs { rule.is_supported_by(good) }
+
+  claim result.shows(rule, good_runs)
+
+  var keepers = List<(Int, Int)>()
+  for index, good in good_runs {
+    if rule.verdict(good) is not :kept { continue }
+    objects = good.objects_of(sort)
+    for number in objects.holders_of(rule.first) {
+      if rule.verdict_along(objects.histories[number]) is :kept { keepers.push((index, number)) }
+    }
+  }
+
+  (index, number) = keepers.min_by(((index, number)) => {
+    distance(good_runs[index].objects_of(sort).histories[number], blamed)
+  }) else panic("every habit is supported by a good run")
+
+  objects = good_runs[index].objects_of(sort)
+  history = objects.histories[number]
+  marks = witnesses(rule, history)
+  Contrast {
+    index,
+    label: good_runs[index].label,
+    positions: marks.map(mark => objects.places[number][mark]),
+    excerpt: wording.excerpt(history, marks),
+    id: history.label,
+  }
+}
+
+// Returns the events that show a rule being kept, in a run or a history that supports it.
 fn witnesses(rule: Rule, good: Trace) -> List<Int> {
-  proved require rule.is_supported_by(good)
+  proved require rule.is_supported_along(good)
 
   claim never panics
   claim are_witnesses(result, rule, good)

@@ -1,4 +1,4 @@
-import ./plain { rule, run_of, runs_of }
+import ./plain { file_rule, log_of, logs_of, rule, run_of, runs_of }
 import ./rules { Kind }
 
 fn contrast_for(kind: Kind, good: Str, bad: Str) -> (Int, List<Int>) {
@@ -28,4 +28,23 @@ test "the marks are the earliest pair that shows the rule" {
   expect contrast_for(:excludes, ".axa", "ab") == (0, [1])
   expect contrast_for(:happens, "xa~ x.axa", "x") == (1, [2])
   expect choose(rule("a", :never_followed_by, "a"), runs_of("x.ab"), [0]).positions == [2]
+}
+
+fn file_contrast_for(kind: Kind, good: Str, blamed: Str) -> (Int, Text?, List<Int>) {
+  chosen = choose_object(file_rule("a", kind, "b"), "file", logs_of(good), log_of(blamed))
+  (chosen.index, chosen.id, chosen.positions)
+}
+
+test file_contrast_for {
+  // The closest history wins, however unlike the trace the rest of its run is.
+  :alternates, "a:x c:x b:x | d d a:x c:x . a:y b:x b:y", "a"  => (1, "y", [5, 7])
+
+  // A tie goes to the earlier run, and then to the file that came first.
+  :alternates, "c:y a:x a:y b:x b:y c:x | a:z b:z c:z", "a"    => (0, "y", [2, 4])
+
+  // A file that keeps the rule is passed over if another in its run breaks it or leaves it waiting.
+  :alternates, "a:x b:x a:y | a:x b:x a:y~ | a:z b:z c:z", "a" => (2, "z", [0, 1])
+
+  // So is one that doesn't test the rule.
+  :precedes, "a:x a:y c:y c:y b:y", "a"                        => (0, "y", [1, 4])
 }

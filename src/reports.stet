@@ -4,7 +4,7 @@ import printf
 import ./contrasts { Contrast }
 import ./evidence
 import ./mining { Habit }
-import ./rules { Breach }
+import ./rules { Breach, Culprit }
 import ./traces { Trace }
 import ./wording
 
@@ -12,7 +12,8 @@ pub data Report {
   // The label of the trace that was checked.
   label: Text,
 
-  // The best evidence comes first. Where that's equal, the earliest breach does.
+  // The best evidence comes first. Where that's equal, the earliest breach does, and then a rule
+  // about objects.
   violations: List<Violation>,
 
   // Events that no good run had, in the order that they came. No rule is about them.
@@ -31,7 +32,7 @@ Report is Shown {
       lines.push("{index + 1}. {violation.habit}")
       lines.push("   {violation.explanation}")
       lines.push("   this run: {violation.excerpt}")
-      lines.push("   good run: {violation.contrast.excerpt}  ({violation.contrast.label})")
+      lines.push("   good run: {violation.contrast.excerpt}  ({violation.contrast_name()})")
     }
 
     if not @unseen.is_empty() {
@@ -56,6 +57,32 @@ pub data Violation {
 
   // Of the good runs that support the rule, the one that's most like the trace.
   contrast: Contrast,
+
+  // For a rule about objects, those that broke it, with the earliest breach first. That one is
+  // blamed, and the excerpt shows only its history.
+  ids: List<Text> = [],
+}
+
+fn Violation.contrast_name(self) -> Text {
+  if @habit.rule.sort is some(sort) and @contrast.id is some(id) {
+    return "{@contrast.label}, {wording.object_name(sort, id)}"
+  }
+
+  @contrast.label
+}
+
+// Whether the ids are just those of the objects that broke the rule, and the breach is the first's.
+pub spec fn Violation.lists_culprits_in(self, run: Trace) -> Bool {
+  rule = @habit.rule
+  sort = rule.sort else return @ids.size == 0
+  (every id: Text {
+    @ids.has(id) == any history in run.histories(sort) {
+      history.label == id and not rule.holds_along(history)
+    }
+  })
+    and any number, history in run.histories(sort) {
+      @ids.first() == history.label and @breach.is_true_of_object(rule, run, sort, number)
+    }
 }
 
 pub spec fn are_all_broken_habits(found: [Violation], habits: [Habit], run: Trace) -> Bool {
@@ -73,9 +100,14 @@ pub spec fn are_in_order(found: [Violation]) -> Bool {
     every earlier in 0..later {
       (a, b) = (found[earlier], found[later])
       not b.habit.evidence.outweighs(a.habit.evidence)
-        and (a.habit.evidence.outweighs(b.habit.evidence) or a.breach.at <= b.breach.at)
+        and (a.habit.evidence.outweighs(b.habit.evidence)
+          or wins_tie((a.habit, a.breach), (b.habit, b.breach)))
     }
   }
+}
+
+spec fn wins_tie(a: (Habit, Breach), b: (Habit, Breach)) -> Bool {
+  a.1.at < b.1.at or (a.1.at == b.1.at and (a.0.rule.sort is not none or b.0.rule.sort is none))
 }
 
 pub fn violations(habits: [Habit], good_runs: [Trace], run: Trace) -> List<Violation> {
@@ -86,6 +118,7 @@ pub fn violations(habits: [Habit], good_runs: [Trace], run: Trace) -> List<Viola
   claim are_all_broken_habits(result, habits, run)
   claim are_in_order(result)
   claim every violation in result { violation.breach.is_true_of(violation.habit.rule, run) }
+  claim every violation in result { violation.lists_culprits_in(run) }
   claim every violation in result { violation.contrast.shows(violation.habit.rule, good_runs) }
 
   broken = broken_habits(habits, run)
@@ -99,6 +132,7 @@ pub fn violations(habits: [Habit], good_runs: [Trace], run: Trace) -> List<Viola
   }
 
   broken.map(((habit, breach)) => {
+    if habit.rule.sort is some(sort) { return by_objects(habit, sort, good_runs, run) }
     Violation {
       habit,
       breach,
@@ -107,6 +141,21 @@ pub fn violations(habits: [Habit], good_runs: [Trace], run: Trace) -> List<Viola
       contrast: contrasts.choose(habit.rule, good_runs, candidates),
     }
   })
+}
+
+fn by_objects(habit: Habit, sort: Str, good_runs: [Trace], run: Trace) -> Violation {
+  histories = run.objects_of(sort).histories
+  culprits = habit.rule.culprits(sort, run)
+  ids = culprits.map(culprit => histories[culprit.number].label)
+  Culprit { number, own_breach, breach } = culprits[0]
+  Violation {
+    habit,
+    breach,
+    explanation: wording.explain_for_objects(habit.rule, breach, run, sort, ids),
+    excerpt: wording.excerpt(histories[number], own_breach.positions()),
+    contrast: contrasts.choose_object(habit.rule, sort, good_runs, histories[number]),
+    ids,
+  }
 }
 
 fn broken_habits(habits: [Habit], run: Trace) -> List<(Habit, Breach)> {
@@ -123,7 +172,7 @@ fn broken_habits(habits: [Habit], run: Trace) -> List<(Habit, Breach)> {
     every earlier in 0..later {
       (a, b) = (result[earlier], result[later])
       not b.0.evidence.outweighs(a.0.evidence)
-        and (a.0.evidence.outweighs(b.0.evidence) or a.1.at <= b.1.at)
+        and (a.0.evidence.outweighs(b.0.evidence) or wins_tie(a, b))
     }
   }
 
@@ -137,7 +186,7 @@ fn broken_habits(habits: [Habit], run: Trace) -> List<(Habit, Breach)> {
   }
 
   // The sorts are stable, so the first one breaks the second's ties.
-  found.sort_by(((_, breach)) => breach.at)
+  found.sort_by(((habit, breach)) => (breach.at, habit.rule.sort is none))
 
   // The sort by evidence needs a consistent order.
   prove every a in found {

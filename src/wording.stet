@@ -25,6 +25,14 @@ pub fn explain(rule: Rule, breach: Breach, run: Trace) -> Text {
   }
 }
 
+// Says what went wrong for the first of these objects, and how many others broke the rule too.
+pub fn explain_for_objects(rule: Rule, breach: Breach, run: Trace, sort: Str, ids: [Text]) -> Text {
+  others = if ids.size > 1 { " (and {ids.size - 1} more)" } else { "" }
+  "{object_name(sort, ids[0])}: {explain(rule, breach, run)}{others}"
+}
+
+pub fn object_name(sort: Str, id: Str) -> Text { "{sort} \"{id}\"" }
+
 fn mention(run: Trace, at: Int) -> Text { "\"{name_at(run, at)}\" at event {at + 1}" }
 
 fn name_at(run: Trace, at: Int) -> Str {
