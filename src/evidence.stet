@@ -1,9 +1,9 @@
 // Counts the runs that speak for and against each rule of one kind.
 
-part proofs/tallies
+part votes, proofs/tallies
 
 import ./rules { Kind, Rule }
-import ./traces { Ending, Trace }
+import ./traces { Ending, Objects, Trace }
 
 // `support` counts the good runs that triggered a rule and kept it, and `exceptions` those that
 // broke it.
@@ -51,9 +51,9 @@ fn Evidence.minus(self, other: Evidence) -> Evidence {
 pub fn of_happening(names: Set<Text>, runs: [Trace]) -> List<Evidence> {
   claim result.size == names.size
   claim every number, found in result {
-    found.is_for(rule_at(:happens, names, number, number), runs)
+    found.is_for(rule_at(:happens, none, names, number, number), runs)
   } by {
-    happening_counts(rule_at(:happens, names, number, number), runs)
+    happening_counts(rule_at(:happens, none, names, number, number), runs)
   }
 
   var supports = List.filled(names.size, 0)
@@ -98,19 +98,12 @@ pub fn tally(kind: Kind, names: Set<Text>, runs: [Trace]) -> Tallies {
   proved require kind is not :happens
 
   claim result.kind == kind and result.has_size(names.size)
-  claim result.are_for(names, runs)
+  claim result.are_for(none, names, runs)
 
-  zeros = List.filled(names.size, Evidence {})
-  var tallies = Tallies {
-    kind,
-    first_alone: zeros,
-    second_alone: zeros,
-    corrections: List.filled(names.size, zeros),
-  }
-
+  var tallies = Tallies.empty(kind, names.size)
   for done, run in runs {
     // The tallies are a true count of the runs so far.
-    invariant tallies.are_for(names, runs[..done])
+    invariant tallies.are_for(none, names, runs[..done])
 
     sightings = sightings_in(run, names)
     spec before = tallies
@@ -119,6 +112,11 @@ pub fn tally(kind: Kind, names: Set<Text>, runs: [Trace]) -> Tallies {
   }
 
   tallies
+}
+
+fn Tallies.empty(kind: Kind, size: Int) -> Tallies {
+  zeros = List.filled(size, Evidence {})
+  Tallies { kind, first_alone: zeros, second_alone: zeros, corrections: List.filled(size, zeros) }
 }
 
 pub fn Tallies.evidence(self, first: Int, second: Int) -> Evidence {

@@ -117,7 +117,7 @@ fn mine_happening(names: Set<Text>, runs: [Trace], options: Options) -> List<Hab
   var habits = List<Habit>()
   for number, found in evidence.of_happening(names, runs) {
     invariant every earlier in 0..number {
-      rule = evidence.rule_at(:happens, names, earlier, earlier)
+      rule = evidence.rule_at(:happens, none, names, earlier, earlier)
       if has_enough_evidence(rule, runs, options) { has_rule(habits, rule) }
     }
 

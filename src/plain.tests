@@ -110,6 +110,13 @@ pub fn verdict_for_each(rule: Rule, histories: [Trace]) -> Verdict {
   if histories.any(history => is_supported(rule, history)) { :kept } else { :untested }
 }
 
+// Counts the logs that support a rule about objects, and those that break it.
+pub fn object_evidence(rule: Rule, logs: [SampleLog]) -> (Int, Int) {
+  sort = rule.sort else panic("the rule is about objects")
+  verdicts = logs.map(log => verdict_for_each(rule, log.histories(sort)))
+  (verdicts.count(verdict => verdict is :kept), verdicts.count(verdict => verdict is :broken(_)))
+}
+
 fn is_waiting(rule: Rule, run: Trace) -> Bool {
   run.ending is :cut_short and match rule.kind {
     :followed_by | :alternates => breaks(rule, run.events, :complete)

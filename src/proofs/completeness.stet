@@ -27,7 +27,7 @@ spec fn is_settled(
   habits: [Habit],
 ) -> Bool {
   if not (0 <= first < names.size and 0 <= second < names.size) { return true }
-  rule = evidence.rule_at(kind, names, first, second)
+  rule = evidence.rule_at(kind, none, names, first, second)
   (support, mirrored_support) = (support_for(rule, runs), support_for(mirrored(rule), runs))
   is_due = kind is not :excludes
     or support < mirrored_support

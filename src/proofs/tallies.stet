@@ -94,16 +94,16 @@ spec fn counted(rule: Rule, runs: [Trace]) -> Counts {
   }
 }
 
-pub spec fn rule_at(kind: Kind, names: Set<Text>, first: Int, second: Int) -> Rule {
+pub spec fn rule_at(kind: Kind, sort: Str?, names: Set<Text>, first: Int, second: Int) -> Rule {
   require 0 <= first < names.size, 0 <= second < names.size
 
-  Rule { kind, first: names.key_at(first), second: names.key_at(second) }
+  Rule { kind, first: names.key_at(first), second: names.key_at(second), sort }
 }
 
-pub spec fn Tallies.are_for(self, names: Set<Text>, runs: [Trace]) -> Bool {
+pub spec fn Tallies.are_for(self, sort: Str?, names: Set<Text>, runs: [Trace]) -> Bool {
   @has_size(names.size) and every first in 0..names.size {
     every second in 0..names.size {
-      @total(first, second) == counted(rule_at(@kind, names, first, second), runs)
+      @total(first, second) == counted(rule_at(@kind, sort, names, first, second), runs)
     }
   }
 }
@@ -116,20 +116,22 @@ proof fn one_more_run(
   done: Int,
   sightings: Sightings,
 ) {
-  require 0 <= done < runs.size, before.are_for(names, runs[..done]), after.kind == before.kind
+  require 0 <= done < runs.size,
+    before.are_for(none, names, runs[..done]),
+    after.kind == before.kind
   require are_sightings(sightings, runs[done], names),
     after.grew_by(before, sightings, runs[done].ending)
 
-  claim after.are_for(names, runs[..done + 1])
+  claim after.are_for(none, names, runs[..done + 1])
 
   prove every first in 0..names.size {
     every second in 0..names.size {
       after.total(first, second)
-        == counted(rule_at(after.kind, names, first, second), runs[..done + 1])
+        == counted(rule_at(after.kind, none, names, first, second), runs[..done + 1])
     }
   } by {
     one_more_count(
-      rule_at(after.kind, names, first, second),
+      rule_at(after.kind, none, names, first, second),
       runs,
       done,
       seen(sightings, first),
@@ -139,7 +141,7 @@ proof fn one_more_run(
 }
 
 proof fn one_more_count(rule: Rule, runs: [Trace], done: Int, firsts: [Int], seconds: [Int]) {
-  require 0 <= done < runs.size
+  require 0 <= done < runs.size, rule.sort is none
   require firsts == runs[done].positions_of(rule.first),
     seconds == runs[done].positions_of(rule.second)
 
