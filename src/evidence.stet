@@ -47,36 +47,50 @@ fn Evidence.minus(self, other: Evidence) -> Evidence {
   Evidence { support: @support - other.support, exceptions: @exceptions - other.exceptions }
 }
 
-// Returns the evidence that each of these events happens in every run.
-pub fn of_happening(names: Set<Text>, runs: [Trace]) -> List<Evidence> {
+// Returns the evidence that each of these events happens in every run, or to every object of a
+// sort.
+pub fn of_happening(sort: Str?, names: Set<Text>, runs: [Trace]) -> List<Evidence> {
   claim result.size == names.size
   claim every number, found in result {
-    found.is_for(rule_at(:happens, none, names, number, number), runs)
+    found.is_for(rule_at(:happens, sort, names, number, number), runs)
   } by {
-    happening_counts(rule_at(:happens, none, names, number, number), runs)
+    happening_counts(rule_at(:happens, sort, names, number, number), runs)
   }
 
   var supports = List.filled(names.size, 0)
   for done, run in runs {
     invariant every number in 0..names.size {
-      supports[number] == complete_runs_with(names.key_at(number), runs[..done])
+      supports[number] == complete_runs_with(names.key_at(number), sort, runs[..done])
     }
 
     if run.ending is :cut_short { continue }
-    for name, _ in run.positions {
+    present = run.names_for(sort)
+    for name, _ in present {
       invariant every number in 0..names.size {
         known = names.key_at(number)
         supports[number]
-          == complete_runs_with(known, runs[..done])
-            + Int(run.positions.has(known) and not _rest.has(known))
+          == complete_runs_with(known, sort, runs[..done])
+            + Int(is_throughout(known, sort, run) and not _rest.has(known))
       }
 
-      if names.position(name) is some(number) { supports[number] += 1 }
+      if names.position(name) is some(number) and all_have(name, sort, run) {
+        supports[number] += 1
+      }
     }
   }
 
-  complete = runs.count(run => run.ending is :complete)
-  supports.map(support => Evidence { support, exceptions: complete - support })
+  tested = runs.count(run => run.ending is :complete and has_sort(run, sort))
+  supports.map(support => Evidence { support, exceptions: tested - support })
+}
+
+// Whether all of the run's objects of this sort have the name. With no sort, none can lack it.
+fn all_have(name: Str, sort: Str?, run: Trace) -> Bool {
+  objects = run.objects_of(sort else return true)
+  objects.holders_of(name).size == objects.histories.size
+}
+
+fn has_sort(run: Trace, sort: Str?) -> Bool {
+  not run.objects_of(sort else return true).histories.is_empty()
 }
 
 // The evidence for every pair of names, which are known by their numbers.

@@ -73,6 +73,13 @@ internal fn Trace.objects_of(self, sort: Str) -> read Objects {
 // Returns the numbers of the objects that have an event with this name, in ascending order.
 pub fn Objects.holders_of(self, name: Str) -> [Int] { lookup(@holders, name) }
 
+// Returns a map whose keys are the names that this sort's objects have, or with no sort, the run's.
+internal fn Trace.names_for(self, sort: Str?) -> read Map<Text, List<Int>> {
+  from self
+
+  if sort is some(named_sort) { @objects_of(named_sort).holders } else { @positions }
+}
+
 pub spec fn numbers_with(name: Str, histories: [Trace]) -> [Int] {
   range_list(0, histories.size).filter(number => histories[number].events.has(name))
 }

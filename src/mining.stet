@@ -66,16 +66,33 @@ pub spec fn is_among(rule: Rule, habits: [Habit]) -> Bool {
   has_rule(habits, rule) or (rule.kind is :excludes and has_rule(habits, mirrored(rule)))
 }
 
-// Returns every rule that has enough evidence, in order of kind and then of names.
+// Returns every rule that has enough evidence, in order of sort, then of kind and then of names.
+// The rules about whole runs come first.
 pub fn mine(runs: [Trace], options: Options) -> List<Habit> {
   claim every habit in result { habit.is_learned_from(runs, options) }
   claim every rule: Rule {
     if has_enough_evidence(rule, runs, options) { is_among(rule, result) }
   }
 
-  names = common_names(runs, options.min_support)
+  var habits = mine_sort(none, runs, options)
+  for sort in sorts_in(runs) { habits.append(mine_sort(sort, runs, options)) }
+  habits
+}
+
+fn sorts_in(runs: [Trace]) -> List<Text> {
+  Set.of(runs.flat_map(run => run.objects.keys())).keys().sorted()
+}
+
+// With no sort, this finds the rules about whole runs.
+fn mine_sort(sort: Str?, runs: [Trace], options: Options) -> List<Habit> {
+  claim every habit in result { habit.is_learned_from(runs, options) }
+  claim every rule: Rule {
+    if rule.sort == sort and has_enough_evidence(rule, runs, options) { is_among(rule, result) }
+  }
+
+  names = common_names(sort, runs, options.min_support)
   prove every rule: Rule {
-    if has_enough_evidence(rule, runs, options) {
+    if rule.sort == sort and has_enough_evidence(rule, runs, options) {
       names.has(rule.first) and (rule.kind is :happens or names.has(rule.second))
     }
   } by {
@@ -85,16 +102,18 @@ pub fn mine(runs: [Trace], options: Options) -> List<Habit> {
   var habits = List<Habit>()
   for done, kind in Kind.all {
     invariant every rule: Rule {
-      if Kind.all[..done].has(rule.kind) and has_enough_evidence(rule, runs, options) {
+      if Kind.all[..done].has(rule.kind)
+          and rule.sort == sort
+          and has_enough_evidence(rule, runs, options) {
         is_among(rule, habits)
       }
     }
 
     habits.append(
       if kind is :happens {
-        mine_happening(names, runs, options)
+        mine_happening(sort, names, runs, options)
       } else {
-        mine_pairs(kind, names, runs, options)
+        mine_pairs(kind, sort, names, runs, options)
       }
     )
   }
@@ -102,10 +121,11 @@ pub fn mine(runs: [Trace], options: Options) -> List<Habit> {
   habits
 }
 
-fn mine_happening(names: Set<Text>, runs: [Trace], options: Options) -> List<Habit> {
+fn mine_happening(sort: Str?, names: Set<Text>, runs: [Trace], options: Options) -> List<Habit> {
   claim every habit in result { habit.is_learned_from(runs, options) }
   claim every rule: Rule {
     if rule.kind is :happens
+        and rule.sort == sort
         and names.has(rule.first)
         and has_enough_evidence(rule, runs, options) {
       is_among(rule, result)
@@ -115,26 +135,34 @@ fn mine_happening(names: Set<Text>, runs: [Trace], options: Options) -> List<Hab
   }
 
   var habits = List<Habit>()
-  for number, found in evidence.of_happening(names, runs) {
+  for number, found in evidence.of_happening(sort, names, runs) {
     invariant every earlier in 0..number {
-      rule = evidence.rule_at(:happens, none, names, earlier, earlier)
+      rule = evidence.rule_at(:happens, sort, names, earlier, earlier)
       if has_enough_evidence(rule, runs, options) { has_rule(habits, rule) }
     }
 
     if not options.accepts(found) { continue }
     name = names.key_at(number)
-    habits.push(Habit { rule: Rule { kind: :happens, first: name, second: name }, evidence: found })
+    rule = Rule { kind: :happens, first: name, second: name, sort }
+    habits.push(Habit { rule, evidence: found })
   }
 
   habits
 }
 
-fn mine_pairs(kind: Kind, names: Set<Text>, runs: [Trace], options: Options) -> List<Habit> {
+fn mine_pairs(
+  kind: Kind,
+  sort: Str?,
+  names: Set<Text>,
+  runs: [Trace],
+  options: Options,
+) -> List<Habit> {
   proved require kind is not :happens
 
   claim every habit in result { habit.is_learned_from(runs, options) }
   claim every rule: Rule {
     if rule.kind == kind
+        and rule.sort == sort
         and names.has(rule.first)
         and names.has(rule.second)
         and has_enough_evidence(rule, runs, options) {
@@ -144,25 +172,31 @@ fn mine_pairs(kind: Kind, names: Set<Text>, runs: [Trace], options: Options) -> 
     none_is_missed(rule, names, runs, options, result)
   }
 
-  tallies = evidence.tally(kind, names, runs)
+  tallies = match sort {
+    none => evidence.tally(kind, names, runs)
+    some(named_sort) => evidence.tally_objects(kind, named_sort, names, runs)
+  }
+
   var habits = List<Habit>()
   for first in 0..names.size {
     invariant every a in 0..first {
-      every b in 0..names.size { is_settled(kind, names, a, b, runs, options, habits) }
+      every b in 0..names.size { is_settled(kind, sort, names, a, b, runs, options, habits) }
     }
 
     for second in 0..names.size {
       invariant every habit in habits { habit.is_learned_from(runs, options) }
       invariant every a in 0..first {
-        every b in 0..names.size { is_settled(kind, names, a, b, runs, options, habits) }
+        every b in 0..names.size { is_settled(kind, sort, names, a, b, runs, options, habits) }
       }
 
-      invariant every b in 0..second { is_settled(kind, names, first, b, runs, options, habits) }
+      invariant every b in 0..second {
+        is_settled(kind, sort, names, first, b, runs, options, habits)
+      }
 
       found = tallies.evidence(first, second)
       if not options.accepts(found) { continue }
       if kind is :excludes and not is_rarer(tallies, first, second) { continue }
-      rule = Rule { kind, first: names.key_at(first), second: names.key_at(second) }
+      rule = Rule { kind, first: names.key_at(first), second: names.key_at(second), sort }
       habits.push(Habit { rule, evidence: found })
     }
   }
@@ -170,23 +204,24 @@ fn mine_pairs(kind: Kind, names: Set<Text>, runs: [Trace], options: Options) -> 
   habits
 }
 
-// Returns the names that enough runs have, in order. No rule about another name could have the
-// support, and leaving those out saves time and memory for every pair that they're in.
-fn common_names(runs: [Trace], min_runs: Int) -> Set<Text> {
+// Returns the names that enough runs have for this sort, in order. No rule about another name could
+// have the support, and leaving those out saves time and memory for every pair that they're in.
+fn common_names(sort: Str?, runs: [Trace], min_runs: Int) -> Set<Text> {
   claim every name: Text {
-    if runs_with(name, runs) >= max(min_runs, 1) { result.has(name) }
+    if runs_with(name, sort, runs) >= max(min_runs, 1) { result.has(name) }
   }
 
   var run_counts = Map<Text, Int>()
   for done, run in runs {
     invariant every name: Text {
-      (run_counts.get(name) else 0) >= runs_with(name, runs[..done])
+      (run_counts.get(name) else 0) >= runs_with(name, sort, runs[..done])
     }
 
-    for name, _ in run.positions {
+    present = run.names_for(sort)
+    for name, _ in present {
       invariant every other: Text {
         (run_counts.get(other) else 0)
-          >= runs_with(other, runs[..done]) + Int(run.positions.has(other) and not _rest.has(other))
+          >= runs_with(other, sort, runs[..done]) + Int(present.has(other) and not _rest.has(other))
       }
 
       run_counts.increment(name)

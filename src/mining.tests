@@ -1,4 +1,4 @@
-import ./plain { Letter, Samples, rule, runs_of }
+import ./plain { Letter, SampleLog, SampleLogs, Samples, Sort, logs_of, rule, runs_of }
 
 fn evidence_for(wanted: Rule, words: Str, options: Options = Options {}) -> (Int, Int)? {
   habit = try mine(runs_of(words), options).first_where(habit => habit.rule == wanted)
@@ -70,7 +70,7 @@ test "a complete run without an event is an exception to the rule that it happen
 }
 
 test "a name that too few runs have is skipped, however often they have it" {
-  expect common_names(runs_of("baxxx aby"), 2).keys() == ["a", "b"]
+  expect common_names(none, runs_of("baxxx aby"), 2).keys() == ["a", "b"]
 }
 
 test "runs with no events teach nothing" {
@@ -122,5 +122,54 @@ test "mining agrees with trying every rule on every run" (samples: Samples) {
       options = Options { min_support, min_confidence: F64(percent) / 100.0 }
       expect mine(runs, options) == plain_mine(runs, min_support, percent)
     }
+  }
+}
+
+test "a sort's names are those that enough runs have for its objects" {
+  expect common_names("file", logs_of("a:x b:x,y c d:lock=x | a:x b c d:lock=x"), 2).keys() == ["a"]
+}
+
+fn plain_mine_sort(
+  sort: Str,
+  logs: [SampleLog],
+  min_support: Int,
+  min_percent: Int,
+) -> List<Habit> {
+  var habits = List<Habit>()
+  for kind in Kind.all {
+    for first in Letter.all {
+      for second in Letter.all {
+        if kind is :happens and second != first { continue }
+        tried = Rule { kind, first: first.name, second: second.name, sort }
+        (support, exceptions) = plain.object_evidence(tried, logs)
+        var weakest = support
+        if kind is :excludes {
+          if rarity_for(sort, logs, second.name) < rarity_for(sort, logs, first.name) { continue }
+          reversed = Rule { ..tried, first: second.name, second: first.name }
+          weakest = min(support, plain.object_evidence(reversed, logs).0)
+        }
+
+        if weakest >= min_support and weakest * 100 >= (weakest + exceptions) * min_percent {
+          habits.push(Habit { rule: tried, evidence: Evidence { support, exceptions } })
+        }
+      }
+    }
+  }
+
+  habits
+}
+
+fn rarity_for(sort: Str, logs: [SampleLog], name: Str) -> (Int, Text) {
+  complete = logs.filter(log => log.ending is :complete)
+  (complete.count(log => log.histories(sort).any(history => history.events.has(name))), name)
+}
+
+test "mining agrees with trying every rule on every history" (logs: SampleLogs) {
+  runs = logs.map(log => log.run())
+  for (min_support, percent) in [(1, 100), (2, 100), (1, 50), (2, 60)] {
+    options = Options { min_support, min_confidence: F64(percent) / 100.0 }
+    expect mine(runs, options)
+      == plain_mine(runs, min_support, percent)
+        + Sort.all.flat_map(sort => plain_mine_sort(sort.name, logs, min_support, percent))
   }
 }

@@ -6,19 +6,20 @@ pub spec fn support_for(rule: Rule, runs: [Trace]) -> Int {
   runs.count(run => rule.is_supported_by(run))
 }
 
-pub spec fn mirrored(rule: Rule) -> Rule {
-  Rule { kind: rule.kind, first: rule.second, second: rule.first }
-}
+pub spec fn mirrored(rule: Rule) -> Rule { Rule { ..rule, first: rule.second, second: rule.first } }
 
 pub spec fn has_rule(habits: [Habit], rule: Rule) -> Bool {
   any habit in habits { habit.rule == rule }
 }
 
-spec fn runs_with(name: Str, runs: [Trace]) -> Int { runs.count(run => run.positions.has(name)) }
+spec fn runs_with(name: Str, sort: Str?, runs: [Trace]) -> Int {
+  runs.count(run => run.names_for(sort).has(name))
+}
 
 // Whether the rule for a pair of names has been found, if it's one that has to be.
 spec fn is_settled(
   kind: Kind,
+  sort: Str?,
   names: Set<Text>,
   first: Int,
   second: Int,
@@ -27,7 +28,7 @@ spec fn is_settled(
   habits: [Habit],
 ) -> Bool {
   if not (0 <= first < names.size and 0 <= second < names.size) { return true }
-  rule = evidence.rule_at(kind, none, names, first, second)
+  rule = evidence.rule_at(kind, sort, names, first, second)
   (support, mirrored_support) = (support_for(rule, runs), support_for(mirrored(rule), runs))
   is_due = kind is not :excludes
     or support < mirrored_support
@@ -37,11 +38,11 @@ spec fn is_settled(
 
 pub proof fn facts_of_one_run(rule: Rule, run: Trace) {
   claim if rule.is_supported_by(run) {
-    run.positions.has(rule.first)
+    run.names_for(rule.sort).has(rule.first)
       and if rule.kind is :excludes {
         rule.first != rule.second
       } else {
-        rule.kind is :happens or run.positions.has(rule.second)
+        rule.kind is :happens or run.names_for(rule.sort).has(rule.second)
       }
   }
 
@@ -49,17 +50,17 @@ pub proof fn facts_of_one_run(rule: Rule, run: Trace) {
 }
 
 proof fn support_needs_both_events(rule: Rule, runs: [Trace]) {
-  claim support_for(rule, runs) <= runs_with(rule.first, runs)
+  claim support_for(rule, runs) <= runs_with(rule.first, rule.sort, runs)
   claim if rule.kind is not :happens {
     support_for(if rule.kind is :excludes { mirrored(rule) } else { rule }, runs)
-      <= runs_with(rule.second, runs)
+      <= runs_with(rule.second, rule.sort, runs)
   }
 
   prove every run in runs {
     (if rule.is_supported_by(run) {
-      run.positions.has(rule.first)
-        and (rule.kind is :excludes | :happens or run.positions.has(rule.second))
-    }) and if mirrored(rule).is_supported_by(run) { run.positions.has(rule.second) }
+      run.names_for(rule.sort).has(rule.first)
+        and (rule.kind is :excludes | :happens or run.names_for(rule.sort).has(rule.second))
+    }) and if mirrored(rule).is_supported_by(run) { run.names_for(rule.sort).has(rule.second) }
   }
 }
 
@@ -92,7 +93,9 @@ proof fn none_is_missed(
   require rule.kind is not :happens
   require names.has(rule.first), names.has(rule.second), has_enough_evidence(rule, runs, options)
   require every a in 0..names.size {
-    every b in 0..names.size { is_settled(rule.kind, names, a, b, runs, options, habits) }
+    every b in 0..names.size {
+      is_settled(rule.kind, rule.sort, names, a, b, runs, options, habits)
+    }
   }
 
   claim is_among(rule, habits)

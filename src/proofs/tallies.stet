@@ -151,17 +151,21 @@ proof fn one_more_count(rule: Rule, runs: [Trace], done: Int, firsts: [Int], sec
   rules.positions_decide(rule, runs[done], firsts, seconds)
 }
 
-spec fn complete_runs_with(name: Str, runs: [Trace]) -> Int {
-  runs.count(run => run.ending is :complete and run.positions.has(name))
+spec fn is_throughout(name: Str, sort: Str?, run: Trace) -> Bool {
+  run.names_for(sort).has(name) and all_have(name, sort, run)
+}
+
+spec fn complete_runs_with(name: Str, sort: Str?, runs: [Trace]) -> Int {
+  runs.count(run => run.ending is :complete and is_throughout(name, sort, run))
 }
 
 proof fn happening_counts(rule: Rule, runs: [Trace]) {
   require rule.kind is :happens
 
-  spec support = complete_runs_with(rule.first, runs)
+  spec support = complete_runs_with(rule.first, rule.sort, runs)
+  spec tested = runs.count(run => run.ending is :complete and has_sort(run, rule.sort))
 
-  claim counted(rule, runs)
-    == Counts { support, exceptions: runs.count(run => run.ending is :complete) - support }
+  claim counted(rule, runs) == Counts { support, exceptions: tested - support }
 
   prove every run in runs { run.positions.has(rule.first) == run.events.has(rule.first) }
 }
