@@ -1,4 +1,6 @@
-import ./src/plain { Letter, Sample, Samples, rule, run_of, runs_of }
+import ./src/plain {
+  Letter, Sample, SampleLog, SampleLogs, Samples, file_rule, log_of, logs_of, rule, run_of, runs_of,
+}
 
 fn broken_rules(report: Report) -> List<Rule> {
   report.violations.map(violation => violation.habit.rule)
@@ -338,4 +340,127 @@ test "a graph reaches the end, though most runs were cut short early" {
     1. start > work > done -> 2 (2 runs)
     2. (end)
     """
+}
+
+fn file_model() -> Model {
+  learn([
+    log_of("open:a open:b write:a close:a write:b close:b", "monday"),
+    log_of("open:c open:d write:c write:d close:d close:c", "tuesday"),
+  ])
+}
+
+fn object_habits(habits: [Habit]) -> List<Habit> {
+  habits.filter(habit => habit.rule.sort is not none)
+}
+
+// The rules of files that are opened, written and closed, with this much support each.
+fn file_habits(support: Int) -> List<Habit> {
+  [
+    file_rule("open", :alternates, "write"),
+    file_rule("write", :alternates, "close"),
+    file_rule("open", :never_followed_by, "open"),
+    file_rule("open", :happens, "open"),
+  ].map(rule => Habit { rule, evidence: Evidence { support } })
+}
+
+test "one file's close doesn't answer another's write" {
+  model = file_model()
+  expect is_same(object_habits(model.habits), file_habits(2))
+
+  friday = "open:a open:b write:a write:b close:b"
+  expect model.check(log_of("open open write write close")).passes()
+  expect "{model.check(log_of(friday, "friday"))}" == """
+    friday broke 1 rule.
+
+    1. for each file, "write" and "close" take turns (kept by 2 good runs)
+       file "a": "write" at event 3 has no "close" after it
+       this run: open > [write]
+       good run: open > [write] > [close]  (monday, file "a")
+    """
+
+  expect model.check(log_of("{friday}~")).passes()
+  expect file_rule("write", :alternates, "close").verdict(log_of("{friday}~")) == :waiting
+}
+
+fn is_same(a: [Habit], b: [Habit]) -> Bool { a.size == b.size and Set.of(a) == Set.of(b) }
+
+test "a rule that two files broke is one violation" {
+  report = file_model().check(log_of(". open:x open:y open:z write:z write:y write:x close:x"))
+  expect report.violations.size == 1
+  found = report.violations[0]
+  expect found.breach.at == 4 and found.ids == ["z", "y"]
+  expect found.explanation == `file "z": "write" at event 5 has no "close" after it (and 1 more)`
+}
+
+test "a file that was never opened breaks one rule" {
+  report = file_model().check(log_of("open:a write:a close:a stat:b"))
+  expect broken_rules(report) == [file_rule("open", :happens, "open")]
+  found = report.violations[0]
+  expect found.breach.at == 4 and found.excerpt == "stat"
+  expect found.explanation == `file "b": the run ended with no "open"`
+  expect report.unseen == ["stat"]
+}
+
+test "a trace with no files leaves their rules untested" {
+  (model, run) = (file_model(), job("open write close"))
+  expect model.check(run).passes()
+  expect object_habits(all_habits(model.good_runs))
+    .all(habit => { habit.rule.verdict(run) is :untested })
+}
+
+fn evidence_of_closing(ending: Str, options: Options) -> Evidence? {
+  good =
+    logs_of("open:a close:a open:b close:b open:c close:c | open:d open:e close:d{ending} | idle")
+  all_habits(good, options)
+    .first_where(habit => habit.rule == file_rule("open", :followed_by, "close"))?.evidence
+}
+
+test "a busy run can't outvote another" {
+  expect evidence_of_closing("", Options { min_confidence: each(1.0, 0.51) }) is none
+  expect evidence_of_closing("", Options { min_confidence: each(0.5, 0.1) })
+    == Evidence { support: 1, exceptions: 1 }
+  expect evidence_of_closing("~", Options {}) == Evidence { support: 1 }
+  expect evidence_of_closing("~", Options { min_support: 2 }) is none
+}
+
+test "two events can exclude each other for a file, though a run has both" {
+  (monday, other) = ("open:a open:b save:a discard:b", log_of("open:c save:c"))
+  exclusion = file_rule("discard", :excludes, "save")
+  model = learn([log_of(monday, "monday"), other])
+  expect model.habits.has(Habit { rule: exclusion, evidence: Evidence { support: 1 } })
+
+  report = model.check(log_of("open:a save:a discard:a"))
+  found = try report.violations.first_where(found => found.habit.rule == exclusion)
+  expect found.breach.at == 2
+  expect found.contrast.label == "monday" and found.contrast.id == "b"
+
+  expect not object_habits(all_habits([log_of("{monday}~"), other]))
+    .any(habit => habit.rule.kind is :excludes)
+}
+
+test "an event may be about objects of two sorts" {
+  start = "accept:conn=1 get:conn=1,request=1"
+  model = learn([log_of("{start} reply:request=1 hangup:conn=1")])
+  report = model.check(log_of("{start} reply:request=2 hangup:conn=1"))
+  expect report.violations.map(found => ("{found.habit.rule}", found.breach.at, found.ids)) == [
+    (`for each request, "get" and "reply" take turns`, 1, ["1", "2"]),
+    (`every request has "get"`, 4, ["2"]),
+  ]
+}
+
+test "control characters in sorts and ids are replaced in print, and kept in the fields" {
+  about = "f\u{1b}=x\u{7}"
+  report = learn([log_of("a:{about} b:{about}")]).check(log_of("a:{about} b"))
+  expect "{report}" == """
+    log broke 1 rule.
+
+    1. for each f�, "a" and "b" take turns (kept by 1 good run)
+       f� "x�": "a" at event 1 has no "b" after it
+       this run: [a]
+       good run: [a] > [b]  (log, f� "x�")
+    """
+
+  found = report.violations[0]
+  expect found.ids == ["x\u{7}"] and found.contrast.id == "x\u{7}"
+  expect "{Rule { ..found.habit.rule, kind: each(Kind.all) }}".contains(" f�")
 }
