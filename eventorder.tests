@@ -1,6 +1,7 @@
 import ./src/plain {
   Letter, Sample, SampleLog, SampleLogs, Samples, file_rule, log_of, logs_of, rule, run_of, runs_of,
 }
+import ./src/wording
 
 fn broken_rules(report: Report) -> List<Rule> {
   report.violations.map(violation => violation.habit.rule)
@@ -463,4 +464,112 @@ test "control characters in sorts and ids are replaced in print, and kept in the
   found = report.violations[0]
   expect found.ids == ["x\u{7}"] and found.contrast.id == "x\u{7}"
   expect "{Rule { ..found.habit.rule, kind: each(Kind.all) }}".contains(" f�")
+}
+
+fn SampleLog.without_objects(self) -> Trace {
+  Trace.of("log", @run().events, name => name, @ending)
+}
+
+test "objects change nothing about whole runs" (logs: SampleLogs, bad: SampleLog) {
+  options = Options { min_confidence: each(1.0, 0.5) }
+  model = learn(logs.map(log => log.run()), options)
+  bare_model = learn(logs.map(log => log.without_objects()), options)
+  expect model.habits.filter(habit => habit.rule.sort is none) == bare_model.habits
+  expect model.graph() == bare_model.graph()
+
+  (report, bare_report) = (model.check(bad.run()), bare_model.check(bad.without_objects()))
+  expect report.unseen == bare_report.unseen
+  expect report.violations.filter(found => found.habit.rule.sort is none) == bare_report.violations
+}
+
+// Makes a run with the same histories, one after another, and with no event shared.
+fn SampleLog.untangled(self) -> Trace {
+  var words = List<Text>()
+  for sort in plain.Sort.all {
+    for history in @histories(sort.name).reversed() {
+      for name in history.events.filter_map(event => event) {
+        words.push("{name}:{sort.name}={history.label}")
+      }
+    }
+  }
+
+  log_of(words.join(" ") + if @ending is :cut_short { "~" } else { "" })
+}
+
+test "interleaving the histories differently changes nothing" (logs: SampleLogs, bad: SampleLog) {
+  options = Options { min_confidence: each(1.0, 0.5) }
+  (good, untangled) = (logs.map(log => log.run()), logs.map(log => log.untangled()))
+  habits = object_habits(all_habits(good, options))
+  expect habits == object_habits(all_habits(untangled, options))
+  expect object_habits(learn(good, options).habits)
+    == object_habits(learn(untangled, options).habits)
+
+  (run, other) = (bad.run(), bad.untangled())
+  for habit in habits {
+    expect (habit.rule.verdict(run) is :broken(_)) == (habit.rule.verdict(other) is :broken(_))
+  }
+}
+
+fn SampleLog.breaks(self, habit: Habit) -> Bool {
+  sort = habit.rule.sort else return plain.is_broken(habit.rule, @run())
+  @histories(sort).any(history => plain.is_broken(habit.rule, history))
+}
+
+test "a log is rejected just as it would be by all the rules" (logs: SampleLogs, bad: SampleLog) {
+  (good, options) = (logs.map(log => log.run()), Options { min_confidence: each(1.0, 0.5) })
+  (model, all) = (learn(good, options), all_habits(good, options))
+  report = model.check(bad.run())
+  expect is_same(
+    report.violations.map(found => found.habit),
+    model.habits.filter(habit => bad.breaks(habit)),
+  )
+
+  expect report.violations
+    .map(found => (-odds(found.habit), found.breach.at, found.habit.rule.sort is none))
+    .is_sorted()
+
+  // Each sort rejects it by itself, so that one sort's rules can't hide a mistake in another's.
+  sort = each(none, "file", "lock")
+  expect report.violations.any(found => found.habit.rule.sort == sort)
+    == all.any(habit => habit.rule.sort == sort and bad.breaks(habit))
+}
+
+test "every good log passes, and so does each start of it that's cut short" (logs: SampleLogs) {
+  model = learn(logs.map(log => log.run()))
+  for log in logs {
+    expect model.check(log.run()).passes()
+    for size in 0..=log.lines.size {
+      expect model.check(SampleLog { lines: log.lines[..size], ending: :cut_short }.run()).passes()
+    }
+  }
+}
+
+test "a violation's objects agree with the plain version" (logs: SampleLogs, bad: SampleLog) {
+  model = learn(logs.map(log => log.run()), Options { min_confidence: 0.5 })
+  for found in model.check(bad.run()).violations {
+    broken = found.habit.rule
+    sort = broken.sort else continue
+    culprits = bad.histories(sort)
+      .filter(history => plain.is_broken(broken, history))
+      .sorted_by(history => plain.breach_in(broken, history)?.at else panic("it broke the rule"))
+
+    expect found.ids == culprits.map(history => history.label)
+    expect found.breach == plain.breach_in(broken, culprits[0])
+    expect found.excerpt == wording.excerpt(culprits[0], found.breach.positions())
+
+    var keepers = List<(Int, Trace)>()
+    for index, log in logs {
+      if plain.verdict_for_each(broken, log.histories(sort)) is not :kept { continue }
+      for history in log.histories(sort) {
+        if plain.is_supported(broken, history) { keepers.push((index, history)) }
+      }
+    }
+
+    (index, closest) = try keepers.min_by(((_, history)) => Letter.all.sum(letter => {
+      (history.positions_of(letter.name).size - culprits[0].positions_of(letter.name).size).abs()
+    }))
+
+    expect found.contrast.index == index and found.contrast.id == closest.label
+    expect found.contrast.excerpt == wording.excerpt(closest, found.contrast.positions)
+  }
 }
