@@ -37,6 +37,8 @@ pub type Contrast = contrasts.Contrast
 pub type Graph = graphs.Graph
 pub type Node = graphs.Node
 pub type Edge = graphs.Edge
+pub type ObjectGraph = graphs.ObjectGraph
+pub type GoodObject = graphs.GoodObject
 
 pub type Model {
   pub readonly good_runs: List<Trace>,
@@ -142,4 +144,11 @@ pub fn Model.graph(self, min_share: Share = 0.8) -> Graph {
   claim result.shows_only_steps_of(@good_runs) and result.shows_all_steps_of(@good_runs)
 
   graphs.of_typical(@good_runs, min_share)
+}
+
+// Draws what the objects of one sort typically do, as if each good history were a good run.
+pub fn Model.graph_of(self, sort: Str, min_share: Share = 0.8) -> ObjectGraph {
+  claim result.is_drawn_from(sort, @good_runs, min_share)
+
+  graphs.of_typical_objects(sort, @good_runs, min_share)
 }

@@ -573,3 +573,39 @@ test "a violation's objects agree with the plain version" (logs: SampleLogs, bad
     expect found.contrast.excerpt == wording.excerpt(closest, found.contrast.positions)
   }
 }
+
+test "the graph of a sort counts its objects" {
+  graph = file_model().graph_of("file")
+  expect graph.typical_objects.map(object => (object.run, object.id))
+    == [(0, "a"), (0, "b"), (1, "c"), (1, "d")]
+  expect "{graph}" == """
+    0. (start) -> 1 (4 objects)
+    1. open > write > close -> 2 (4 objects)
+    2. (end)
+    """
+
+  expect "{file_model().graph_of("lock")}" == "0. (start)"
+  expect "{learn([log_of("open:a~")]).graph_of("file")}" == "0. (start) -> 1 (1 object)\n1. open"
+}
+
+test "a sort's graph covers 0.8 of its objects by default" {
+  files = List.filled_by(100, at => at)
+  (common, typical) = each((79, 100), (80, 80))
+  log = files.map(at => if at < common { "a:{at}" } else { "b:{at}" }).join(" ")
+  expect learn([log_of(log)]).graph_of("file").typical_objects.size == typical
+}
+
+test "a sort's graph is that of its histories" (logs: SampleLogs) {
+  share = each(0.3, 0.8, 1.0)
+  graph = learn(logs.map(log => log.run())).graph_of("file", share)
+  expected = learn(logs.flat_map(log => log.histories("file"))).graph(share)
+  expect graph.nodes == expected.nodes and graph.edges == expected.edges
+  expect graph.dot() == expected.dot()
+
+  var files = List<GoodObject>()
+  for run, log in logs {
+    files.append(log.histories("file").map(history => GoodObject { run, id: history.label }))
+  }
+
+  expect graph.typical_objects == expected.typical_runs.map(index => files[index])
+}

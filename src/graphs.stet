@@ -1,6 +1,6 @@
 // A compact graph of what typical runs do.
 
-part proofs/drawing, proofs/typical
+part object_graphs, proofs/drawing, proofs/typical
 
 import printf
 import ./mining { Share }
@@ -28,34 +28,38 @@ pub data Graph {
 }
 
 Graph is Shown {
-  // Writes a line for each node, with its index and where it leads.
-  fn text(self) -> Text {
-    ways_out = @edges.group_by(edge => edge.source)
-    var lines = List<Text>()
-    for index, node in @nodes {
-      var line = "{index}. {node.label_lines().join(" > ")}"
-      if ways_out.get(index) is some(edges) {
-        targets = edges.map(edge => "{edge.target} ({edge.runs.with_noun("run", "runs")})")
-        line.add(" -> {targets.join(", ")}")
-      }
-
-      lines.push(line)
-    }
-
-    lines.join("\n")
-  }
+  fn text(self) -> Text { as_text(@nodes, @edges, "run", "runs") }
 }
 
 // Writes the graph in Graphviz's DOT language.
-pub fn Graph.dot(self) -> Text {
+pub fn Graph.dot(self) -> Text { as_dot(@nodes, @edges) }
+
+// Writes a line for each node, with its index and where it leads. The nouns say what edges count.
+fn as_text(nodes: [Node], edges: [Edge], singular: Str, plural: Str) -> Text {
+  ways_out = edges.group_by(edge => edge.source)
+  var lines = List<Text>()
+  for index, node in nodes {
+    var line = "{index}. {node.label_lines().join(" > ")}"
+    if ways_out.get(index) is some(ways) {
+      targets = ways.map(edge => "{edge.target} ({edge.runs.with_noun(singular, plural)})")
+      line.add(" -> {targets.join(", ")}")
+    }
+
+    lines.push(line)
+  }
+
+  lines.join("\n")
+}
+
+fn as_dot(nodes: [Node], edges: [Edge]) -> Text {
   var out = "digraph \{\n"
-  for index, node in @nodes {
+  for index, node in nodes {
     label = node.label_lines().map(line => dot_escaped(line)).join(`\n`)
     shape = if node is :events(_) { "box" } else { "plaintext" }
     out.add("  n{index} [shape={shape}, label=\"{label}\"];\n")
   }
 
-  for edge in @edges {
+  for edge in edges {
     out.add("  n{edge.source} -> n{edge.target} [label=\"{edge.runs}\"];\n")
   }
 
