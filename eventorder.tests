@@ -609,3 +609,13 @@ test "a sort's graph is that of its histories" (logs: SampleLogs) {
 
   expect graph.typical_objects == expected.typical_runs.map(index => files[index])
 }
+
+test "a log may have 50,000 files open at once" {
+  steps: List<Str> = ["open", "write", "close"]
+  words = steps.flat_map(step => List.filled_by(50_000, file => "{step}:{file}"))
+  model = learn([log_of(words.join(" "))])
+  expect is_same(object_habits(model.habits), file_habits(1))
+
+  report = model.check(log_of((words[..100_000] + words[100_001..]).join(" ")))
+  expect report.violations.map(found => (found.breach.at, found.ids)) == [(50_000, ["0"])]
+}

@@ -11,6 +11,7 @@ PHASES = [
     "in_line", "any_order", "nearly_in_line", "optional", "flaky", "repeated", "stops_early",
 ]
 FILLERS = ["ignored", "repeated", "unseen"]
+CROWDS = ["separate", "flushed_together", "in_own_sorts", "in_own_runs", "one_is_busy"]
 
 
 def work(code, sizes):
@@ -47,8 +48,20 @@ def long_logs_are_read_once(filler):
     return is_within(1.05, f"{filler} lines, with twice the broken rules and runs,", small, large)
 
 
+def objects_go_by_events(crowd):
+    # Twice the files make the log twice as long too, so their product would be four times as much.
+    small, large = work(f"not never_closed(size, :{crowd}).passes()", (500, 1000))
+    return is_within(2.2, f"twice the files, {crowd},", small, large)
+
+
+def rules_skip_other_objects():
+    small, large = work("own_names(size).passes()", (100, 200))
+    return is_within(4.5, "twice the files, each with a name of its own,", small, large)
+
+
 # Each kind of phase comes twice in a row, and on both sides of one whose events are in any order.
 workflows = [[phase, phase] for phase in PHASES] + [[phase, "any_order", phase] for phase in PHASES]
 results = [learning_goes_by_pairs(phases) for phases in workflows]
 results += [long_logs_are_read_once(filler) for filler in FILLERS]
+results += [objects_go_by_events(crowd) for crowd in CROWDS] + [rules_skip_other_objects()]
 sys.exit(0 if all(results) else 1)
