@@ -119,16 +119,7 @@ pub fn choose_object(rule: Rule, sort: Str, good_runs: [Trace], blamed: Trace) -
 
   claim result.shows(rule, good_runs)
 
-  var keepers = List<(Int, Int)>()
-  for index, good in good_runs {
-    if rule.verdict(good) is not :kept { continue }
-    objects = good.objects_of(sort)
-    for number in objects.holders_of(rule.first) {
-      if rule.verdict_along(objects.histories[number]) is :kept { keepers.push((index, number)) }
-    }
-  }
-
-  (index, number) = keepers.min_by(((index, number)) => {
+  (index, number) = keepers(rule, sort, good_runs).min_by(((index, number)) => {
     distance(good_runs[index].objects_of(sort).histories[number], blamed)
   }) else panic("every habit is supported by a good run")
 
@@ -142,6 +133,34 @@ pub fn choose_object(rule: Rule, sort: Str, good_runs: [Trace], blamed: Trace) -
     excerpt: wording.excerpt(history, marks),
     id: history.label,
   }
+}
+
+// Returns each object that keeps the rule in a run that supports it, as the run's index and the
+// object's number.
+fn keepers(rule: Rule, sort: Str, good_runs: [Trace]) -> List<(Int, Int)> {
+  claim every keeper in result { is_keeper(keeper.0, keeper.1, rule, sort, good_runs) }
+
+  var found = List<(Int, Int)>()
+  for index, good in good_runs {
+    invariant every keeper in found { is_keeper(keeper.0, keeper.1, rule, sort, good_runs) }
+
+    if rule.verdict(good) is not :kept { continue }
+    objects = good.objects_of(sort)
+    for number in objects.holders_of(rule.first) {
+      invariant every keeper in found { is_keeper(keeper.0, keeper.1, rule, sort, good_runs) }
+
+      if rule.verdict_along(objects.histories[number]) is :kept { found.push((index, number)) }
+    }
+  }
+
+  found
+}
+
+spec fn is_keeper(index: Int, number: Int, rule: Rule, sort: Str, good_runs: [Trace]) -> Bool {
+  0 <= index < good_runs.size
+    and rule.is_supported_by(good_runs[index])
+    and 0 <= number < good_runs[index].histories(sort).size
+    and rule.is_supported_along(good_runs[index].histories(sort)[number])
 }
 
 // Returns the events that show a rule being kept, in a run or a history that supports it.

@@ -1,6 +1,6 @@
 // Counts the runs that speak for and against each rule of one kind.
 
-part votes, proofs/tallies
+part votes, proofs/ballots, proofs/tallies
 
 import ./rules { Kind, Rule }
 import ./traces { Ending, Objects, Trace }
@@ -112,17 +112,19 @@ pub fn tally(kind: Kind, names: Set<Text>, runs: [Trace]) -> Tallies {
   proved require kind is not :happens
 
   claim result.kind == kind and result.has_size(names.size)
-  claim result.are_for(none, names, runs)
+  claim result.are_for(none, names, runs) and result.are_alone_for(names, runs, runs.size)
 
   var tallies = Tallies.empty(kind, names.size)
   for done, run in runs {
     // The tallies are a true count of the runs so far.
     invariant tallies.are_for(none, names, runs[..done])
+    invariant tallies.are_alone_for(names, runs, done)
 
     sightings = sightings_in(run, names)
     spec before = tallies
     tallies.add(sightings, run.ending)
     proof one_more_run(before, tallies, names, runs, done, sightings)
+    proof one_more_alone(before, tallies, names, runs, done, sightings)
   }
 
   tallies
@@ -158,7 +160,7 @@ fn Tallies.add(edit self, sightings: Sightings, ending: Ending) {
   proved require @has_size(size), @kind is not :happens
 
   claim @kind == old @kind and @has_size(size)
-  claim @grew_by(old self, sightings, ending)
+  claim @grew_by(old self, sightings, ending) and @grew_alone_by(old self, sightings, ending)
 
   for number, positions in sightings {
     invariant @kind == old @kind and @has_size(size)

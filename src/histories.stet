@@ -7,9 +7,8 @@ pub data Object { sort: Text, id: Text }
 
 // The objects of one sort in one run. They're numbered in the order that they first came.
 pub type Objects {
-  // Each object's own events, with its id as the label and with its run's ending. The run's other
-  // events are left out, and not just ignored, so that a history's size doesn't depend on the
-  // log's.
+  // Each object's own events, with its id as the label and with its run's ending. The others are
+  // left out, and not just ignored, so that a history's size doesn't depend on the log's.
   pub readonly histories: List<Trace>,
 
   // Where each history's events are in the run.
@@ -19,7 +18,7 @@ pub type Objects {
   pub readonly holders: Map<Text, List<Int>>,
 }
   claim @places.size == @histories.size
-  claim every name: Text { lookup(@holders, name) == numbers_with(name, @histories) }
+  claim every name: Text { are_holders(lookup(@holders, name), name, @histories) }
   claim every _, numbers in @holders { numbers.size > 0 }
 
 // Makes a trace whose events may be about objects, such as files or requests. It's like `of`, and
@@ -31,35 +30,168 @@ pub fn Trace.with_objects<Event, E>(
   objects_of: fn(Event) -> List<Object> fails E,
   ending: Ending = :complete,
 ) -> Trace fails E {
-  var names = List<Text?>(), places = Places()
-  for at, event in events {
-    names.push(name_of(event))
-    if names[at] is not none { add_place(edit places, objects_of(event), at) }
+  claim if succeeds {
+    result.label == old label and result.events.size == events.size and result.ending == ending
   }
 
+  // Each event has the name that `name_of` gave it, and is about the objects that were listed.
+  claim if succeeds {
+    every at, event in events { name_of(event) returns name and result.events[at] == name }
+  }
+
+  claim if succeeds {
+    every at, event in events {
+      result.events[at] is none
+        or (objects_of(event) returns listed
+          and every object: Object { result.is_about(at, object) == listed.has(object) })
+    }
+  }
+
+  claim if fails problem {
+    any event in events {
+      (name_of(event) fails cause and identical(cause, problem))
+        or (objects_of(event) fails cause and identical(cause, problem))
+    }
+  }
+
+  var names = List<Text?>(), about = List<List<Object>>()
+  for at, event in events {
+    invariant names.size == at and about.size == at
+    invariant every done in 0..at { name_of(events[done]) returns name and names[done] == name }
+    invariant every done in 0..at {
+      if names[done] is none {
+        about[done].size == 0
+      } else {
+        objects_of(events[done]) returns listed and about[done] == listed
+      }
+    }
+
+    names.push(name_of(event))
+    about.push(if names[at] is none { [] } else { objects_of(event) })
+  }
+
+  split(label, names, about, ending)
+}
+
+fn split(
+  take label: Text,
+  take events: List<Text?>,
+  about: [List<Object>],
+  ending: Ending,
+) -> Trace {
+  proved require about.size == events.size
+  proved require every at, event in events { event is not none or about[at].size == 0 }
+
+  claim result.label == old label and result.events == old events and result.ending == ending
+  claim every at, listed in about {
+    every object: Object { result.is_about(at, object) == listed.has(object) }
+  }
+
+  places = places_in(about)
   var objects = Map<Text, Objects>()
-  for sort, by_id in places { objects[sort] = Objects.of(by_id, names, ending) }
-  Trace { ..indexed(label, names, ending), objects }
+  for sort, by_id in places {
+    invariant every done, found in objects {
+      places.get(done) is some(own) and found.come_from(own) and found.belong_to(events, ending)
+    }
+
+    invariant every done, _ in places { _rest.has(done) or objects.has(done) }
+
+    prove every id, own in by_id { own == places_of(places, Object { sort, id }) }
+    objects[sort] = Objects.of(by_id, events, ending)
+  }
+
+  run = Trace { ..indexed(label, events, ending), objects }
+  prove every object: Object {
+    every at: Int {
+      run.is_about(at, object) == places_of(places, object).has(at)
+    }
+  } by {
+    found_by_id(run, places, object)
+  }
+
+  run
 }
 
 // The positions of each object's events, by its sort and then by its id.
 type Places = Map<Text, Map<Text, List<Int>>>
 
-fn add_place(edit places: Places, objects: [Object], at: Int) {
-  for object in objects {
-    edit own = places.get_or_insert(object.sort, Map()).get_or_insert(object.id, [])
-    if own.last() != at { own.push(at) }
+fn places_in(about: [List<Object>]) -> Places {
+  claim has_no_gaps(result)
+  claim every object: Object {
+    are_places(places_of(result, object), object, about, about.size)
   }
+
+  var places = Places()
+  for at, listed in about {
+    invariant has_no_gaps(places)
+    invariant every object: Object { are_places(places_of(places, object), object, about, at) }
+
+    for done, object in listed {
+      invariant has_no_gaps(places)
+      invariant every other: Object {
+        are_places(places_of(places, other), other, about, at + Int(listed[..done].has(other)))
+      }
+
+      add_place(edit places, object, at)
+    }
+  }
+
+  places
+}
+
+fn add_place(edit places: Places, object: Object, at: Int) {
+  claim if has_no_gaps(old places) { has_no_gaps(places) }
+  claim every other: Object {
+    before = places_of(old places, other)
+    places_of(places, other)
+      == if other == object and before.last() != at { before + [at] } else { before }
+  }
+
+  edit own = places.get_or_insert(object.sort, Map()).get_or_insert(object.id, [])
+  if own.last() != at { own.push(at) }
 }
 
 fn Objects.of(by_id: Map<Text, List<Int>>, events: [Text?], ending: Ending) -> Objects {
+  proved require every _, places in by_id { are_named(places, events) }
+
+  claim result.come_from(by_id) and result.belong_to(events, ending)
+
   histories = by_id.map((id, places) => indexed(id, places.map(at => events[at]), ending))
+  Objects { histories, places: by_id.values(), holders: holders_in(histories) }
+}
+
+fn holders_in(histories: [Trace]) -> Map<Text, List<Int>> {
+  claim every name: Text { are_holders(lookup(result, name), name, histories) }
+  claim every _, numbers in result { numbers.size > 0 }
+
   var holders = Map<Text, List<Int>>()
   for number, history in histories {
-    for name, _ in history.positions { holders.get_or_insert(name, []).push(number) }
+    invariant every name: Text {
+      are_holders(lookup(holders, name), name, histories[..number])
+    }
+
+    invariant every _, numbers in holders { numbers.size > 0 }
+
+    spec before = holders
+    for name, _ in history.positions {
+      invariant every other: Text {
+        is_done = history.positions.has(other) and not _rest.has(other)
+        lookup(holders, other) == lookup(before, other) + if is_done { [number] } else { [] }
+      }
+
+      invariant every _, numbers in holders { numbers.size > 0 }
+
+      holders.get_or_insert(name, []).push(number)
+    }
+
+    prove every name: Text {
+      are_holders(lookup(holders, name), name, histories[..number + 1])
+    } by {
+      one_more_holder(lookup(before, name), name, histories, number)
+    }
   }
 
-  Objects { histories, places: by_id.values(), holders }
+  holders
 }
 
 const no_objects = Objects { histories: [], places: [], holders: Map() }
@@ -67,11 +199,18 @@ const no_objects = Objects { histories: [], places: [], holders: Map() }
 internal fn Trace.objects_of(self, sort: Str) -> read Objects {
   from self
 
+  claim result.belong_to(@events, @ending)
+
   @objects.get(sort) else no_objects
 }
 
 // Returns the numbers of the objects that have an event with this name, in ascending order.
-pub fn Objects.holders_of(self, name: Str) -> [Int] { lookup(@holders, name) }
+pub fn Objects.holders_of(self, name: Str) -> [Int] {
+  claim are_holders(result, name, @histories)
+  claim (result.size > 0) == @holders.has(name)
+
+  lookup(@holders, name)
+}
 
 // Returns a map whose keys are the names that this sort's objects have, or with no sort, the run's.
 internal fn Trace.names_for(self, sort: Str?) -> read Map<Text, List<Int>> {
@@ -80,8 +219,52 @@ internal fn Trace.names_for(self, sort: Str?) -> read Map<Text, List<Int>> {
   if sort is some(named_sort) { @objects_of(named_sort).holders } else { @positions }
 }
 
-pub spec fn numbers_with(name: Str, histories: [Trace]) -> [Int] {
-  range_list(0, histories.size).filter(number => histories[number].events.has(name))
+pub spec fn Trace.histories(self, sort: Str) -> [Trace] { @objects_of(sort).histories }
+
+// Whether the event at this position is in the object's history.
+pub spec fn Trace.is_about(self, at: Int, object: Object) -> Bool {
+  objects = @objects_of(object.sort)
+  any number, history in objects.histories {
+    history.label == object.id and objects.places[number].has(at)
+  }
 }
 
-pub spec fn Trace.histories(self, sort: Str) -> [Trace] { @objects_of(sort).histories }
+// Whether each of this run's events is about the same objects as the one at its position in
+// another.
+pub spec fn Trace.has_objects_as_in(self, other: Trace) -> Bool {
+  every at in 0..@events.size {
+    every object: Object { @is_about(at, object) == other.is_about(at, object) }
+  }
+}
+
+// Whether each object has one history, of events that a run had and didn't ignore, in their order.
+pub spec fn Objects.belong_to(self, events: [Text?], ending: Ending) -> Bool {
+  every number, history in @histories {
+    places = @places[number]
+    history.ending == ending
+      and are_named(places, events)
+      and history.events.size == places.size
+      and (every turn, at in places { history.events[turn] == events[at] })
+      and every earlier in 0..number { @histories[earlier].label != history.label }
+  }
+}
+
+spec fn are_named(places: [Int], events: [Text?]) -> Bool {
+  places.size > 0
+    and ascends(places)
+    and every at in places { 0 <= at < events.size and events[at] is not none }
+}
+
+pub spec fn are_holders(numbers: [Int], name: Str, histories: [Trace]) -> Bool {
+  numbers.size == count_having(name, histories)
+    and (every number in numbers {
+      0 <= number < histories.size and histories[number].events.has(name)
+    })
+    and every number, history in histories {
+      if history.events.has(name) { numbers.has(number) }
+    }
+}
+
+pub spec fn count_having(name: Str, histories: [Trace]) -> Int {
+  histories.count(history => history.events.has(name))
+}

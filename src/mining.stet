@@ -74,12 +74,31 @@ pub fn mine(runs: [Trace], options: Options) -> List<Habit> {
     if has_enough_evidence(rule, runs, options) { is_among(rule, result) }
   }
 
+  sorts = sorts_in(runs)
+  prove every rule: Rule {
+    if has_enough_evidence(rule, runs, options) and rule.sort is some(sort) { sorts.has(sort) }
+  } by {
+    supported_sorts_are_there(rule, runs, options)
+  }
+
   var habits = mine_sort(none, runs, options)
-  for sort in sorts_in(runs) { habits.append(mine_sort(sort, runs, options)) }
+  for done, sort in sorts {
+    invariant every rule: Rule {
+      is_done = if rule.sort is some(own) { sorts[..done].has(own) } else { true }
+      if is_done and has_enough_evidence(rule, runs, options) { is_among(rule, habits) }
+    }
+
+    habits.append(mine_sort(sort, runs, options))
+  }
+
   habits
 }
 
 fn sorts_in(runs: [Trace]) -> List<Text> {
+  claim every run in runs {
+    every sort, _ in run.objects { result.has(sort) }
+  }
+
   Set.of(runs.flat_map(run => run.objects.keys())).keys().sorted()
 }
 

@@ -26,6 +26,9 @@ pub fn of_typical_objects(sort: Str, runs: [Trace], min_share: Share) -> ObjectG
 
   var objects = List<GoodObject>(), histories = List<Trace>()
   for index, run in runs {
+    invariant identical(histories, runs[..index].flat_map(earlier => earlier.histories(sort)))
+    invariant objects == objects_before(sort, runs, index) and objects.size == histories.size
+
     objects.append(run.objects_of(sort).histories
       .map(history => GoodObject { run: index, id: history.label }))
     histories.extend(run.objects_of(sort).histories)
@@ -39,7 +42,7 @@ pub fn of_typical_objects(sort: Str, runs: [Trace], min_share: Share) -> ObjectG
 pub spec fn ObjectGraph.is_drawn_from(self, sort: Str, runs: [Trace], min_share: Share) -> Bool {
   histories = runs.flat_map(run => run.histories(sort))
   objects = objects_before(sort, runs, runs.size)
-  any graph: Graph {
+  histories.size <= 1 << 48 and any graph: Graph {
     are_typical(graph.typical_runs, histories, min_share)
       and graph.shows_only_steps_of(histories)
       and graph.shows_all_steps_of(histories)

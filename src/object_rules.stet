@@ -12,6 +12,14 @@ pub data Culprit {
 }
 
 fn Rule.verdict_for_each(self, sort: Str, run: Trace) -> Verdict {
+  proved require @sort == sort
+
+  claim (result is :broken(_)) == not @holds_in(run)
+  claim (result is :kept) == @is_supported_by(run)
+  claim (result is :untested) == (@holds_in(run) and not @is_triggered_in(run))
+  claim if result is :broken(breach) { @culprits(sort, run).first()?.breach == breach }
+  claim if result is :broken(breach) { breach.is_true_of(self, run) }
+
   objects = run.objects_of(sort)
   verdicts = @concerned(objects).map(number => @verdict_along(objects.histories[number]))
   if verdicts.any(verdict => verdict is :broken(_)) {
@@ -23,6 +31,11 @@ fn Rule.verdict_for_each(self, sort: Str, run: Trace) -> Verdict {
 
 // Returns the objects that broke the rule, by the position of their breaches and then by number.
 internal fn Rule.culprits(self, sort: Str, run: Trace) -> List<Culprit> {
+  claim every culprit in result { culprit.is_true_of(self, sort, run) }
+  claim every number, history in run.histories(sort) {
+    @holds_along(history) or any culprit in result { culprit.number == number }
+  }
+
   objects = run.objects_of(sort)
   found = @concerned(objects).filter_map(number => {
     :broken(own_breach) = @verdict_along(objects.histories[number]) else return none
@@ -35,6 +48,11 @@ internal fn Rule.culprits(self, sort: Str, run: Trace) -> List<Culprit> {
 // Returns the numbers of the objects that could test the rule or break it, once each. Skipping the
 // rest keeps a rule about rare events cheap, however many objects there are.
 fn Rule.concerned(self, objects: Objects) -> List<Int> {
+  claim every number in result { 0 <= number < objects.histories.size }
+  claim every number, history in objects.histories {
+    result.has(number) or (@holds_along(history) and not @is_triggered_along(history))
+  }
+
   if @kind is :happens {
     return List.filled_by(objects.histories.size, number => number)
   }
@@ -45,10 +63,36 @@ fn Rule.concerned(self, objects: Objects) -> List<Int> {
 
 // Turns a breach's positions in a history into those in its run.
 fn Breach.placed(self, places: [Int], run: Trace) -> Breach {
+  claim @is_placed_as(result, places, run)
+
   match @fault {
     :none_before | :none_after => Breach { at: places[@at], fault: @fault }
     :repeats(earlier) => Breach { at: places[@at], fault: :repeats(places[earlier]) }
     :comes_after(earlier) => Breach { at: places[@at], fault: :comes_after(places[earlier]) }
     :none_at_all => Breach { at: run.events.size, fault: :none_at_all }
+  }
+}
+
+pub spec fn Culprit.is_true_of(self, rule: Rule, sort: Str, run: Trace) -> Bool {
+  0 <= @number < run.histories(sort).size
+    and not rule.holds_along(run.histories(sort)[@number])
+    and @breach.is_true_of_object(rule, run, sort, @number)
+}
+
+// An object in a trace that's cut short only breaks a rule that it would break however it went on.
+pub proof fn blame_for_objects_is_final(rule: Rule, sort: Str, cut: Trace, longer: Trace) {
+  require rule.sort == sort, cut.ending is :cut_short
+  require cut.events.is_prefix_of(longer.events), cut.has_objects_as_in(longer)
+
+  claim if not rule.holds_in(cut) { not rule.holds_in(longer) }
+
+  prove every number, history in cut.histories(sort) {
+    rule.holds_along(history) or not rule.holds_in(longer)
+  } by {
+    traces.histories_go_on(cut, longer, sort, number)
+    if longer.histories(sort).first_where(later => history.events.is_prefix_of(later.events))
+        is some(later) {
+      blame_is_final(rule, history, later)
+    }
   }
 }

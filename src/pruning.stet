@@ -21,7 +21,18 @@ pub fn prune(habits: [Habit]) -> List<Habit> {
     if strict_ones_hold(result, run) { strict_ones_hold(habits, run) }
   }
 
-  habits.chunks_by(habit => habit.rule.sort).flat_map(alike => prune_alike(alike))
+  var kept = List<Habit>()
+  sorts = habits.chunks_by(habit => habit.rule.sort)
+  for done, alike in sorts {
+    invariant every habit in kept { habits.has(habit) }
+    invariant every earlier in sorts[..done] { stands_for(kept, earlier) }
+
+    needed = prune_alike(alike)
+    proof histories_follow(needed, alike)
+    kept.append(needed)
+  }
+
+  kept
 }
 
 // The implications are about one sequence of events, so they hold of a history as of a whole run.
@@ -33,6 +44,14 @@ fn prune_alike(habits: [Habit]) -> List<Habit> {
 
   claim every run: Trace {
     if strict_ones_hold_along(result, run) { strict_ones_hold_along(habits, run) }
+  }
+
+  prove every habit in habits {
+    every run: Trace {
+      habit.rule.holds_along(run) == Fact.of(habit.rule).holds_in(run)
+    }
+  } by {
+    facts.facts_mean_their_rules(habit.rule, run)
   }
 
   var basis = Basis {}
@@ -52,6 +71,30 @@ pub spec fn strict_ones_hold(habits: [Habit], run: Trace) -> Bool {
   every habit in habits {
     if habit.is_strict() { habit.rule.holds_in(run) }
   }
+}
+
+spec fn stands_for(kept: [Habit], habits: [Habit]) -> Bool {
+  (every run: Trace {
+    if all_hold(kept, run) { all_hold(habits, run) }
+  })
+    and every run: Trace {
+      if strict_ones_hold(kept, run) { strict_ones_hold(habits, run) }
+    }
+}
+
+// What holds for every sequence of events holds for each history.
+proof fn histories_follow(kept: [Habit], habits: [Habit]) {
+  require every habit in kept { habits.has(habit) }
+  require every habit in habits { habit.rule.sort == habits[0].rule.sort }
+  require every run: Trace {
+    if all_hold_along(kept, run) { all_hold_along(habits, run) }
+  }
+
+  require every run: Trace {
+    if strict_ones_hold_along(kept, run) { strict_ones_hold_along(habits, run) }
+  }
+
+  claim stands_for(kept, habits)
 }
 
 spec fn all_hold_along(habits: [Habit], run: Trace) -> Bool {

@@ -144,6 +144,11 @@ pub fn violations(habits: [Habit], good_runs: [Trace], run: Trace) -> List<Viola
 }
 
 fn by_objects(habit: Habit, sort: Str, good_runs: [Trace], run: Trace) -> Violation {
+  proved require habit.rule.sort == sort, any good in good_runs { habit.rule.is_supported_by(good) }
+
+  claim result.habit == habit and habit.rule.culprits(sort, run).first()?.breach == result.breach
+  claim result.lists_culprits_in(run) and result.contrast.shows(habit.rule, good_runs)
+
   histories = run.objects_of(sort).histories
   culprits = habit.rule.culprits(sort, run)
   ids = culprits.map(culprit => histories[culprit.number].label)
@@ -164,6 +169,12 @@ fn broken_habits(habits: [Habit], run: Trace) -> List<(Habit, Breach)> {
   claim result.size == habits.count(habit => not habit.rule.holds_in(run))
   claim every entry in result { habits.has(entry.0) and not entry.0.rule.holds_in(run) }
   claim every entry in result { entry.1.is_true_of(entry.0.rule, run) }
+  claim every entry in result {
+    if entry.0.rule.sort is some(sort) {
+      entry.0.rule.culprits(sort, run).first()?.breach == entry.1
+    }
+  }
+
   claim every habit in habits {
     habit.rule.holds_in(run) or any entry in result { entry.0 == habit }
   }

@@ -1,6 +1,6 @@
 // A run's events by name, with an index of where each name occurs.
 
-part histories, proofs/counts
+part histories, proofs/counts, proofs/places
 
 // A run that's cut short was still going when its log ended, so more events might have come.
 pub type Ending = complete | cut_short
@@ -25,6 +25,7 @@ pub type Trace {
 }
   claim every name: Text { are_positions(lookup(@positions, name), @events, name) }
   claim every _, found in @positions { found.size > 0 }
+  claim every _, found in @objects { found.belong_to(@events, @ending) }
 
 // Makes a trace from your own events, such as log lines or records. `name_of` gives the name that
 // rules will know an event by, or none to ignore it. Leave ids and times out of a name, since

@@ -47,6 +47,41 @@ pub proof fn facts_of_one_run(rule: Rule, run: Trace) {
   }
 
   claim if rule.kind is :excludes { rule.holds_in(run) == mirrored(rule).holds_in(run) }
+
+  if rule.sort is some(sort) {
+    objects = run.objects_of(sort)
+    prove every history in objects.histories {
+      (if rule.is_supported_along(history) { has_its_events(rule, history) })
+        and if rule.kind is :excludes {
+          rule.holds_along(history) == mirrored(rule).holds_along(history)
+        }
+    } by {
+      facts_of_one_sequence(rule, history)
+    }
+
+    prove every history in objects.histories {
+      (if history.events.has(rule.first) { objects.holders_of(rule.first).size > 0 })
+        and if history.events.has(rule.second) { objects.holders_of(rule.second).size > 0 }
+    }
+  } else {
+    facts_of_one_sequence(rule, run)
+    prove run.positions.has(rule.first) == run.events.has(rule.first)
+    prove run.positions.has(rule.second) == run.events.has(rule.second)
+  }
+}
+
+spec fn has_its_events(rule: Rule, run: Trace) -> Bool {
+  run.events.has(rule.first)
+    and if rule.kind is :excludes {
+      rule.first != rule.second
+    } else {
+      rule.kind is :happens or run.events.has(rule.second)
+    }
+}
+
+proof fn facts_of_one_sequence(rule: Rule, run: Trace) {
+  claim if rule.is_supported_along(run) { has_its_events(rule, run) }
+  claim if rule.kind is :excludes { rule.holds_along(run) == mirrored(rule).holds_along(run) }
 }
 
 proof fn support_needs_both_events(rule: Rule, runs: [Trace]) {
@@ -61,7 +96,20 @@ proof fn support_needs_both_events(rule: Rule, runs: [Trace]) {
       run.names_for(rule.sort).has(rule.first)
         and (rule.kind is :excludes | :happens or run.names_for(rule.sort).has(rule.second))
     }) and if mirrored(rule).is_supported_by(run) { run.names_for(rule.sort).has(rule.second) }
+  } by {
+    facts_of_one_run(rule, run)
+    facts_of_one_run(mirrored(rule), run)
   }
+}
+
+proof fn supported_sorts_are_there(rule: Rule, runs: [Trace], options: Options) {
+  require has_enough_evidence(rule, runs, options)
+
+  claim if rule.sort is some(sort) {
+    any run in runs { run.objects.has(sort) }
+  }
+
+  prove any run in runs { rule.is_supported_by(run) }
 }
 
 proof fn exclusions_are_mutual(rule: Rule, runs: [Trace], options: Options) {

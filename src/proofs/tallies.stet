@@ -167,5 +167,32 @@ proof fn happening_counts(rule: Rule, runs: [Trace]) {
 
   claim counted(rule, runs) == Counts { support, exceptions: tested - support }
 
-  prove every run in runs { run.positions.has(rule.first) == run.events.has(rule.first) }
+  prove every run in runs {
+    is_tested = run.ending is :complete and has_sort(run, rule.sort)
+    is_kept = run.ending is :complete and is_throughout(rule.first, rule.sort, run)
+    rule.is_supported_by(run) == is_kept
+      and rule.holds_in(run) == (is_kept or not is_tested)
+      and (is_tested or not is_kept)
+  } by {
+    happening_in(rule, run)
+  }
+}
+
+proof fn happening_in(rule: Rule, run: Trace) {
+  require rule.kind is :happens
+
+  spec is_tested = run.ending is :complete and has_sort(run, rule.sort)
+  spec is_kept = run.ending is :complete and is_throughout(rule.first, rule.sort, run)
+
+  claim rule.is_supported_by(run) == is_kept
+  claim rule.holds_in(run) == (is_kept or not is_tested)
+  claim is_tested or not is_kept
+
+  if rule.sort is some(sort) {
+    prove every history in run.histories(sort) { history.ending == run.ending }
+    prove all_have(rule.first, sort, run)
+      == every history in run.histories(sort) { history.events.has(rule.first) }
+  } else {
+    prove run.positions.has(rule.first) == run.events.has(rule.first)
+  }
 }
