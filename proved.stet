@@ -92,6 +92,7 @@ pub proof fn only_complete_runs_keep_an_objects_events_apart(
     <= habit.evidence.support
     <= ended_with_each_apart(runs, sort, habit.rule.second, habit.rule.first)
 
+  // The rule's own support is the first count, and its mirror image's is the second.
   object_exclusion_support(habit.rule, sort, runs)
   object_exclusion_support(mining.mirrored(habit.rule), sort, runs)
 }
@@ -113,7 +114,6 @@ proof fn one_runs_support(rule: Rule, sort: Str, run: Trace) {
 
   claim rule.is_supported_by(run) == has_each_apart(run, sort, rule.first, rule.second)
 
-  prove every history in run.histories(sort) { history.ending == run.ending }
   prove every history in run.histories(sort) {
     rule.holds_along(history)
       == not (history.events.has(rule.first) and history.events.has(rule.second))
@@ -246,13 +246,7 @@ proof fn always_is_enough_for_objects(rule: Rule, sort: Str, runs: [Trace], opti
   prove every run in runs {
     rule.holds_in(run)
       and rule.is_supported_by(run) == (run.ending is :complete and run.histories(sort).size > 0)
-  } by {
-    prove every history in run.histories(sort) { history.ending == run.ending }
-    if run.histories(sort).size > 0 { prove run.histories(sort)[0].ending == run.ending }
   }
-
-  prove mining.support_for(rule, runs) == ended_with_any(runs, sort)
-  prove runs.count(run => not rule.holds_in(run)) == 0
 }
 
 // Whether each history of a sort in one run has the events and the ending of one in the other.
@@ -285,13 +279,6 @@ pub proof fn interleaving_changes_no_evidence(habit: Habit, sort: Str, a: [Trace
       and habit.rule.is_supported_by(run) == habit.rule.is_supported_by(b[index])
   } by {
     interleaving_changes_no_verdict(habit.rule, sort, run, b[index])
-  }
-
-  prove every end in 0..=a.size {
-    a[..end].count(run => habit.rule.is_supported_by(run))
-        == b[..end].count(run => habit.rule.is_supported_by(run))
-      and a[..end].count(run => not habit.rule.holds_in(run))
-        == b[..end].count(run => not habit.rule.holds_in(run))
   }
 }
 

@@ -142,13 +142,9 @@ fn keepers(rule: Rule, sort: Str, good_runs: [Trace]) -> List<(Int, Int)> {
 
   var found = List<(Int, Int)>()
   for index, good in good_runs {
-    invariant every keeper in found { is_keeper(keeper.0, keeper.1, rule, sort, good_runs) }
-
     if rule.verdict(good) is not :kept { continue }
     objects = good.objects_of(sort)
     for number in objects.holders_of(rule.first) {
-      invariant every keeper in found { is_keeper(keeper.0, keeper.1, rule, sort, good_runs) }
-
       if rule.verdict_along(objects.histories[number]) is :kept { found.push((index, number)) }
     }
   }

@@ -118,7 +118,6 @@ pub fn tally(kind: Kind, names: Set<Text>, runs: [Trace]) -> Tallies {
   for done, run in runs {
     // The tallies are a true count of the runs so far.
     invariant tallies.are_for(none, names, runs[..done])
-    invariant tallies.are_alone_for(names, runs, done)
 
     sightings = sightings_in(run, names)
     spec before = tallies

@@ -94,8 +94,6 @@ fn split(
       places.get(done) is some(own) and found.come_from(own) and found.belong_to(events, ending)
     }
 
-    invariant every done, _ in places { _rest.has(done) or objects.has(done) }
-
     prove every id, own in by_id { own == places_of(places, Object { sort, id }) }
     objects[sort] = Objects.of(by_id, events, ending)
   }
@@ -123,11 +121,7 @@ fn places_in(about: [List<Object>]) -> Places {
 
   var places = Places()
   for at, listed in about {
-    invariant has_no_gaps(places)
-    invariant every object: Object { are_places(places_of(places, object), object, about, at) }
-
     for done, object in listed {
-      invariant has_no_gaps(places)
       invariant every other: Object {
         are_places(places_of(places, other), other, about, at + Int(listed[..done].has(other)))
       }

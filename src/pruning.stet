@@ -46,12 +46,11 @@ fn prune_alike(habits: [Habit]) -> List<Habit> {
     if strict_ones_hold_along(result, run) { strict_ones_hold_along(habits, run) }
   }
 
+  // A fact leaves out its rule's sort, which makes no difference along one sequence of events.
   prove every habit in habits {
     every run: Trace {
       habit.rule.holds_along(run) == Fact.of(habit.rule).holds_in(run)
     }
-  } by {
-    facts.facts_mean_their_rules(habit.rule, run)
   }
 
   var basis = Basis {}

@@ -44,13 +44,6 @@ fn votes_of(kind: Kind, names: Set<Text>, objects: Objects) -> Tallies {
   }))
 
   votes = Tallies { kind, first_alone, second_alone, corrections }
-  prove votes.has_size(names.size)
-  prove every first in 0..names.size {
-    every second in 0..names.size {
-      votes.total(first, second) == voted(kind, found.total(first, second), holders[first])
-    }
-  }
-
   proof votes_are_ballots(votes, found, names, objects.histories, holders)
   votes
 }
@@ -72,14 +65,9 @@ fn Tallies.add_votes(edit self, votes: Tallies, own_names: Set<Text>, names: Set
   claim @kind == old @kind and @gained(old self, votes, own_names, names)
 
   numbers = own_names.keys().map(name => names.position(name) else panic("it's one of the names"))
-  prove every own, number in numbers { names.key_at(number) == own_names.key_at(own) }
-  prove are_distinct(numbers)
   add_each(edit @first_alone, votes.first_alone, numbers)
   add_each(edit @second_alone, votes.second_alone, numbers)
-  spec halfway = self
   for own, number in numbers {
-    invariant @kind == old @kind and @has_size(names.size)
-    invariant @first_alone == halfway.first_alone and @second_alone == halfway.second_alone
     invariant every done in 0..own {
       is_added(
         @corrections[numbers[done]],
@@ -105,9 +93,5 @@ fn add_each(edit totals: [Evidence], votes: [Evidence], numbers: [Int]) {
 
   claim is_added(totals, old totals, votes, numbers)
 
-  for own, number in numbers {
-    invariant is_added(totals, old totals, votes[..own], numbers[..own])
-
-    totals[number] = totals[number].plus(votes[own])
-  }
+  for own, number in numbers { totals[number] = totals[number].plus(votes[own]) }
 }

@@ -61,7 +61,6 @@ proof fn one_more_alone(
       }
     }
   } by {
-    prove runs[done].positions_of(absent).size == 0
     one_more_count(
       Rule { kind: after.kind, first: names.key_at(number), second: absent },
       runs,
@@ -113,26 +112,13 @@ proof fn vote_is_ballot(kind: Kind, first: Str, second: Str, histories: [Trace])
     == any history in histories { not rule.holds_along(history) }
   prove (counted(rule, histories).support > 0)
     == any history in histories { rule.is_supported_along(history) }
-  if kind is :followed_by | :alternates | :excludes {
-    prove (counted(rule, histories).support < with_first) == any history in histories {
-      rule.is_triggered_along(history) and not rule.is_supported_along(history)
-    } by {
-      support_falls_short(rule, histories)
-    }
-  } else {
+
+  // These two kinds never leave a history waiting.
+  if kind is :precedes | :never_followed_by {
     prove every history in histories {
       rule.holds_along(history) == rule.holds_for(history.events, :complete)
     }
   }
-}
-
-proof fn support_falls_short(rule: Rule, histories: [Trace]) {
-  require rule.kind is :followed_by | :alternates | :excludes, rule.sort is none
-
-  claim traces.count_having(rule.first, histories)
-    == histories.count(history => rule.is_supported_by(history)) + histories.count(
-      history => rule.is_triggered_along(history) and not rule.is_supported_along(history)
-    )
 }
 
 // Whether these are a run's ballots, for each pair of the names and for each with an absent event.
@@ -184,15 +170,6 @@ proof fn votes_are_ballots(
 
   claim votes.are_ballots(names, histories)
 
-  prove every first in 0..names.size {
-    every second in 0..names.size {
-      votes.total(first, second)
-        == ballot(kind, names.key_at(first), names.key_at(second), histories)
-    }
-  } by {
-    vote_is_ballot(kind, names.key_at(first), names.key_at(second), histories)
-  }
-
   prove every number in 0..names.size {
     every absent: Text {
       if lack(histories, absent) {
@@ -202,9 +179,9 @@ proof fn votes_are_ballots(
       }
     }
   } by {
+    // The absent event may be either of the rule's two.
     vote_is_ballot(kind, names.key_at(number), absent, histories)
     vote_is_ballot(kind, absent, names.key_at(number), histories)
-    prove traces.count_having(absent, histories) == 0
   }
 }
 
@@ -287,14 +264,6 @@ proof fn votes_are_gained(
   }
 
   claim after.gained(before, votes, own_names, names)
-
-  prove every number in 0..names.size {
-    if own_names.position(names.key_at(number)) is some(own) {
-      numbers[own] == number
-    } else {
-      not numbers.has(number)
-    }
-  }
 }
 
 proof fn ballots_cover(
@@ -308,13 +277,6 @@ proof fn ballots_cover(
   require names.has(first) or lack(histories, first), names.has(second) or lack(histories, second)
 
   claim votes.for_names(names, first, second) == ballot(votes.kind, first, second, histories)
-
-  if not names.has(first) and not names.has(second) {
-    rule = Rule { kind: votes.kind, first, second }
-    prove every history in histories {
-      rule.holds_along(history) and not rule.is_triggered_along(history)
-    }
-  }
 }
 
 proof fn one_more_ballot(
@@ -336,12 +298,6 @@ proof fn one_more_ballot(
   }
 
   claim after.are_for(sort, names, runs[..done + 1])
-
-  prove every name in names {
-    own_names.has(name) or lack(runs[done].histories(sort), name)
-  } by {
-    prove own_names.has(name) or runs[done].objects_of(sort).holders_of(name).size == 0
-  }
 
   prove every first in 0..names.size {
     every second in 0..names.size {

@@ -58,15 +58,8 @@ pub proof fn facts_of_one_run(rule: Rule, run: Trace) {
     } by {
       facts_of_one_sequence(rule, history)
     }
-
-    prove every history in objects.histories {
-      (if history.events.has(rule.first) { objects.holders_of(rule.first).size > 0 })
-        and if history.events.has(rule.second) { objects.holders_of(rule.second).size > 0 }
-    }
   } else {
     facts_of_one_sequence(rule, run)
-    prove run.positions.has(rule.first) == run.events.has(rule.first)
-    prove run.positions.has(rule.second) == run.events.has(rule.second)
   }
 }
 
@@ -108,8 +101,6 @@ proof fn supported_sorts_are_there(rule: Rule, runs: [Trace], options: Options) 
   claim if rule.sort is some(sort) {
     any run in runs { run.objects.has(sort) }
   }
-
-  prove any run in runs { rule.is_supported_by(run) }
 }
 
 proof fn exclusions_are_mutual(rule: Rule, runs: [Trace], options: Options) {

@@ -7,11 +7,6 @@ pub spec fn holds(run: Trace, first: Str, kind: Kind, second: Str) -> Bool {
   Rule { kind, first, second }.holds_along(run)
 }
 
-// A fact leaves out its rule's sort, which makes no difference along one sequence of events.
-pub proof fn facts_mean_their_rules(rule: Rule, run: Trace) {
-  claim rule.holds_along(run) == holds(run, rule.first, rule.kind, rule.second)
-}
-
 pub spec fn stays_ahead(run: Trace, a: Str, b: Str) -> Bool {
   opaque
   (every end in 0..=run.events.size { gap(run, a, b, end) >= 0 })

@@ -36,10 +36,6 @@ proof fn found_by_id(run: Trace, places: Places, object: Object) {
   claim every at: Int {
     run.is_about(at, object) == places_of(places, object).has(at)
   }
-
-  if places.get(object.sort) is some(by_id) and by_id.position(object.id) is some(number) {
-    prove run.histories(object.sort)[number].label == object.id
-  }
 }
 
 proof fn one_more_holder(numbers: [Int], name: Str, histories: [Trace], number: Int) {
@@ -48,8 +44,6 @@ proof fn one_more_holder(numbers: [Int], name: Str, histories: [Trace], number: 
   spec added = if histories[number].positions.has(name) { [number] } else { [] }
 
   claim are_holders(numbers + added, name, histories[..number + 1])
-
-  prove histories[number].positions.has(name) == histories[number].events.has(name)
 }
 
 // When a run goes on, so does each of its histories.
@@ -63,12 +57,10 @@ pub proof fn histories_go_on(cut: Trace, longer: Trace, sort: Str, number: Int) 
 
   object = Object { sort, id: history.label }
   places = cut.objects_of(sort).places[number]
-  owns_its_places(cut, sort, number)
   prove cut.is_about(places[0], object) and longer.is_about(places[0], object)
   if longer.histories(sort).find_where(later => later.label == history.label) is some(other) {
     owns_its_places(longer, sort, other)
     later_places = longer.objects_of(sort).places[other]
-    prove every at in 0..cut.events.size { places.has(at) == later_places.has(at) }
     same_start(places, later_places, cut.events.size, places.size)
     prove history.events.is_prefix_of(longer.histories(sort)[other].events)
   }
@@ -94,8 +86,6 @@ proof fn same_start(short: [Int], long: [Int], end: Int, size: Int) {
 
   if size > 0 {
     same_start(short, long, end, size - 1)
-    prove long.has(short[size - 1])
     prove size <= long.size and long[size - 1] <= short[size - 1]
-    prove short.has(long[size - 1])
   }
 }

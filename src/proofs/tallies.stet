@@ -189,10 +189,7 @@ proof fn happening_in(rule: Rule, run: Trace) {
   claim is_tested or not is_kept
 
   if rule.sort is some(sort) {
-    prove every history in run.histories(sort) { history.ending == run.ending }
     prove all_have(rule.first, sort, run)
       == every history in run.histories(sort) { history.events.has(rule.first) }
-  } else {
-    prove run.positions.has(rule.first) == run.events.has(rule.first)
   }
 }
