@@ -34,14 +34,62 @@ friday broke 1 rule.
 ```
 Without `:cut_short`, the last write would also be blamed for having no close after it. demo/main.stet is a longer example, which also prints the habits and the graph.
 
+## Objects
+If a log interleaves many files, locks or requests, one file's close would answer another's open. So say which objects each event is about, and each sort of object gets rules of its own:
+
+```stet
+import logs/eventorder { Object, Trace }
+
+// A line such as "write a" is the event "write", about file "a".
+fn event_name(line: Str) -> Text? { copy try line.words().first() }
+
+fn files_in(line: Str) -> List<Object> {
+  id = line.words().get(1) else return []
+  [Object { sort: "file", id }]
+}
+
+fn trace_of(label: Str, log: Str) -> Trace {
+  Trace.with_objects(label, log.lines(), event_name, files_in)
+}
+
+fn main() {
+  model = eventorder.learn([
+    trace_of("monday", "open a\nopen b\nwrite a\nclose a\nwrite b\nclose b"),
+    trace_of("tuesday", "open c\nopen d\nwrite c\nwrite d\nclose d\nclose c"),
+  ])
+
+  Console.print("{model.check(trace_of("friday", "open a\nopen b\nwrite a\nwrite b\nclose b"))}\n")
+  Console.print("{model.graph_of("file")}")
+}
+```
+```text
+friday broke 1 rule.
+
+1. for each file, "write" and "close" take turns (kept by 2 good runs)
+   file "a": "write" at event 3 has no "close" after it
+   this run: open > [write]
+   good run: open > [write] > [close]  (monday, file "a")
+
+0. (start) -> 1 (4 objects)
+1. open > write > close -> 2 (4 objects)
+2. (end)
+```
+An event may be about no object, one or several. An ignored event is about none, and listing an object twice counts once. Within a run, the same sort and id are the same object, even if the id was reused. Runs share no objects.
+
+An object's *history* is its own events, with its run's ending. A rule with a `sort`, such as `Rule { kind: :followed_by, first: "open", second: "close", sort: "file" }`, is judged on each history of that sort. A run's verdict is the first of broken, waiting and kept that any of them gets, or else untested. Evidence still counts runs, so one busy run can't outvote the rest.
+
+A broken object rule is one violation. Its `ids` are the objects that broke it, with the earliest breach first, and that one is blamed. Its contrast's `id` is an object that kept the rule. Positions are still indexes into all the events that you passed.
+
 ## Calls
 | Call | What it does |
 |-|-|
 | `Trace.of(label, events, name_of, ending)` | Makes a trace from events of any type. `ending` is `:complete` unless you say `:cut_short`. `Trace.of_names` takes the names themselves. |
+| `Trace.with_objects(label, events, name_of, objects_of, ending)` | The same, where `objects_of` lists each event's objects. It isn't called for an event that's ignored. |
 | `learn(good_runs, options)` | Returns a `Model`. Its `habits` are the rules that are left once redundant ones are dropped, each with its `evidence`. |
 | `all_habits(good_runs, options)` | Returns the rules before any is dropped. |
 | `model.check(trace)` | Returns a `Report`, with `passes()`, `violations`, and the `unseen` events that no good run had. A violation has its `habit`, its `breach` and a `contrast`. |
 | `model.graph(min_share)` | Returns a `Graph` of at least that share of the good runs (0.8 by default) and of the complete ones, with straight stretches merged into one node. `dot()` writes it for Graphviz. |
+| `model.graph_of(sort, min_share)` | Returns an `ObjectGraph`, drawn as if each good history of that sort were a good run. An edge's `runs` counts objects, and `typical_objects` gives each one's run and id. It has `dot()` too. |
 | `rule.verdict(trace)` | Judges one rule, even one that you wrote: `:kept`, `:untested`, `:waiting` or `:broken(breach)`. |
 
 Rules, habits, reports and graphs print as text. A position in a field is an index into the events that you passed, ignored ones included. In text, events are counted from 1, as a log's lines are. If a run ended without an event that always happens, no event is blamed: the fault is `:none_at_all`, and its position is the number of events that you passed.
@@ -72,44 +120,52 @@ Learning takes time for each pair of different names in each run, and memory for
 | 1,000 | 1 million | 1,000 | 720,400 | 2,797 | 12 s | 10 ms |
 | 500,000 | 10 million | 20 | 296 | 53 | 4 s | 150 ms |
 
+Each sort of object is learned like that too, and takes time for each pair of names in each history. It also takes a pass over the runs, so keep ids out of sorts. Learning from a log with 50,000 files open at once, and checking another, takes 0.2 s and 130 MB.
+
 ## What's proved
-These hold for every call that returns. The end of src/rules.stet defines what each rule means, and the end of src/graphs.stet what a step is.
+These hold for every call that returns. The end of src/rules.stet defines what each rule means, and the end of src/graphs.stet what a step is. They cover object rules too, where the events that a rule needs or blames are those of one history.
 
 **Traces**
 - Each event has the name that your function returned for it, in its own position, and an ignored event has none. `Trace.of` only fails if your function does. This is proved where the events are text and your function's answer depends on the event alone.
+- So it is for `Trace.with_objects`, with both of your functions. An object has one history, with its run's ending. That has just the events that you listed it for and didn't ignore, once each and in order.
 
 **Learning**
 - A rule is called strict just if it holds in all the good runs. Support and exceptions are true counts, and a run without the trigger adds no support.
 - Every learned rule reaches `min_support` and `min_confidence`. At a confidence of 1, every one is strict. An exclusion's trigger is the rarer of its events in complete runs, or is as rare.
 - A trace is rejected if it breaks any rule that reaches those two. An exclusion has to reach them with each of its events as the trigger.
-- A run that was cut short adds no support to an exclusion. Each of the two events was in at least `min_support` complete runs that lacked the other.
-- A complete trace is rejected if it lacks an event that every complete good run had, so long as there were `min_support` of those.
+- A run that was cut short adds no support to an exclusion. Each of the two events was in at least `min_support` complete runs that lacked the other. For an object rule, those are complete runs in which an object had the one, and no object had both.
+- A complete trace is rejected if it lacks an event that every complete good run had, so long as there were `min_support` of those. It's also rejected if one of its objects lacks an event that all of that sort had in the complete good runs, so long as `min_support` of those had the sort.
+- If every history stays the same, interleaving them differently changes no object rule's evidence, nor whether a trace breaks it.
 - Dropping redundant rules never changes whether a trace passes, even one that's cut short. A trace that broke a strict rule still breaks a strict one.
 
 **Reports**
 - A trace that's cut short is only blamed for rules that it would break however it went on.
-- A report has all of the model's rules that the trace broke, and no others. Of two with as many exceptions, the one with more support comes first. Of two with as much support, the one with fewer exceptions does. If both counts tie, the earlier breach does.
+- A report has all of the model's rules that the trace broke, and no others. Of two with as many exceptions, the one with more support comes first. Of two with as much support, the one with fewer exceptions does. If both counts tie, the earlier breach does, and then an object rule.
 - The blamed event is one of the rule's two. Its fault is true of the trace, and is enough by itself to break the rule. A `happens` rule blames no event. Only a complete trace that lacks its event breaks it, at the position just past the end.
 - The run that's named for contrast triggers the rule and keeps it, though if it was cut short, only as far as it got. Its `positions` are the rule's events, in an order that the rule allows. For an exclusion, that's the trigger, in a complete run that lacks the other event. For a `happens` rule, it's the event's first occurrence in a complete run.
+- A violation's `ids` are just the objects whose own histories break its rule, and its breach is true of the first. Its contrast names an object that keeps the rule, in a run that supports it, and marks only that object's events.
 - The unseen events are just those that the trace had and no good run did.
 
 **Graphs**
 - A run is as typical as the number of runs that took its rarest step. The graph takes runs from the most typical down, with all that tie, until it has at least the share that you asked for, or else 0.8, both of all the runs and of the complete ones.
 - Every step in the graph, along an edge or inside a node, was taken by a typical run, and every step that they took is there. An edge counts just the typical runs that took it.
+- The same goes for a sort's graph, with its good histories as the runs. Its `typical_objects` are those whose histories were typical.
 
 A share or a confidence is compared with a quotient in floating point, so 9 runs in 10 reach 0.9.
 
 ## What's only tested
 - All text: that of rules, reports and graphs, the explanations and excerpts, and DOT. The proofs stop at the fields that it's made from.
-- `Trace.of` for other types of event, and for a naming function that keeps state. It's called once for each event, in order.
-- The options that `learn` and `all_habits` use if you give none, and which way round an exclusion goes if its events are equally rare.
+- `Trace.of` and `Trace.with_objects` for other types of event, and for a function of yours that keeps state. It's called once for each event, in order.
+- The options that `learn` and `all_habits` use if you give none, the share that `graph_of` uses, and which way round an exclusion goes if its events are equally rare.
 - How rules rank when both of their counts differ, and the order of a model's habits and of the unseen events.
 - Which event is blamed if several break a rule, which good run is the closest, and which of its events are marked if several would do.
+- The order of a violation's `ids`, and so which object is blamed, that none is listed twice, and which good object is the closest.
+- That objects change nothing about whole runs: their rules, their violations and their graph.
 - The graph's shape: that straight stretches are merged, that no event or step is drawn twice, and the order of nodes and edges.
 - How many rules are dropped. That goes by a fixed list of implications (src/facts.stet), so a rule that only follows by a longer argument may stay. Which `happens` rules are kept is only tested too.
-- How the work grows with the number of names and the length of a log (test/growth.py).
+- How the work grows with the number of names, the number of objects and the length of a log (test/growth.py).
 
-Verdicts, blame, mining, reports and graphs are also compared with plain versions, on generated runs that have ignored events and either ending.
+Verdicts, blame, mining, reports and graphs are also compared with plain versions, on generated runs that have ignored events and either ending, with and without objects.
 
 ## What's checked at run time
 No public call is proved never to panic. Indexes, lookups and sums that aren't proved safe are checked as they run, and so are the ranges of `min_support`, `min_confidence` and `min_share`.
