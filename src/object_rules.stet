@@ -57,8 +57,10 @@ fn Rule.concerned(self, objects: Objects) -> List<Int> {
     return List.filled_by(objects.histories.size, number => number)
   }
 
-  objects.holders_of(@first) + objects.holders_of(@second)
+  with_only_second = objects.holders_of(@second)
     .filter(number => { objects.histories[number].positions_of(@first).is_empty() })
+
+  objects.holders_of(@first) + with_only_second
 }
 
 // Turns a breach's positions in a history into those in its run.

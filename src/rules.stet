@@ -236,6 +236,18 @@ pub proof fn blame_is_final(rule: Rule, cut: Trace, longer: Trace) {
 
 // A true breach is enough by itself to break its rule, so no event is blamed for what's allowed.
 pub proof fn true_breaches_break(rule: Rule, run: Trace, breach: Breach) {
+  claim if breach.is_true_of(rule, run) { not rule.holds_in(run) }
+
+  prove every sequence: Trace {
+    every own: Breach {
+      if own.is_true_along(rule, sequence) { not rule.holds_along(sequence) }
+    }
+  } by {
+    true_breaches_break_along(rule, sequence, own)
+  }
+}
+
+proof fn true_breaches_break_along(rule: Rule, run: Trace, breach: Breach) {
   claim if breach.is_true_along(rule, run) { not rule.holds_along(run) }
 
   positions_decide(rule, run, run.positions_of(rule.first), run.positions_of(rule.second))
