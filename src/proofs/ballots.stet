@@ -108,11 +108,6 @@ proof fn vote_is_ballot(kind: Kind, first: Str, second: Str, histories: [Trace])
 
   claim voted(kind, counted(rule, histories), with_first) == ballot(kind, first, second, histories)
 
-  prove (counted(rule, histories).exceptions > 0)
-    == any history in histories { not rule.holds_along(history) }
-  prove (counted(rule, histories).support > 0)
-    == any history in histories { rule.is_supported_along(history) }
-
   // These two kinds never leave a history waiting.
   if kind is :precedes | :never_followed_by {
     prove every history in histories {
