@@ -6,7 +6,7 @@ None.
 ## Rules that must always hold
 1. A rule that's called strict holds in every good run that I supplied.
 2. A rule's support and exceptions are true counts of my runs, and a run without the rule's trigger adds no support.
-3. Dropping redundant rules never lets through a trace that the full set would reject, even if the trace is cut short.
+3. Dropping redundant rules never lets through a trace that the full set would reject, even if the trace is cut short. The full set is every rule that was learned and isn't muted.
 4. A trace that I mark as cut short is never blamed for an event that could still come.
 5. A report lists exactly the model's rules that my trace broke, with the best evidence first.
 6. The good run that's shown for contrast really triggers the broken rule, and keeps it. Its marked events show that.
@@ -18,12 +18,18 @@ None.
 12. A complete trace is rejected if it lacks an event that every complete good run had, given enough of those for `min_support`. A trace that's cut short is never blamed for that.
 13. One object's events never answer, excuse or break a rule for another. If every history stays the same, interleaving them differently changes no object rule's evidence, nor whether a trace breaks it.
 14. Rules 1 to 12 also hold for object rules, whose evidence still counts runs. In a sort's graph, histories take the place of runs. For rule 12, a complete trace is rejected if one of its objects lacks an event that every object of that sort had in the complete good runs.
+15. A muted rule is never among a model's rules, and is never reported.
+16. Muting never makes a trace fail that passed before, and changes no rule's evidence.
 
 ## Other rules
 - An event that no good run had is listed in the report, but doesn't by itself make a trace fail.
 - Of two events that exclude each other and are in equally many complete runs, the trigger is the one whose name sorts first. For an object rule, a run only counts if an object of that sort had the event.
 - A strict rule is only dropped for strict ones, and any rule only for those of its own sort. Rules about whole runs count as a sort of their own.
 - A rule that an event happens in every run is dropped if a kept one implies it, because its event is known always to precede, or always to follow, the kept one's. It may also be dropped by a chain of such steps. Of a straight line, only the first event's is kept.
+- Muting two events mutes every rule about both, of any kind and either way round, for the sort that I give or else for whole runs. The same name twice mutes the rule that it happens at most once. A rule that an event happens is never muted.
+- Muting gives a new model, in which earlier pairs stay muted. Their order makes no difference, and nor does a repeated pair, or a name or a sort that no good run had.
+- A rule that was dropped for a muted one comes back, unless the rest imply it too (rule 3). So a muted model may have more rules, and report one that the first didn't.
+- Muting a pair doesn't mute the rules that link its events through a third. If none of the model's rules is about the pair, its rules stay as they are, and the pair is still muted later on.
 - The blamed event is the earliest at which the rule was beyond saving. If there's none, it's the earliest that nothing answered.
 - No event is blamed for one that never happened. The explanation is `the run ended with no "start"`, and the excerpt is the last two named events, or `(no events)`. The contrast marks the event's first occurrence.
 - A rule of your own that an event excludes itself is broken by that event's first occurrence, whose fault then names its own position. No such rule is ever learned.
