@@ -2,6 +2,10 @@
 //
 // Rules are taken one at a time, and each is only dropped for those that were taken before it. So
 // two rules that imply each other can't both go. The order only decides how many are dropped.
+//
+// A muted rule is never kept, but it still takes its turn, and is known from then on if the kept
+// rules imply it. Taking it out beforehand would upset the order and break chains of implications,
+// so that redundant rules would stay.
 
 import ./facts { Fact }
 import ./knowledge { Knowledge }
@@ -11,24 +15,18 @@ import ./traces { Trace }
 
 // Returns the habits that are needed, in no particular order. A rule is only dropped for others of
 // its sort, which should be next to it.
-pub fn prune(habits: [Habit]) -> List<Habit> {
-  claim every habit in result { habits.has(habit) }
-  claim every run: Trace {
-    if all_hold(result, run) { all_hold(habits, run) }
-  }
-
-  claim every run: Trace {
-    if strict_ones_hold(result, run) { strict_ones_hold(habits, run) }
-  }
+pub fn prune(habits: [Habit], muted: Set<Rule> = Set()) -> List<Habit> {
+  claim every habit in result { habits.has(habit) and not muted.has(habit.rule) }
+  claim stands_for(result, habits, muted)
 
   var kept = List<Habit>()
   sorts = habits.chunks_by(habit => habit.rule.sort)
   for done, alike in sorts {
-    invariant every habit in kept { habits.has(habit) }
-    invariant every earlier in sorts[..done] { stands_for(kept, earlier) }
+    invariant every habit in kept { habits.has(habit) and not muted.has(habit.rule) }
+    invariant every earlier in sorts[..done] { stands_for(kept, earlier, muted) }
 
-    needed = prune_alike(alike)
-    proof histories_follow(needed, alike)
+    needed = prune_alike(alike, muted)
+    proof histories_follow(needed, alike, muted)
     kept.append(needed)
   }
 
@@ -36,15 +34,9 @@ pub fn prune(habits: [Habit]) -> List<Habit> {
 }
 
 // The implications are about one sequence of events, so they hold of a history as of a whole run.
-fn prune_alike(habits: [Habit]) -> List<Habit> {
-  claim every habit in result { habits.has(habit) }
-  claim every run: Trace {
-    if all_hold_along(result, run) { all_hold_along(habits, run) }
-  }
-
-  claim every run: Trace {
-    if strict_ones_hold_along(result, run) { strict_ones_hold_along(habits, run) }
-  }
+fn prune_alike(habits: [Habit], muted: Set<Rule>) -> List<Habit> {
+  claim every habit in result { habits.has(habit) and not muted.has(habit.rule) }
+  claim stands_for_along(result, habits, muted)
 
   // A fact leaves out its rule's sort, which makes no difference along one sequence of events.
   prove every habit in habits {
@@ -57,8 +49,8 @@ fn prune_alike(habits: [Habit]) -> List<Habit> {
 
   // The strict rules go first, so that none is dropped for a rule that good runs sometimes break.
   strict = habits.filter(habit => habit.is_strict())
-  basis.cover(strict)
-  if strict.size < habits.size { basis.cover(habits) }
+  basis.cover(strict, muted)
+  if strict.size < habits.size { basis.cover(habits, muted) }
   take basis.kept
 }
 
@@ -72,28 +64,36 @@ pub spec fn strict_ones_hold(habits: [Habit], run: Trace) -> Bool {
   }
 }
 
-spec fn stands_for(kept: [Habit], habits: [Habit]) -> Bool {
-  (every run: Trace {
-    if all_hold(kept, run) { all_hold(habits, run) }
-  })
-    and every run: Trace {
-      if strict_ones_hold(kept, run) { strict_ones_hold(habits, run) }
+// Whether a trace that breaks any habit which isn't muted breaks a kept one too, and a strict one
+// if that habit is strict.
+pub spec fn stands_for(kept: [Habit], habits: [Habit], muted: Set<Rule>) -> Bool {
+  every run: Trace {
+    every habit in habits {
+      if not muted.has(habit.rule) and not habit.rule.holds_in(run) {
+        not all_hold(kept, run) and if habit.is_strict() { not strict_ones_hold(kept, run) }
+      }
     }
+  }
 }
 
 // What holds for every sequence of events holds for each history.
-proof fn histories_follow(kept: [Habit], habits: [Habit]) {
+proof fn histories_follow(kept: [Habit], habits: [Habit], muted: Set<Rule>) {
   require every habit in kept { habits.has(habit) }
   require every habit in habits { habit.rule.sort == habits[0].rule.sort }
-  require every run: Trace {
-    if all_hold_along(kept, run) { all_hold_along(habits, run) }
-  }
+  require stands_for_along(kept, habits, muted)
 
-  require every run: Trace {
-    if strict_ones_hold_along(kept, run) { strict_ones_hold_along(habits, run) }
-  }
+  claim stands_for(kept, habits, muted)
+}
 
-  claim stands_for(kept, habits)
+spec fn stands_for_along(kept: [Habit], habits: [Habit], muted: Set<Rule>) -> Bool {
+  every run: Trace {
+    every habit in habits {
+      if not muted.has(habit.rule) and not habit.rule.holds_along(run) {
+        not all_hold_along(kept, run)
+          and if habit.is_strict() { not strict_ones_hold_along(kept, run) }
+      }
+    }
+  }
 }
 
 spec fn all_hold_along(habits: [Habit], run: Trace) -> Bool {
@@ -119,19 +119,21 @@ spec fn Basis.is_sound(self) -> Bool {
   }
 }
 
-// Whether the basis has only gained some of these habits.
-spec fn Basis.grew_from(self, before: [Habit], habits: [Habit]) -> Bool {
-  before.is_prefix_of(@kept) and every at in before.size..@kept.size { habits.has(@kept[at]) }
+// Whether the basis has only gained some of these habits, and none that's muted.
+spec fn Basis.grew_from(self, before: [Habit], habits: [Habit], muted: Set<Rule>) -> Bool {
+  before.is_prefix_of(@kept) and every at in before.size..@kept.size {
+    habits.has(@kept[at]) and not muted.has(@kept[at].rule)
+  }
 }
 
-// Keeps enough of these habits to imply them all.
-fn Basis.cover(edit self, habits: [Habit]) {
+// Keeps enough of these habits to imply all that aren't muted.
+fn Basis.cover(edit self, habits: [Habit], muted: Set<Rule>) {
   from habits
 
   proved require @is_sound()
 
-  claim @is_sound() and @grew_from(old @kept, habits)
-  claim every habit in habits { @known.has(Fact.of(habit.rule)) }
+  claim @is_sound() and @grew_from(old @kept, habits, muted)
+  claim every habit in habits { muted.has(habit.rule) or @known.has(Fact.of(habit.rule)) }
 
   depths = Depths.of(habits)
 
@@ -139,12 +141,16 @@ fn Basis.cover(edit self, habits: [Habit]) {
   // wait until it's known which events happen only once.
   alternations = positions_by(habits, habit => depths.span(habit.rule))
   for at in alternations {
-    invariant @is_sound() and @grew_from(old @kept, habits)
+    invariant @is_sound() and @grew_from(old @kept, habits, muted)
 
     rule = habits[at].rule
     if rule.kind is not :alternates { continue }
     lead = Fact { relation: :leads, first: rule.first, second: rule.second }
-    if not @implies(lead) { @keep(habits[at]) }
+    if not @implies(lead) {
+      if muted.has(rule) { continue }
+      @keep(habits[at])
+    }
+
     prove every run: Trace {
       if all_hold_along(@kept, run) { lead.holds_in(run) }
     } by {
@@ -156,25 +162,28 @@ fn Basis.cover(edit self, habits: [Habit]) {
 
   turns = positions_by(habits, habit => depths.turn(habit.rule))
   happenings = turns.filter(at => habits[at].rule.kind is :happens)
-  _ = @take_in_order(habits, turns.filter(at => habits[at].rule.kind is not :happens))
+  _ = @take_in_order(habits, turns.filter(at => habits[at].rule.kind is not :happens), muted)
 
   // A rule that an event happens may be implied by an earlier event's or a later one's: in "a b a",
   // only b's implies the other. So a trial takes them forward, and the ones that it keeps are then
   // taken backward. That leaves none which another implies, and the rest follow from those.
   var trial = copy self
-  needed = trial.take_in_order(habits, happenings)
-  _ = @take_in_order(habits, needed.reversed() + happenings)
+  needed = trial.take_in_order(habits, happenings, muted)
+  _ = @take_in_order(habits, needed.reversed() + happenings, muted)
 }
 
-// Keeps each of the habits at these positions unless it's implied by then, and returns the
+// Keeps each of the habits at these positions unless it's muted or implied by then, and returns the
 // positions of those that it kept.
-fn Basis.take_in_order(edit self, habits: [Habit], turns: [Int]) -> List<Int> {
+fn Basis.take_in_order(edit self, habits: [Habit], turns: [Int], muted: Set<Rule>) -> List<Int> {
   from habits
 
   proved require @is_sound(), every at in turns { 0 <= at < habits.size }
 
-  claim @is_sound() and @grew_from(old @kept, habits)
-  claim every at in turns { @known.has(Fact.of(habits[at].rule)) }
+  claim @is_sound() and @grew_from(old @kept, habits, muted)
+  claim every at in turns {
+    muted.has(habits[at].rule) or @known.has(Fact.of(habits[at].rule))
+  }
+
   claim every fact: Fact {
     if (old @known).has(fact) { @known.has(fact) }
   }
@@ -186,7 +195,7 @@ fn Basis.take_in_order(edit self, habits: [Habit], turns: [Int]) -> List<Int> {
     fact = Fact.of(habits[at].rule)
     if @implies(fact) {
       @known.add(fact)
-    } else {
+    } else if not muted.has(habits[at].rule) {
       @keep(habits[at])
       needed.push(at)
     }

@@ -1,3 +1,4 @@
+import random
 import ./evidence
 import ./mining { Options, Share }
 import ./plain { Letter, Samples, all_runs, rule, run_of, runs_of }
@@ -5,14 +6,15 @@ import ./traces { Trace }
 
 // Writes each rule in three characters: < precedes, > followed by, ~ alternates, # excludes,
 // ! never followed by and * happens.
-fn kept_from(words: Str) -> Text {
-  prune(mining.mine(runs_of(words), Options {}))
-    .map(habit => {
-      "{habit.rule.first}{Char("<>~#!*"[Int(habit.rule.kind)])}{habit.rule.second}"
-    })
-    .sorted()
-    .join(" ")
+fn Rule.in_short(self) -> Text { "{@first}{Char("<>~#!*"[Int(@kind)])}{@second}" }
+
+fn kept_without(words: Str, muted: Str) -> Text {
+  habits = mining.mine(runs_of(words), Options {})
+  left_out = habits.map(habit => habit.rule).filter(rule => muted.words().has(rule.in_short()))
+  prune(habits, Set.of(left_out)).map(habit => habit.rule.in_short()).sorted().join(" ")
 }
+
+fn kept_from(words: Str) -> Text { kept_without(words, "") }
 
 test kept_from {
   // A straight line.
@@ -26,6 +28,16 @@ test kept_from {
 
   // A branch. Only e!a rejects "sea~", whose b is still to come.
   "sabe sxye"        => "a!a a#x a~b e!a e!b e!x e!y s!s s*s s<a s<x s~e x!x x~y"
+}
+
+test kept_without {
+  // The rules that were dropped for the muted ones come back. Only b!a rejects "aba~".
+  "abcd", "b<c b>c b~c c!b"                 => "a!a a*a a~b a~c b~d c~d"
+  "abc", "a!a"                              => "a*a a~b a~c b!a b!b b~c"
+
+  // Muting rules that weren't kept brings none back, though longer chains go through them.
+  "abcd", "a<d a>d a~d d!a"                 => "a!a a*a a~b b~c c~d"
+  "abcd", "a<c a>c a~c c!a b<d b>d b~d d!b" => "a!a a*a a~b b~c c~d"
 }
 
 fn keeps(words: Str, wanted: Rule) -> Bool {
@@ -149,6 +161,30 @@ test "the kept rules reject the same traces as all the rules" (samples: Samples,
   kept_strict = kept.filter(habit => habit.is_strict())
   for run in short_runs + runs {
     expect rejects(kept, run) == rejects(habits, run)
+    expect rejects(kept_strict, run) == rejects(strict, run)
+  }
+}
+
+// Draws about a third of these habits' rules.
+fn some_rules_of(habits: [Habit], seed: u32) -> Set<Rule> {
+  var rng = random.new(seed)
+  Set.of(habits.filter(_ => rng.below(3) == 0).map(habit => habit.rule))
+}
+
+test "the kept rules reject the same traces as all that aren't muted" (
+  samples: Samples,
+  seed: u32,
+) {
+  runs = samples.map(sample => sample.run())
+  habits = mining.mine(runs, Options { min_confidence: each(1.0, 0.3) })
+  muted = some_rules_of(habits, seed)
+  (kept, unmuted) = (prune(habits, muted), habits.filter(habit => not muted.has(habit.rule)))
+  expect kept.all(habit => unmuted.has(habit) and kept.count(other => other == habit) == 1)
+
+  strict = unmuted.filter(habit => habit.is_strict())
+  kept_strict = kept.filter(habit => habit.is_strict())
+  for run in short_runs + runs {
+    expect rejects(kept, run) == rejects(unmuted, run)
     expect rejects(kept_strict, run) == rejects(strict, run)
   }
 }
