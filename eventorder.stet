@@ -43,11 +43,19 @@ pub type GoodObject = graphs.GoodObject
 pub type Model {
   pub readonly good_runs: List<Trace>,
 
-  // The rules that are left once the redundant ones are dropped, with the best evidence first.
+  // The rules that are left once the muted and the redundant ones are dropped, with the best
+  // evidence first.
   pub readonly habits: List<Habit>,
 
   // The name of every event in the good runs.
   names: Set<Text>,
+
+  options: Options,
+  muted: Set<Rule> = Set(),
+
+  // Every rule that has enough evidence. Mining is slow, so the first mute saves these for the
+  // next. `learn` doesn't, since they can take far more memory than the rest of a model.
+  mined: List<Habit>? = none,
 }
   // Each habit's support and exceptions are true counts, and some run supports it.
   claim every habit in @habits {
@@ -85,8 +93,7 @@ pub fn learn(take good_runs: List<Trace>, options: Options = Options {}) -> Mode
     mining.facts_of_one_run(rule, run)
   }
 
-  var habits = pruning.prune(all_habits(good_runs, options))
-  habits.sort_with((a, b) => a.evidence.outweighs(b.evidence))
+  habits = needed_habits(all_habits(good_runs, options), Set())
 
   var names = Set<Text>()
   for done, run in good_runs {
@@ -97,7 +104,13 @@ pub fn learn(take good_runs: List<Trace>, options: Options = Options {}) -> Mode
     names.extend(run.names())
   }
 
-  Model { good_runs, habits, names }
+  Model { good_runs, habits, names, options }
+}
+
+fn needed_habits(mined: [Habit], muted: Set<Rule>) -> List<Habit> {
+  var habits = pruning.prune(mined, muted)
+  habits.sort_with((a, b) => a.evidence.outweighs(b.evidence))
+  habits
 }
 
 // Returns every rule that has enough evidence, including the redundant ones that `learn` drops.
@@ -108,6 +121,27 @@ pub fn all_habits(good_runs: [Trace], options: Options = Options {}) -> List<Hab
   }
 
   mining.mine(good_runs, options)
+}
+
+// Returns a model without the rules between two events, for one sort of object or else for whole
+// runs. The same name twice mutes the rule that it happens at most once. Rules that were only
+// dropped for the muted ones come back.
+pub fn Model.mute(take self, a: Str, b: Str, sort: Str? = none) -> Model {
+  mined = take @mined else all_habits(@good_runs, @options)
+  var muted = take @muted
+  for habit in mined {
+    if is_between(habit.rule, a, b, sort) { muted.add(habit.rule) }
+  }
+
+  habits = needed_habits(mined, muted)
+  Model { good_runs: @good_runs, habits, names: @names, options: @options, muted, mined }
+}
+
+// A rule that an event happens has no second event, so it isn't between any.
+fn is_between(rule: Rule, a: Str, b: Str, sort: Str?) -> Bool {
+  rule.kind is not :happens
+    and rule.sort == sort
+    and ((rule.first == a and rule.second == b) or (rule.first == b and rule.second == a))
 }
 
 // Reports the habits that a trace broke.

@@ -619,3 +619,112 @@ test "a log may have 50,000 files open at once" {
   report = model.check(log_of((words[..100_000] + words[100_001..]).join(" ")))
   expect report.violations.map(found => (found.breach.at, found.ids)) == [(50_000, ["0"])]
 }
+
+// Two runs in which lint came before test, by luck.
+fn lucky_model() -> Model {
+  steps: List<Str> = ["start", "lint", "test", "done"]
+  learn([Trace.of_names("monday", steps), Trace.of_names("tuesday", steps)])
+}
+
+test "muting two events lets them come in either order, in the new model only" {
+  (model, swapped) = (lucky_model(), job("start test lint done"))
+  muted = model.mute("lint", "test")
+  expect "{muted.check(swapped)}" == "start test lint done broke no rules."
+  expect muted.check(job("start lint test done")).passes()
+  expect muted.check(job("start test lint", :cut_short)).passes()
+  expect model.mute("test", "lint").habits == muted.habits
+  expect broken_rules(model.check(swapped)) == [rule("lint", :alternates, "test")]
+}
+
+test "muting leaves the other rules, the unseen events and the graph" {
+  muted = lucky_model().mute("lint", "test")
+  report = muted.check(job("lint start test done"))
+  expect broken_rules(report) == [rule("start", :alternates, "lint")]
+  expect report.violations[0].breach.at == 0
+  expect report.violations[0].habit.evidence == Evidence { support: 2 }
+
+  longer = muted.check(job("start test lint done upload"))
+  expect longer.passes() and longer.unseen == ["upload"]
+  expect "{muted.graph()}" == "{lucky_model().graph()}"
+}
+
+test "rules that were dropped for a muted one come back" {
+  muted = lucky_model().mute("lint", "test")
+  expect broken_rules(muted.check(job("test start lint done")))
+    == [rule("start", :alternates, "test")]
+  expect broken_rules(muted.check(job("start test done lint")))
+    == [rule("lint", :alternates, "done")]
+  expect not muted.check(job("start lint")).passes()
+}
+
+test "muting a pair again, an unknown name or an unknown sort changes nothing" {
+  muted = lucky_model().mute("lint", "test")
+  expect muted.mute("lint", "test").habits == muted.habits
+  expect muted.mute("lint", "deploy").habits == muted.habits
+  expect muted.mute("start", "lint", "file").habits == muted.habits
+}
+
+test "earlier pairs stay muted, whatever their order" {
+  model = learn([job("start lint test scan done")])
+  muted = model.mute("lint", "test").mute("lint", "scan").mute("test", "scan")
+  expect muted.check(job("start scan test lint done")).passes()
+  expect model.mute("test", "scan").mute("lint", "scan").mute("lint", "test").habits == muted.habits
+}
+
+test "a pair whose rules were all dropped stays muted when they'd be needed" {
+  model = lucky_model()
+  expect model.mute("start", "test").habits == model.habits
+  expect model
+    .mute("start", "test")
+    .mute("lint", "test")
+    .check(job("test start lint done"))
+    .passes()
+}
+
+test "an exclusion can be muted" {
+  (model, both) = (learn([job("start hit"), job("start miss")]), job("start hit miss"))
+  expect broken_rules(model.check(both)) == [rule("hit", :excludes, "miss")]
+
+  muted = model.mute("miss", "hit")
+  expect muted.check(both).passes()
+  expect muted.check(job("hit start")).violations.map(found => (found.habit.rule, found.breach.at))
+    == [(rule("start", :precedes, "hit"), 0)]
+}
+
+test "an event that's muted with itself may repeat, but still has to happen" {
+  model = learn([job("ping")])
+  expect not model.check(job("ping ping")).passes()
+
+  muted = model.mute("ping", "ping")
+  expect muted.check(job("ping ping")).passes()
+  expect broken_rules(muted.check(job(""))) == [rule("ping", :happens, "ping")]
+}
+
+test "a pair is muted for one sort, or else for whole runs" {
+  model = learn([log_of("open:a read:a stat:a close:a")])
+  run = log_of("open:a stat:a read:a close:a")
+  (for_files, for_runs) =
+    (file_rule("read", :alternates, "stat"), rule("read", :alternates, "stat"))
+  expect broken_rules(model.check(run)) == [for_files, for_runs]
+  expect broken_rules(model.mute("read", "stat", "file").check(run)) == [for_runs]
+  expect broken_rules(model.mute("read", "stat").check(run)) == [for_files]
+  expect model.mute("read", "stat", "file").mute("read", "stat").check(run).passes()
+}
+
+test "a rule that has exceptions is muted too" {
+  model = learn(runs_of("ab ab ab ba"), Options { min_confidence: 0.75 })
+  expect not model.check(run_of("ba")).passes()
+  expect model.mute("a", "b").check(run_of("ba")).passes()
+}
+
+test "a rule that lacked support doesn't come back" {
+  model = learn(runs_of("ab ab abc"), Options { min_support: 2 })
+  expect model.mute("a", "b").check(run_of("cba")).passes()
+}
+
+// A constant can't hold every type, so this limits what a model's fields may be.
+const built_in_model: Model = lucky_model()
+
+test "a model may be a constant" {
+  expect built_in_model.mute("lint", "test").habits == lucky_model().mute("lint", "test").habits
+}
