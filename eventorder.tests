@@ -728,3 +728,80 @@ const built_in_model: Model = lucky_model()
 test "a model may be a constant" {
   expect built_in_model.mute("lint", "test").habits == lucky_model().mute("lint", "test").habits
 }
+
+data Muting { a: Letter, b: Letter, sort: plain.Sort? }
+type Mutings = List<Muting> where it.size <= 6
+
+fn Model.after(take self, mutings: [Muting]) -> Model {
+  var model = self
+  for muting in mutings {
+    model = model.mute(muting.a.name, muting.b.name, muting.sort?.name)
+  }
+
+  model
+}
+
+// The plain version, from the ticket's words.
+fn Muting.covers(self, rule: Rule) -> Bool {
+  if rule.sort != @sort?.name { return false }
+  if @a == @b {
+    return rule.kind is :never_followed_by and rule.first == @a.name and rule.second == @a.name
+  }
+
+  names = Set.of([rule.first, rule.second])
+  names.has(@a.name) and names.has(@b.name)
+}
+
+// Every pair of names, so that even a few generated runs have rules to mute.
+fn each_muting() -> Muting {
+  Muting { a: each(Letter.all), b: each(Letter.all), sort: each(none, plain.Sort.file) }
+}
+
+test "a muted model rejects a log just as all the rules that aren't muted would" (
+  logs: SampleLogs,
+  mutings: Mutings,
+  bad: SampleLog,
+) {
+  (good, options) = (logs.map(log => log.run()), Options { min_confidence: each(1.0, 0.5) })
+  model = learn(good, options)
+  muted = model.after(mutings)
+  unmuted =
+    all_habits(good, options).filter(habit => not mutings.any(muting => muting.covers(habit.rule)))
+  expect muted.habits.all(habit => unmuted.has(habit))
+  expect muted.habits.map(habit => -odds(habit)).is_sorted()
+  expect muted.graph() == model.graph() and muted.graph_of("file") == model.graph_of("file")
+
+  (report, before) = (muted.check(bad.run()), model.check(bad.run()))
+  expect report.unseen == before.unseen
+  expect report.passes() or not before.passes()
+  expect is_same(
+    report.violations.map(found => found.habit),
+    muted.habits.filter(habit => bad.breaks(habit)),
+  )
+  for sort in [none, "file", "lock"] {
+    expect report.violations.any(found => found.habit.rule.sort == sort)
+      == unmuted.any(habit => habit.rule.sort == sort and bad.breaks(habit))
+  }
+}
+
+test "neither the order of the pairs, nor that of their names, nor a repeat makes a difference" (
+  logs: SampleLogs,
+  mutings: Mutings,
+) {
+  model = learn(logs.map(log => log.run()), Options { min_confidence: each(1.0, 0.5) })
+  turned = mutings.reversed().map(muting => Muting { ..muting, a: muting.b, b: muting.a })
+  expect model.after(turned).habits == model.after(mutings).habits
+  expect model.after(mutings + turned).habits == model.after(mutings).habits
+}
+
+test "muting a pair that none of a model's rules is about leaves them as they are" (
+  logs: SampleLogs,
+  mutings: Mutings,
+) {
+  model =
+    learn(logs.map(log => log.run()), Options { min_confidence: each(1.0, 0.5) }).after(mutings)
+  muting = each_muting()
+  if not model.habits.any(habit => muting.covers(habit.rule)) {
+    expect model.after([muting]).habits == model.habits
+  }
+}
