@@ -64,6 +64,15 @@ pub type Model {
   claim every name: Text {
     @names.has(name) == @good_runs.any(run => run.events.has(name))
   }
+  // No habit is muted, and together they reject all that the rules in force would.
+  claim every habit in @habits { @is_in_force(habit) }
+  claim pruning.stands_for(@habits, all_habits(@good_runs, @options), @muted)
+  claim if @mined is some(mined) { mined == all_habits(@good_runs, @options) }
+
+// Whether the habit was learned and isn't muted. It may still have been dropped as redundant.
+internal spec fn Model.is_in_force(self, habit: Habit) -> Bool {
+  all_habits(@good_runs, @options).has(habit) and not @muted.has(habit.rule)
+}
 
 // Learns the habits of these runs.
 pub fn learn(take good_runs: List<Trace>, options: Options = Options {}) -> Model {
@@ -71,6 +80,9 @@ pub fn learn(take good_runs: List<Trace>, options: Options = Options {}) -> Mode
 
   claim identical(result.good_runs, runs)
   claim every habit in result.habits { habit.is_learned_from(runs, options) }
+  claim every habit: Habit {
+    result.is_in_force(habit) == all_habits(runs, options).has(habit)
+  }
 
   // Dropping the redundant rules lets no trace through, and nor does it leave a trace that broke a
   // strict rule with only rules that have exceptions to reject it.
@@ -108,6 +120,9 @@ pub fn learn(take good_runs: List<Trace>, options: Options = Options {}) -> Mode
 }
 
 fn needed_habits(mined: [Habit], muted: Set<Rule>) -> List<Habit> {
+  claim every habit in result { mined.has(habit) and not muted.has(habit.rule) }
+  claim pruning.stands_for(result, mined, muted)
+
   var habits = pruning.prune(mined, muted)
   habits.sort_with((a, b) => a.evidence.outweighs(b.evidence))
   habits
@@ -127,9 +142,23 @@ pub fn all_habits(good_runs: [Trace], options: Options = Options {}) -> List<Hab
 // runs. The same name twice mutes the rule that it happens at most once. Rules that were only
 // dropped for the muted ones come back.
 pub fn Model.mute(take self, a: Str, b: Str, sort: Str? = none) -> Model {
+  spec before = old self
+
+  claim identical(result.good_runs, before.good_runs)
+  claim every habit: Habit {
+    result.is_in_force(habit)
+      == (before.is_in_force(habit) and not is_between(habit.rule, a, b, sort))
+  }
+
   mined = take @mined else all_habits(@good_runs, @options)
   var muted = take @muted
-  for habit in mined {
+  for done, habit in mined {
+    invariant every rule: Rule {
+      muted.has(rule)
+        == (before.muted.has(rule)
+          or (is_between(rule, a, b, sort) and mined[..done].any(earlier => earlier.rule == rule)))
+    }
+
     if is_between(habit.rule, a, b, sort) { muted.add(habit.rule) }
   }
 

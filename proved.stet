@@ -282,6 +282,61 @@ pub proof fn interleaving_changes_no_evidence(habit: Habit, sort: Str, a: [Trace
   }
 }
 
+// A model rejects just what the rules in force reject, however many pairs have been muted.
+pub proof fn rules_in_force_decide(model: Model, run: Trace) {
+  claim if model.check(run) returns report {
+    report.passes() == every habit: Habit {
+      if model.is_in_force(habit) { habit.rule.holds_in(run) }
+    }
+  }
+
+  claim if model.check(run) returns report {
+    every habit: Habit {
+      if model.is_in_force(habit) and habit.is_strict() and not habit.rule.holds_in(run) {
+        any violation in report.violations { violation.habit.is_strict() }
+      }
+    }
+  }
+}
+
+// Only a rule that's in force is among a model's rules, or is reported.
+pub proof fn other_rules_are_left_out(model: Model, run: Trace) {
+  claim every habit in model.habits { model.is_in_force(habit) }
+  claim if model.check(run) returns report {
+    every violation in report.violations { model.is_in_force(violation.habit) }
+  }
+}
+
+// A mute takes the pair's rules out of force, and no others. It never puts one back, so earlier
+// pairs stay muted. A habit includes its evidence, so that doesn't change either.
+pub proof fn just_the_pair_is_muted(model: Model, a: Text, b: Text, sort: Text?, habit: Habit) {
+  spec kind = habit.rule.kind
+  spec is_theirs = habit.rule == Rule { kind, first: a, second: b, sort }
+    or habit.rule == Rule { kind, first: b, second: a, sort }
+
+  claim if model.mute(a, b, sort) returns muted {
+    if is_theirs and kind is not :happens {
+      not muted.is_in_force(habit)
+    } else {
+      muted.is_in_force(habit) == model.is_in_force(habit)
+    }
+  }
+}
+
+pub proof fn muting_fails_no_trace(model: Model, a: Str, b: Str, sort: Str?, run: Trace) {
+  claim if model.mute(a, b, sort) returns muted
+      and model.check(run) returns before
+      and muted.check(run) returns after {
+    after.passes() or not before.passes()
+  }
+}
+
+pub proof fn muting_changes_no_evidence(model: Model, a: Str, b: Str, sort: Str?) {
+  claim if model.mute(a, b, sort) returns muted {
+    every habit in muted.habits { habit.evidence.is_for(habit.rule, model.good_runs) }
+  }
+}
+
 pub proof fn graphs_cover_four_runs_in_five_by_default(model: Model) {
   claim if model.graph() returns graph {
     graphs.are_typical(graph.typical_runs, model.good_runs, 0.8)
