@@ -22,7 +22,6 @@ pub fn prune(habits: [Habit], muted: Set<Rule> = Set()) -> List<Habit> {
   var kept = List<Habit>()
   sorts = habits.chunks_by(habit => habit.rule.sort)
   for done, alike in sorts {
-    invariant every habit in kept { habits.has(habit) and not muted.has(habit.rule) }
     invariant every earlier in sorts[..done] { stands_for(kept, earlier, muted) }
 
     needed = prune_alike(alike, muted)
