@@ -47,4 +47,8 @@ fn main() {
   report = timed("check", () => model.check(bad))
   graph = timed("graph", () => model.graph())
   Console.print("{report.violations.size} rules broken, {graph.nodes.size} nodes")
+
+  muted = timed("first mute", () => model.mute("begin 0", "hit 0"))
+  muted_twice = timed("next mute", () => muted.mute("begin 0", "miss 0"))
+  Console.print("{muted_twice.habits.size} rules are kept after muting")
 }

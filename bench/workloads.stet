@@ -37,6 +37,14 @@ fn Phase.steps(self, count: Int, edit rng: random.Rng) -> List<Int> {
   steps
 }
 
+// Learns from copies of one straight line, and mutes this many pairs of its neighbors.
+pub fn muted_line(runs: Int, pairs: Int) -> eventorder.Model {
+  line = Trace.of("line", List.filled_by(30, step => step), step => "{step}")
+  var model = eventorder.learn(List.filled(runs, line))
+  for step in 0..pairs { model = model.mute("{step}", "{step + 1}") }
+  model
+}
+
 // What makes a log long: lines that are ignored, one known event repeated, or new names.
 pub type Filler = ignored | repeated | unseen
 

@@ -59,9 +59,16 @@ def rules_skip_other_objects():
     return is_within(4.5, "twice the files, each with a name of its own,", small, large)
 
 
+def only_the_first_mute_reads_the_runs():
+    one, five = (work(f"muted_line(size, {pairs}).habits.size > 0", (50, 100)) for pairs in (1, 5))
+    small, large = (more - less for more, less in zip(five, one))
+    return is_within(1.05, "later mutes, with twice the runs,", small, large)
+
+
 # Each kind of phase comes twice in a row, and on both sides of one whose events are in any order.
 workflows = [[phase, phase] for phase in PHASES] + [[phase, "any_order", phase] for phase in PHASES]
 results = [learning_goes_by_pairs(phases) for phases in workflows]
 results += [long_logs_are_read_once(filler) for filler in FILLERS]
 results += [objects_go_by_events(crowd) for crowd in CROWDS] + [rules_skip_other_objects()]
+results += [only_the_first_mute_reads_the_runs()]
 sys.exit(0 if all(results) else 1)
