@@ -80,6 +80,27 @@ An object's *history* is its own events, with its run's ending. A rule with a `s
 
 A broken object rule is one violation. Its `ids` are the objects that broke it, with the earliest breach first, and that one is blamed. Its contrast's `id` is an object that kept the rule. Positions are still indexes into all the events that you passed.
 
+## Muting
+Steps that run side by side may have come in one order by luck. Mute the rules between two of them, and you get a new model:
+
+```stet
+import logs/eventorder { Trace }
+
+fn main() {
+  model = eventorder.learn([Trace.of_names("monday", ["start", "lint", "test", "done"])])
+  muted = model.mute("lint", "test")
+
+  friday = Trace.of_names("friday", ["start", "test", "lint", "done"])
+  Console.print("{model.check(friday).violations[0].habit.rule}")
+  Console.print("{muted.check(friday)}")
+}
+```
+```text
+"lint" and "test" take turns
+friday broke no rules.
+```
+Both steps still have to come between start and done. The first model had dropped some of those rules as redundant, and they come back in the muted one. Rules that link two events through a third still order them, so to free three steps, mute all three pairs.
+
 ## Calls
 | Call | What it does |
 |-|-|
@@ -87,6 +108,7 @@ A broken object rule is one violation. Its `ids` are the objects that broke it, 
 | `Trace.with_objects(label, events, name_of, objects_of, ending)` | The same, where `objects_of` lists each event's objects. It isn't called for an event that's ignored. |
 | `learn(good_runs, options)` | Returns a `Model`. Its `habits` are the rules that are left once redundant ones are dropped, each with its `evidence`. |
 | `all_habits(good_runs, options)` | Returns the rules before any is dropped. |
+| `model.mute(a, b, sort)` | Returns a `Model` without any rule about both events, in either order. It mutes only that sort's rules, or with no sort, those about whole runs. The same name twice mutes the rule that it happens at most once, and a `happens` rule is never muted. Earlier pairs stay muted, and an unknown name or sort changes nothing. |
 | `model.check(trace)` | Returns a `Report`, with `passes()`, `violations`, and the `unseen` events that no good run had. A violation has its `habit`, its `breach` and a `contrast`. |
 | `model.graph(min_share)` | Returns a `Graph` of at least that share of the good runs (0.8 by default) and of the complete ones, with straight stretches merged into one node. `dot()` writes it for Graphviz. |
 | `model.graph_of(sort, min_share)` | Returns an `ObjectGraph`, drawn as if each good history of that sort were a good run. An edge's `runs` counts objects, and `typical_objects` gives each one's run and id. It has `dot()` too. |
@@ -122,6 +144,8 @@ Learning takes time for each pair of different names in each run, and memory for
 
 Each sort of object is learned like that too, and takes time for each pair of names in each history. It also takes a pass over the runs, so keep ids out of sorts. Learning from a log with 50,000 files open at once, and checking another, takes 0.2 s and 130 MB.
 
+Muting a model from `learn` takes about as long as learning did, since it finds the dropped rules again. The muted model keeps them all, so muting another pair in it only repeats the dropping, which takes 0.6 s for 720,400 rules. If you go on using the model that you muted, it's copied, with its good runs.
+
 ## What's proved
 These hold for every call that returns. The end of src/rules.stet defines what each rule means, and the end of src/graphs.stet what a step is. They cover object rules too, where the events that a rule needs or blames are those of one history.
 
@@ -129,7 +153,7 @@ These hold for every call that returns. The end of src/rules.stet defines what e
 - Each event has the name that your function returned for it, in its own position, and an ignored event has none. `Trace.of` only fails if your function does. This is proved where the events are text and your function's answer depends on the event alone.
 - So it is for `Trace.with_objects`, with both of your functions. An object has one history, with its run's ending. That has just the events that you listed it for and didn't ignore, once each and in order.
 
-**Learning**
+**Learning**, before anything is muted
 - A rule is called strict just if it holds in all the good runs. Support and exceptions are true counts, and a run without the trigger adds no support.
 - Every learned rule reaches `min_support` and `min_confidence`. At a confidence of 1, every one is strict. An exclusion's trigger is the rarer of its events in complete runs, or is as rare.
 - A trace is rejected if it breaks any rule that reaches those two. An exclusion has to reach them with each of its events as the trigger.
@@ -137,6 +161,11 @@ These hold for every call that returns. The end of src/rules.stet defines what e
 - A complete trace is rejected if it lacks an event that every complete good run had, so long as there were `min_support` of those. It's also rejected if one of its objects lacks an event that all of that sort had in the complete good runs, so long as `min_support` of those had the sort.
 - If every history stays the same, interleaving them differently changes no object rule's evidence, nor whether a trace breaks it.
 - Dropping redundant rules never changes whether a trace passes, even one that's cut short. A trace that broke a strict rule still breaks a strict one.
+
+**Muting**
+- A muted rule is never among a model's rules, and is never reported, whatever is muted later. A mute takes out just the pair's rules for its sort, and never a `happens` rule.
+- A muted model rejects a trace just if it breaks a learned rule that isn't muted, even one that had been dropped. If that rule is strict, so is one in the report.
+- Muting never makes a trace fail that passed before. It changes no rule's evidence, nor the good runs that graphs and unseen events come from.
 
 **Reports**
 - A trace that's cut short is only blamed for rules that it would break however it went on.
@@ -161,11 +190,12 @@ A share or a confidence is compared with a quotient in floating point, so 9 runs
 - Which event is blamed if several break a rule, which good run is the closest, and which of its events are marked if several would do.
 - The order of a violation's `ids`, and so which object is blamed, that none is listed twice, and which good object is the closest.
 - That objects change nothing about whole runs: their rules, their violations and their graph.
+- That a muted model's `habits` are the same list whatever the order of the mutes, and that a mute leaves them as they are if none is about its pair.
 - The graph's shape: that straight stretches are merged, that no event or step is drawn twice, and the order of nodes and edges.
 - How many rules are dropped. That goes by a fixed list of implications (src/facts.stet), so a rule that only follows by a longer argument may stay. Which `happens` rules are kept is only tested too.
-- How the work grows with the number of names, the number of objects and the length of a log (test/growth.py).
+- How the work grows with the number of names, the number of objects and the length of a log, and that only the first mute reads the runs (test/growth.py).
 
-Verdicts, blame, mining, reports and graphs are also compared with plain versions, on generated runs that have ignored events and either ending, with and without objects.
+Verdicts, blame, mining, muting, reports and graphs are also compared with plain versions, on generated runs that have ignored events and either ending, with and without objects.
 
 ## What's checked at run time
 No public call is proved never to panic. Indexes, lookups and sums that aren't proved safe are checked as they run, and so are the ranges of `min_support`, `min_confidence` and `min_share`.
