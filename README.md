@@ -149,34 +149,37 @@ Muting a model from `learn` takes about as long as learning did, since it finds 
 ## What's proved
 These hold for every call that returns. The end of src/rules.stet defines what each rule means, and the end of src/graphs.stet what a step is. They cover object rules too, where the events that a rule needs or blames are those of one history.
 
-**Traces**
-- Each event has the name that your function returned for it, in its own position, and an ignored event has none. `Trace.of` only fails if your function does. This is proved where the events are text and your function's answer depends on the event alone.
-- So it is for `Trace.with_objects`, with both of your functions. An object has one history, with its run's ending. That has just the events that you listed it for and didn't ignore, once each and in order.
+**Traces**, where the events are text and your functions' answers depend on the event alone
+- Each event has the name that your function returned for it, in its own position, and an ignored event has none.
+- Each object has one history, with its run's ending. It holds just the events that you listed the object for and didn't ignore, once each and in order.
+- `Trace.of` and `Trace.with_objects` only fail if a function of yours does.
 
 **Learning**, before anything is muted
 - A rule is called strict just if it holds in all the good runs. Support and exceptions are true counts, and a run without the trigger adds no support.
 - Every learned rule reaches `min_support` and `min_confidence`. At a confidence of 1, every one is strict. An exclusion's trigger is the rarer of its events in complete runs, or is as rare.
-- A trace is rejected if it breaks any rule that reaches those two. An exclusion has to reach them with each of its events as the trigger.
-- A run that was cut short adds no support to an exclusion. Each of the two events was in at least `min_support` complete runs that lacked the other. For an object rule, those are complete runs in which an object had the one, and no object had both.
-- A complete trace is rejected if it lacks an event that every complete good run had, so long as there were `min_support` of those. It's also rejected if one of its objects lacks an event that all of that sort had in the complete good runs, so long as `min_support` of those had the sort.
-- If every history stays the same, interleaving them differently changes no object rule's evidence, nor whether a trace breaks it.
-- Dropping redundant rules never changes whether a trace passes, even one that's cut short. A trace that broke a strict rule still breaks a strict one.
+- A trace is rejected if it breaks any rule that has that much support and confidence. An exclusion needs them with each of its events as the trigger.
+- A run that was cut short adds no support to an exclusion. Two events only exclude each other if each was in at least `min_support` complete runs that lacked the other. For an object rule, a complete run counts if an object had the one event, and no object had both.
+- A complete trace is rejected if it lacks an event that every complete good run had, or if one of its objects lacks an event that every object of that sort had in those runs. This takes at least `min_support` complete good runs, and for an object, each of those has to have one of its sort.
+- If every history stays the same, interleaving them differently changes no object rule's evidence, nor whether a trace breaks it. Rules about whole runs do depend on the interleaving.
+- Dropping redundant rules never changes whether a trace passes, even one that's cut short. A trace that broke a strict rule still breaks a strict one, but maybe one with less support.
 
 **Muting**
-- A muted rule is never among a model's rules, and is never reported, whatever is muted later. A mute takes out just the pair's rules for its sort, and never a `happens` rule.
+- A muted rule is never among a model's rules, and is never reported, whatever is muted later.
+- Only the pair's rules for that sort are muted, and never a `happens` rule. But another rule, even a `happens` rule, may leave `habits` if those that come back imply it.
 - A muted model rejects a trace just if it breaks a learned rule that isn't muted, even one that had been dropped. If that rule is strict, so is one in the report.
 - Muting never makes a trace fail that passed before. It changes no rule's evidence, nor the good runs that graphs and unseen events come from.
 
 **Reports**
 - A trace that's cut short is only blamed for rules that it would break however it went on.
-- A report has all of the model's rules that the trace broke, and no others. Of two with as many exceptions, the one with more support comes first. Of two with as much support, the one with fewer exceptions does. If both counts tie, the earlier breach does, and then an object rule.
+- A report has all of the model's `habits` that the trace broke, and no others. So it leaves out a rule that was dropped as redundant, even one with better evidence.
+- Of two broken rules with as many exceptions, the one with more support comes first. Of two with as much support, the one with fewer exceptions does. If both counts tie, the earlier breach does, and then an object rule.
 - The blamed event is one of the rule's two. Its fault is true of the trace, and is enough by itself to break the rule. A `happens` rule blames no event. Only a complete trace that lacks its event breaks it, at the position just past the end.
 - The run that's named for contrast triggers the rule and keeps it, though if it was cut short, only as far as it got. Its `positions` are the rule's events, in an order that the rule allows. For an exclusion, that's the trigger, in a complete run that lacks the other event. For a `happens` rule, it's the event's first occurrence in a complete run.
 - A violation's `ids` are just the objects whose own histories break its rule, and its breach is true of the first. Its contrast names an object that keeps the rule, in a run that supports it, and marks only that object's events.
 - The unseen events are just those that the trace had and no good run did.
 
 **Graphs**
-- A run is as typical as the number of runs that took its rarest step. The graph takes runs from the most typical down, with all that tie, until it has at least the share that you asked for, or else 0.8, both of all the runs and of the complete ones.
+- A run is as typical as the number of runs that took its rarest step. The graph takes runs from the most typical down, with all that tie, until it has at least `min_share` (0.8 by default) of all the runs, and of the complete ones.
 - Every step in the graph, along an edge or inside a node, was taken by a typical run, and every step that they took is there. An edge counts just the typical runs that took it.
 - The same goes for a sort's graph, with its good histories as the runs. Its `typical_objects` are those whose histories were typical.
 
