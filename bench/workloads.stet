@@ -124,3 +124,26 @@ pub fn own_names(files: Int) -> eventorder.Report {
 
   eventorder.learn([log]).check(log)
 }
+
+// A line of an access log, which may be about the request that has this id.
+pub data Line { name: Text, id: Int? }
+
+pub fn request(route: Int, id: Int?) -> List<Line> {
+  [Line { name: "begin", id }, Line { name: "route{route}", id }, Line { name: "end", id }]
+}
+
+// Returns requests that come one after another, each with an id of its own.
+pub fn requests(count: Int, routes: Int) -> List<Line> {
+  List.filled_by(count, id => id).flat_map(id => request(7 * id % routes, id))
+}
+
+pub fn log_of(lines: [Line], label: Str = "log") -> Trace {
+  Trace.with_objects(
+    label,
+    lines,
+    line => line.name,
+    line => {
+      if line.id is some(id) { [Object { sort: "request", id: "{id}" }] } else { [] }
+    },
+  )
+}
