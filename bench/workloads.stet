@@ -1,6 +1,6 @@
 // Runs of any size, for test/growth.py to count the package's work on.
 
-import eventorder { Object, Trace }
+import eventorder { Ending, Object, Trace }
 import random
 
 // How a run goes through the events of one phase.
@@ -137,13 +137,54 @@ pub fn requests(count: Int, routes: Int) -> List<Line> {
   List.filled_by(count, id => id).flat_map(id => request(7 * id % routes, id))
 }
 
-pub fn log_of(lines: [Line], label: Str = "log") -> Trace {
-  Trace.with_objects(
-    label,
-    lines,
-    line => line.name,
-    line => {
-      if line.id is some(id) { [Object { sort: "request", id: "{id}" }] } else { [] }
-    },
-  )
+fn Line.objects(self) -> List<Object> { [Object { sort: "request", id: "{@id else return []}" }] }
+
+pub fn log_of(lines: [Line], ending: Ending = :complete) -> Trace {
+  Trace.with_objects("log", lines, line => line.name, line => line.objects(), ending)
+}
+
+// What requests do between their begin and their end.
+pub type Traffic =
+  | routed
+  // A route and then a status, of which there are as many.
+  | with_status
+  // A route and then some reads of a cache, so that no two requests are alike.
+  | all_different
+  // Every step, forward or backward.
+  | side_by_side
+
+// Returns the events of one request. `names` is the number of routes, or of steps.
+fn Traffic.events(self, number: Int, names: Int) -> List<Text> {
+  route = "route{number % names}"
+  middle: List<Text> = match self {
+    :routed => [route]
+    :with_status => [route, "status{number / names % names}"]
+    :all_different => {
+      [route] + List.filled_by(16, bit => if ((number >> bit) & 1) == 0 { "miss" } else { "hit" })
+    }
+    :side_by_side => List.filled_by(names, step => {
+      "step{if number % 2 == 0 { step } else { names - 1 - step }}"
+    })
+  }
+
+  ["begin"] + middle + ["end"]
+}
+
+fn Traffic.lines(self, count: Int, names: Int) -> List<Line> {
+  List
+    .filled_by(count, id => id)
+    .flat_map(id => { @events(id, names).map(name => Line { name, id }) })
+}
+
+// Whether a healthy log of this many requests keeps every rule about them. If the log is cut short,
+// they've only just begun.
+pub fn keeps_request_rules(traffic: Traffic, names: Int, count: Int, ending: Ending) -> Bool {
+  good = traffic.lines(if traffic is :side_by_side { 2 } else { names * names }, names)
+  lines = match ending {
+    :complete => traffic.lines(count, names)
+    :cut_short => List.filled_by(count, id => Line { name: "begin", id })
+  }
+
+  report = eventorder.learn([log_of(good)]).check(log_of(lines, ending))
+  report.violations.all(violation => violation.habit.rule.sort is none)
 }

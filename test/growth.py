@@ -12,6 +12,7 @@ PHASES = [
 ]
 FILLERS = ["ignored", "repeated", "unseen"]
 CROWDS = ["separate", "flushed_together", "in_own_sorts", "in_own_runs", "one_is_busy"]
+ROUTED = ["routed", "with_status", "all_different"]
 
 
 def work(code, sizes):
@@ -59,6 +60,16 @@ def rules_skip_other_objects():
     return is_within(4.5, "twice the files, each with a name of its own,", small, large)
 
 
+def requests_skip_other_rules(traffic, ending):
+    # What a healthy request adds shouldn't depend on the rules about events that it doesn't have.
+    short, long = (
+        work(f"keeps_request_rules(:{traffic}, size, {count}, :{ending})", (10, 60))
+        for count in (3600, 7200)
+    )
+    small, large = (more - less for more, less in zip(long, short))
+    return is_within(1.1, f"{traffic} requests, {ending}, with six times the names,", small, large)
+
+
 def only_the_first_mute_reads_the_runs():
     one, five = (work(f"muted_line(size, {pairs}).habits.size > 0", (50, 100)) for pairs in (1, 5))
     small, large = (more - less for more, less in zip(five, one))
@@ -70,5 +81,7 @@ workflows = [[phase, phase] for phase in PHASES] + [[phase, "any_order", phase] 
 results = [learning_goes_by_pairs(phases) for phases in workflows]
 results += [long_logs_are_read_once(filler) for filler in FILLERS]
 results += [objects_go_by_events(crowd) for crowd in CROWDS] + [rules_skip_other_objects()]
+results += [requests_skip_other_rules(traffic, "complete") for traffic in ROUTED]
+results += [requests_skip_other_rules(traffic, "cut_short") for traffic in ROUTED + ["side_by_side"]]
 results += [only_the_first_mute_reads_the_runs()]
 sys.exit(0 if all(results) else 1)
