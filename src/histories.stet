@@ -206,6 +206,11 @@ pub fn Objects.holders_of(self, name: Str) -> [Int] {
   lookup(@holders, name)
 }
 
+// Returns the numbers of the objects that have this name, and then those of the others that don't.
+pub fn Objects.with_holders_of(self, name: Str, others: [Int]) -> List<Int> {
+  @holders_of(name) + others.filter(number => not @histories[number].positions.has(name))
+}
+
 // Returns a map whose keys are the names that this sort's objects have, or with no sort, the run's.
 internal fn Trace.names_for(self, sort: Str?) -> read Map<Text, List<Int>> {
   from self

@@ -17,27 +17,26 @@ fn Rule.verdict_for_each(self, sort: Str, run: Trace) -> Verdict {
   claim (result is :broken(_)) == not @holds_in(run)
   claim (result is :kept) == @is_supported_by(run)
   claim (result is :untested) == (@holds_in(run) and not @is_triggered_in(run))
-  claim if result is :broken(breach) { @culprits(sort, run).first()?.breach == breach }
   claim if result is :broken(breach) { breach.is_true_of(self, run) }
 
   objects = run.objects_of(sort)
-  verdicts = @concerned(objects).map(number => @verdict_along(objects.histories[number]))
+  concerned = @concerned(objects)
+  verdicts = concerned.map(number => @verdict_along(objects.histories[number]))
   if verdicts.any(verdict => verdict is :broken(_)) {
-    return :broken(@culprits(sort, run)[0].breach)
+    return :broken(@culprits(sort, run, concerned)[0].breach)
   }
 
   if verdicts.has(:waiting) { :waiting } else if verdicts.has(:kept) { :kept } else { :untested }
 }
 
 // Returns the objects that broke the rule, by the position of their breaches and then by number.
-internal fn Rule.culprits(self, sort: Str, run: Trace) -> List<Culprit> {
-  claim every culprit in result { culprit.is_true_of(self, sort, run) }
-  claim every number, history in run.histories(sort) {
-    @holds_along(history) or any culprit in result { culprit.number == number }
-  }
+internal fn Rule.culprits(self, sort: Str, run: Trace, suspects: [Int]) -> List<Culprit> {
+  proved require @sort == sort, are_suspects(suspects, self, run.histories(sort))
+
+  claim are_culprits(result, self, run)
 
   objects = run.objects_of(sort)
-  found = @concerned(objects).filter_map(number => {
+  found = suspects.filter_map(number => {
     :broken(own_breach) = @verdict_along(objects.histories[number]) else return none
     Culprit { number, own_breach, breach: own_breach.placed(objects.places[number], run) }
   })
@@ -47,20 +46,18 @@ internal fn Rule.culprits(self, sort: Str, run: Trace) -> List<Culprit> {
 
 // Returns the numbers of the objects that could test the rule or break it, once each. Skipping the
 // rest keeps a rule about rare events cheap, however many objects there are.
-fn Rule.concerned(self, objects: Objects) -> List<Int> {
+internal fn Rule.concerned(self, objects: Objects) -> List<Int> {
   claim every number in result { 0 <= number < objects.histories.size }
   claim every number, history in objects.histories {
     result.has(number) or (@holds_along(history) and not @is_triggered_along(history))
   }
 
-  if @kind is :happens {
-    return List.filled_by(objects.histories.size, number => number)
+  match @kind {
+    :precedes => copy objects.holders_of(@second)
+    :followed_by | :excludes | :never_followed_by => copy objects.holders_of(@first)
+    :alternates => objects.with_holders_of(@second, objects.holders_of(@first))
+    :happens => List.filled_by(objects.histories.size, number => number)
   }
-
-  with_only_second = objects.holders_of(@second)
-    .filter(number => { objects.histories[number].positions_of(@first).is_empty() })
-
-  objects.holders_of(@first) + with_only_second
 }
 
 // Turns a breach's positions in a history into those in its run.
@@ -73,6 +70,21 @@ fn Breach.placed(self, places: [Int], run: Trace) -> Breach {
     :comes_after(earlier) => Breach { at: places[@at], fault: :comes_after(places[earlier]) }
     :none_at_all => Breach { at: run.events.size, fault: :none_at_all }
   }
+}
+
+// Whether these are the numbers of objects, and include each one that broke the rule.
+pub spec fn are_suspects(numbers: [Int], rule: Rule, histories: [Trace]) -> Bool {
+  (every number in numbers { 0 <= number < histories.size })
+    and every number, history in histories { rule.holds_along(history) or numbers.has(number) }
+}
+
+// Whether these are just the objects that broke the rule.
+pub spec fn are_culprits(culprits: [Culprit], rule: Rule, run: Trace) -> Bool {
+  sort = rule.sort else return culprits.size == 0
+  (every culprit in culprits { culprit.is_true_of(rule, sort, run) })
+    and every number, history in run.histories(sort) {
+      rule.holds_along(history) or any culprit in culprits { culprit.number == number }
+    }
 }
 
 pub spec fn Culprit.is_true_of(self, rule: Rule, sort: Str, run: Trace) -> Bool {

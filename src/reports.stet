@@ -5,6 +5,7 @@ import ./contrasts { Contrast }
 import ./evidence
 import ./mining { Habit }
 import ./rules { Breach, Culprit }
+import ./suspects
 import ./traces { Trace }
 import ./wording
 
@@ -131,8 +132,9 @@ pub fn violations(habits: [Habit], good_runs: [Trace], run: Trace) -> List<Viola
     }
   }
 
-  broken.map(((habit, breach)) => {
-    if habit.rule.sort is some(sort) { return by_objects(habit, sort, good_runs, run) }
+  broken.map(entry => {
+    Broken { habit, breach, culprits } = entry
+    if habit.rule.sort is some(sort) { return by_objects(habit, sort, culprits, good_runs, run) }
     Violation {
       habit,
       breach,
@@ -143,14 +145,20 @@ pub fn violations(habits: [Habit], good_runs: [Trace], run: Trace) -> List<Viola
   })
 }
 
-fn by_objects(habit: Habit, sort: Str, good_runs: [Trace], run: Trace) -> Violation {
+fn by_objects(
+  habit: Habit,
+  sort: Str,
+  culprits: [Culprit],
+  good_runs: [Trace],
+  run: Trace,
+) -> Violation {
+  proved require rules.are_culprits(culprits, habit.rule, run)
   proved require habit.rule.sort == sort, any good in good_runs { habit.rule.is_supported_by(good) }
 
-  claim result.habit == habit and habit.rule.culprits(sort, run).first()?.breach == result.breach
+  claim result.habit == habit and culprits.first()?.breach == result.breach
   claim result.lists_culprits_in(run) and result.contrast.shows(habit.rule, good_runs)
 
   histories = run.objects_of(sort).histories
-  culprits = habit.rule.culprits(sort, run)
   ids = culprits.map(culprit => histories[culprit.number].label)
   Culprit { number, own_breach, breach } = culprits[0]
   Violation {
@@ -163,56 +171,68 @@ fn by_objects(habit: Habit, sort: Str, good_runs: [Trace], run: Trace) -> Violat
   }
 }
 
-fn broken_habits(habits: [Habit], run: Trace) -> List<(Habit, Breach)> {
+type Broken { habit: Habit, breach: Breach, culprits: List<Culprit> }
+
+fn broken_habits(habits: [Habit], run: Trace) -> List<Broken> {
   proved require every habit in habits { habit.evidence.exceptions >= 0 }
 
   claim result.size == habits.count(habit => not habit.rule.holds_in(run))
-  claim every entry in result { habits.has(entry.0) and not entry.0.rule.holds_in(run) }
-  claim every entry in result { entry.1.is_true_of(entry.0.rule, run) }
   claim every entry in result {
-    if entry.0.rule.sort is some(sort) {
-      entry.0.rule.culprits(sort, run).first()?.breach == entry.1
-    }
+    habits.has(entry.habit) and not entry.habit.rule.holds_in(run)
+  }
+
+  claim every entry in result { entry.breach.is_true_of(entry.habit.rule, run) }
+  claim every entry in result {
+    rules.are_culprits(entry.culprits, entry.habit.rule, run)
+      and (entry.habit.rule.sort is none or entry.culprits.first()?.breach == entry.breach)
   }
 
   claim every habit in habits {
-    habit.rule.holds_in(run) or any entry in result { entry.0 == habit }
+    habit.rule.holds_in(run) or any entry in result { entry.habit == habit }
   }
 
   claim every later in 0..result.size {
     every earlier in 0..later {
       (a, b) = (result[earlier], result[later])
-      not b.0.evidence.outweighs(a.0.evidence)
-        and (a.0.evidence.outweighs(b.0.evidence) or wins_tie(a, b))
+      not b.habit.evidence.outweighs(a.habit.evidence)
+        and (a.habit.evidence.outweighs(b.habit.evidence)
+          or wins_tie((a.habit, a.breach), (b.habit, b.breach)))
     }
   }
 
-  var found = List<(Habit, Breach)>()
+  culprits = suspects.culprits_of_each(habits, run)
+  var found = List<Broken>()
   for done, habit in habits {
+    invariant found.size == habits[..done].count(earlier => not earlier.rule.holds_in(run))
     invariant every earlier in habits[..done] {
-      earlier.rule.holds_in(run) or any entry in found { entry.0 == earlier }
+      earlier.rule.holds_in(run) or any entry in found { entry.habit == earlier }
     }
 
-    if habit.rule.verdict(run) is :broken(breach) { found.push((habit, breach)) }
+    prove habit.rule.sort is none or habit.rule.holds_in(run) == (culprits[done].size == 0)
+    if culprits[done].first() is some(blamed) {
+      found.push(Broken { habit, breach: blamed.breach, culprits: culprits[done] })
+    } else if habit.rule.sort is none and habit.rule.verdict(run) is :broken(breach) {
+      found.push(Broken { habit, breach, culprits: [] })
+    }
   }
 
   // The sorts are stable, so the first one breaks the second's ties.
-  found.sort_by(((habit, breach)) => (breach.at, habit.rule.sort is none))
+  found.sort_by(entry => (entry.breach.at, entry.habit.rule.sort is none))
 
   // The sort by evidence needs a consistent order.
   prove every a in found {
     every b in found {
       every c in found {
-        (x, y, z) = (a.0.evidence, b.0.evidence, c.0.evidence)
+        (x, y, z) = (a.habit.evidence, b.habit.evidence, c.habit.evidence)
         not (x.outweighs(y) and y.outweighs(x))
           and (if x.outweighs(z) { x.outweighs(y) or y.outweighs(z) })
       }
     }
   } by {
     // No count is negative, so comparing by cross products is comparing the odds.
-    evidence.weights_are_ordered(a.0.evidence, b.0.evidence, c.0.evidence)
+    evidence.weights_are_ordered(a.habit.evidence, b.habit.evidence, c.habit.evidence)
   }
 
-  found.sort_with(((a, _), (b, _)) => a.evidence.outweighs(b.evidence))
+  found.sort_with((a, b) => a.habit.evidence.outweighs(b.habit.evidence))
   found
 }

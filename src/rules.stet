@@ -92,9 +92,6 @@ pub fn Rule.verdict(self, run: Trace) -> Verdict {
   claim (result is :kept) == @is_supported_by(run)
   claim (result is :untested) == (@holds_in(run) and not @is_triggered_in(run))
   claim if result is :broken(breach) { breach.is_true_of(self, run) }
-  claim if result is :broken(breach) and @sort is some(sort) {
-    @culprits(sort, run).first()?.breach == breach
-  }
 
   if @sort is some(sort) { @verdict_for_each(sort, run) } else { @verdict_along(run) }
 }

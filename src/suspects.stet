@@ -1,0 +1,170 @@
+// Finds the objects that broke each of many rules, without trying every rule on every object.
+//
+// With 1,000 routes there are half a million rules that no request has two of them. Each is about
+// many requests, but only one that has both of its events can break it. So the rules that share
+// their first event are taken together, and one pass over its objects finds all of their suspects.
+
+part proofs/sharers
+
+import ./mining { Habit }
+import ./rules { Culprit, Rule, are_culprits, are_suspects }
+import ./traces { Ending, Objects, Trace }
+
+// Returns each habit's culprits. A rule about whole runs has none.
+pub fn culprits_of_each(habits: [Habit], run: Trace) -> List<List<Culprit>> {
+  claim result.size == habits.size
+  claim every at, habit in habits { are_culprits(result[at], habit.rule, run) }
+
+  var found = List.filled(habits.size, List<Culprit>())
+  at_risk = List.filled_by(habits.size, at => at).filter(at => is_at_risk(habits[at].rule, run))
+  groups = at_risk.group_by(at => group_of(habits[at].rule))
+  for key, alike in groups {
+    invariant found.size == habits.size
+    invariant every at, habit in habits {
+      (at_risk.has(at) and _rest.has(group_of(habit.rule)))
+        or are_culprits(found[at], habit.rule, run)
+    }
+
+    sort = key.0 else panic("only rules about objects are at risk")
+    add_culprits(edit found, alike, sort, key.1, habits, run)
+  }
+
+  found
+}
+
+// Whether only a history that has both of the rule's events can break it.
+fn needs_both(rule: Rule) -> Bool { rule.kind is :excludes | :never_followed_by }
+
+// A short trace lacks most events, so this sets most of a large model aside at once.
+fn is_at_risk(rule: Rule, run: Trace) -> Bool {
+  claim if result { rule.sort is not none } else { are_culprits([], rule, run) }
+
+  sort = rule.sort else return false
+  not (needs_both(rule) and run.objects_of(sort).holders_of(rule.first).is_empty())
+}
+
+fn group_of(rule: Rule) -> (Str?, Str) { (rule.sort, rule.first) }
+
+// Fills in the culprits of the habits at these positions, which share a sort and a first event.
+fn add_culprits(
+  edit found: [List<Culprit>],
+  alike: [Int],
+  sort: Str,
+  first: Str,
+  habits: [Habit],
+  run: Trace,
+) {
+  proved require found.size == habits.size
+  proved require every at in alike {
+    0 <= at < habits.size and habits[at].rule.sort == sort and habits[at].rule.first == first
+  }
+
+  claim every at in alike { are_culprits(found[at], habits[at].rule, run) }
+  claim every at in 0..habits.size { alike.has(at) or found[at] == (old found)[at] }
+
+  objects = run.objects_of(sort)
+  sharers = sharers_of(first, seconds_of(alike, habits), objects)
+  repeaters = if run.ending is :cut_short { repeaters_of(first, objects) } else { [] }
+  for done, at in alike {
+    invariant every earlier in alike[..done] {
+      are_culprits(found[earlier], habits[earlier].rule, run)
+    }
+
+    invariant every other in 0..habits.size {
+      alike.has(other) or found[other] == (old found)[other]
+    }
+
+    rule = habits[at].rule
+    if needs_both(rule) {
+      proof sharers_are_suspects(sharers, rule, objects)
+      found[at] = rule.culprits(sort, run, listed(sharers, rule.second))
+    } else {
+      found[at] = rule.culprits(sort, run, lone_suspects(rule, objects, run.ending, repeaters))
+    }
+  }
+}
+
+// Returns the second events of the habits at these positions, where it takes both to break one.
+fn seconds_of(alike: [Int], habits: [Habit]) -> Set<Str> {
+  from habits
+
+  claim every at in alike {
+    if needs_both(habits[at].rule) { result.has(habits[at].rule.second) }
+  }
+
+  Set.of(alike.filter(at => needs_both(habits[at].rule)).map(at => habits[at].rule.second[..]))
+}
+
+// The numbers of the objects that have one event, by the other events that they have.
+type Sharers = Map<Str, List<Int>>
+
+fn listed(sharers: Sharers, second: Str) -> [Int] {
+  from sharers
+
+  if sharers.get(second) is some(numbers) { numbers } else { [] }
+}
+
+fn sharers_of(first: Str, seconds: Set<Str>, objects: Objects) -> Sharers {
+  spec holders = objects.holders_of(first)
+
+  claim lists_only(result, holders)
+  claim every second in seconds { lists_all(result, holders, second, objects.histories) }
+
+  var sharers = Sharers()
+  for done, number in objects.holders_of(first) {
+    invariant lists_only(sharers, holders)
+    invariant every name in seconds { lists_all(sharers, holders[..done], name, objects.histories) }
+
+    names = names_among(seconds, objects.histories[number])
+    for next, second in names {
+      invariant lists_only(sharers, holders)
+      invariant every name in seconds {
+        lists_all(sharers, holders[..done], name, objects.histories)
+      }
+
+      invariant every name in names[..next] { listed(sharers, name).has(number) }
+
+      sharers.get_or_insert(second, []).push(number)
+    }
+  }
+
+  sharers
+}
+
+// Either side may have thousands of names, so this goes through the one that has fewer.
+fn names_among(names: Set<Str>, history: Trace) -> List<Str> {
+  claim every name in names {
+    if history.positions.has(name) { result.has(name) }
+  }
+
+  if names.size < history.positions.size {
+    return names.keys().filter(name => history.positions.has(name))
+  }
+
+  history.positions.filter_map((name, _) => if names.has(name) { name[..] } else { none })
+}
+
+// Returns the numbers of the objects that have the event more than once.
+fn repeaters_of(name: Str, objects: Objects) -> List<Int> {
+  claim are_repeaters(result, name, objects.histories)
+
+  objects.holders_of(name).filter(number => objects.histories[number].positions_of(name).size > 1)
+}
+
+// Returns the objects that could have broken a rule, even with only one of its events. `repeaters`
+// are those that have its first event more than once, and only matter if the run was cut short.
+fn lone_suspects(rule: Rule, objects: Objects, ending: Ending, repeaters: [Int]) -> List<Int> {
+  proved require every history in objects.histories { history.ending == ending }
+  proved require ending is :complete or are_repeaters(repeaters, rule.first, objects.histories)
+
+  claim are_suspects(result, rule, objects.histories)
+
+  proof positions_decide_each(rule, objects.histories)
+
+  // An object that's only waiting for an event has broken nothing.
+  match (rule.kind, ending) {
+    (:followed_by | :happens, :cut_short) => []
+    (:alternates, :cut_short) => objects.with_holders_of(rule.second, repeaters)
+    else => rule.concerned(objects)
+  }
+}
