@@ -1,10 +1,10 @@
 // Checks a large log of requests, and prints the time that it took and then the report.
 //
 //     requests CASE
-import eventorder { Model, Trace }
-import ./workloads { requests }
+import eventorder { Trace }
+import ./workloads { log_of, request, requests }
 
-type Case = healthy | one_unfinished | many_routes
+type Case = healthy | one_unfinished | many_routes | grouped_runs
 
 data Usage {}
 
@@ -18,19 +18,30 @@ Usage is Shown {
 fn Case.logs(self) -> (List<Trace>, Trace) {
   match self {
     :healthy => {
-      log = workloads.log_of(requests(1_000_000, 300))
+      log = log_of(requests(1_000_000, 300))
       ([log], log)
     }
     :one_unfinished => {
       lines = requests(1_000_000, 300)
       unfinished = lines.filter(line => line.id != 500_000 or line.name != "end")
-      ([workloads.log_of(lines)], workloads.log_of(unfinished))
+      ([log_of(lines)], log_of(unfinished))
     }
     :many_routes => {
-      log = workloads.log_of(requests(500_000, 1000))
+      log = log_of(requests(500_000, 1000))
       ([log], log)
     }
+    :grouped_runs => {
+      (
+        List.filled_by(300_000, run => log_of(request(run / 1000, none), label: "run {run}")),
+        every_route(none),
+      )
+    }
   }
+}
+
+// Returns a log of one request for each of 300 routes, all with this id.
+fn every_route(id: Int?) -> Trace {
+  log_of(List.filled_by(300, route => route).flat_map(route => request(route, id)))
 }
 
 fn main() {

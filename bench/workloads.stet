@@ -139,8 +139,8 @@ pub fn requests(count: Int, routes: Int) -> List<Line> {
 
 fn Line.objects(self) -> List<Object> { [Object { sort: "request", id: "{@id else return []}" }] }
 
-pub fn log_of(lines: [Line], ending: Ending = :complete) -> Trace {
-  Trace.with_objects("log", lines, line => line.name, line => line.objects(), ending)
+pub fn log_of(lines: [Line], ending: Ending = :complete, label: Str = "log") -> Trace {
+  Trace.with_objects(label, lines, line => line.name, line => line.objects(), ending)
 }
 
 // What requests do between their begin and their end.
