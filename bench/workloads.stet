@@ -188,3 +188,25 @@ pub fn keeps_request_rules(traffic: Traffic, names: Int, count: Int, ending: End
   report = eventorder.learn([log_of(good)]).check(log_of(lines, ending))
   report.violations.all(violation => violation.habit.rule.sort is none)
 }
+
+// How the good runs are arranged, when each is one request.
+pub type Archive = in_turn | grouped | grouped_backward | mostly_cut_short
+
+// Checks a trace that has a request for every route, against good runs of one request each. Every
+// two of the routes break a rule.
+pub fn all_routes(traffic: Traffic, archive: Archive, routes: Int, runs: Int) -> eventorder.Report {
+  var numbers = List.filled_by(runs, number => number)
+  if archive is :grouped | :grouped_backward { numbers.sort_by(number => number % routes) }
+  if archive is :grouped_backward { numbers.reverse() }
+  good = numbers.map(number => {
+    is_cut = archive is :mostly_cut_short and number < runs - routes
+    Trace.of(
+      "good",
+      traffic.events(number, routes),
+      name => name,
+      if is_cut { :cut_short } else { :complete },
+    )
+  })
+
+  eventorder.learn(good).check(Trace.of("bad", traffic.lines(routes, routes), line => line.name))
+}

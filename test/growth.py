@@ -13,6 +13,7 @@ PHASES = [
 FILLERS = ["ignored", "repeated", "unseen"]
 CROWDS = ["separate", "flushed_together", "in_own_sorts", "in_own_runs", "one_is_busy"]
 ROUTED = ["routed", "with_status", "all_different"]
+ARCHIVES = ["in_turn", "grouped", "grouped_backward", "mostly_cut_short"]
 
 
 def work(code, sizes):
@@ -39,6 +40,12 @@ def learning_goes_by_pairs(phases):
     return is_within(4.5, f"learning twice the names in {' > '.join(phases)}", small, large)
 
 
+def added_work(code, sizes, counts):
+    """Returns the work that going from one `count` to the other adds, with each `size`."""
+    fewer, more = (work(f"count = {count}; {code}", sizes) for count in counts)
+    return [after - before for before, after in zip(fewer, more)]
+
+
 def long_logs_are_read_once(filler):
     # What the filler adds shouldn't depend on the number of broken rules, or of good runs.
     short, long = (
@@ -62,12 +69,16 @@ def rules_skip_other_objects():
 
 def requests_skip_other_rules(traffic, ending):
     # What a healthy request adds shouldn't depend on the rules about events that it doesn't have.
-    short, long = (
-        work(f"keeps_request_rules(:{traffic}, size, {count}, :{ending})", (10, 60))
-        for count in (3600, 7200)
-    )
-    small, large = (more - less for more, less in zip(long, short))
+    code = f"keeps_request_rules(:{traffic}, size, count, :{ending})"
+    small, large = added_work(code, (10, 60), (3600, 7200))
     return is_within(1.1, f"{traffic} requests, {ending}, with six times the names,", small, large)
+
+
+def good_runs_skip_other_rules(traffic, archive):
+    # What a good run adds shouldn't depend on how many of the broken rules it can't support.
+    code = f"all_routes(:{traffic}, :{archive}, size, count).violations.size > size * (size - 1) / 2"
+    small, large = added_work(code, (10, 60), (600, 1800))
+    return is_within(1.2, f"{traffic} runs, {archive}, with six times the routes,", small, large)
 
 
 def only_the_first_mute_reads_the_runs():
@@ -83,5 +94,7 @@ results += [long_logs_are_read_once(filler) for filler in FILLERS]
 results += [objects_go_by_events(crowd) for crowd in CROWDS] + [rules_skip_other_objects()]
 results += [requests_skip_other_rules(traffic, "complete") for traffic in ROUTED]
 results += [requests_skip_other_rules(traffic, "cut_short") for traffic in ROUTED + ["side_by_side"]]
+for traffic in ["routed", "all_different"]:
+    results += [good_runs_skip_other_rules(traffic, archive) for archive in ARCHIVES]
 results += [only_the_first_mute_reads_the_runs()]
 sys.exit(0 if all(results) else 1)
