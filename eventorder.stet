@@ -47,8 +47,8 @@ pub type Model {
   // evidence first.
   pub readonly habits: List<Habit>,
 
-  // The name of every event in the good runs.
-  names: Set<Text>,
+  // The good runs that have each name.
+  holders: traces.Holders,
 
   options: Options,
   muted: Set<Rule> = Set(),
@@ -62,8 +62,9 @@ pub type Model {
     habit.evidence.is_for(habit.rule, @good_runs) and habit.evidence.support >= 1
   }
   claim every name: Text {
-    @names.has(name) == @good_runs.any(run => run.events.has(name))
+    @holders.has(name) == @good_runs.any(run => run.events.has(name))
   }
+  claim traces.are_holders_in(@holders, @good_runs)
   // No habit is muted, and together they reject all that the rules in force would.
   claim every habit in @habits { @is_in_force(habit) }
   claim pruning.stands_for(@habits, all_habits(@good_runs, @options), @muted)
@@ -106,17 +107,8 @@ pub fn learn(take good_runs: List<Trace>, options: Options = Options {}) -> Mode
   }
 
   habits = needed_habits(all_habits(good_runs, options), Set())
-
-  var names = Set<Text>()
-  for done, run in good_runs {
-    invariant every name: Text {
-      names.has(name) == good_runs[..done].any(good => good.events.has(name))
-    }
-
-    names.extend(run.names())
-  }
-
-  Model { good_runs, habits, names, options }
+  holders = traces.holders_in(good_runs)
+  Model { good_runs, habits, holders, options }
 }
 
 fn needed_habits(mined: [Habit], muted: Set<Rule>) -> List<Habit> {
@@ -163,7 +155,7 @@ pub fn Model.mute(take self, a: Str, b: Str, sort: Str? = none) -> Model {
   }
 
   habits = needed_habits(mined, muted)
-  Model { good_runs: @good_runs, habits, names: @names, options: @options, muted, mined }
+  Model { good_runs: @good_runs, habits, holders: @holders, options: @options, muted, mined }
 }
 
 // A rule that an event happens has no second event, so it isn't between any.
@@ -195,8 +187,8 @@ pub fn Model.check(self, run: Trace) -> Report {
 
   Report {
     label: run.label,
-    violations: reports.violations(@habits, @good_runs, run),
-    unseen: run.names().filter(name => not @names.has(name)),
+    violations: reports.violations(@habits, @good_runs, @holders, run),
+    unseen: run.names().filter(name => not @holders.has(name)),
   }
 }
 

@@ -1,7 +1,7 @@
 // Chooses a good run to show beside a broken rule.
 
 import ./rules { Rule, first_after }
-import ./traces { Objects, Trace }
+import ./traces { Ending, Holders, Objects, Trace, lookup }
 import ./wording
 
 // A good run that triggered a rule and kept it.
@@ -77,12 +77,87 @@ pub spec fn are_witnesses(marks: [Int], rule: Rule, good: Trace) -> Bool {
   }
 }
 
-// Returns the indexes of the good runs, starting with the one that's most like this trace.
-pub fn by_likeness(good_runs: [Trace], run: Trace) -> List<Int> {
-  claim every index in 0..good_runs.size { result.has(index) }
+// Something that a run has to have, to support a rule. Many rules have the same need, so they can
+// share the work of finding the runs that meet it.
+pub data Need { name: Str, is_complete: Bool }
+
+pub fn Need.of(rule: Rule, holders: Holders) -> Need {
+  from rule
+
+  claim every good: Trace {
+    if rule.is_supported_along(good) { good.events.has(result.name) and result.allows(good.ending) }
+  }
+
+  (rarer, _) = needed_events(rule, holders)
+  Need { name: rarer, is_complete: rule.kind is :excludes | :happens }
+}
+
+// Returns the events that a run has to have to support the rule, with the rarer first. They may be
+// the same one.
+fn needed_events(rule: Rule, holders: Holders) -> (Str, Str) {
+  from rule
+
+  claim every good: Trace {
+    if rule.is_supported_along(good) { good.events.has(result.0) and good.events.has(result.1) }
+  }
+
+  (first, second) = (rule.first[..], rule.second[..])
+  if rule.kind is :excludes | :happens { return (first, first) }
+  if lookup(holders, first).size <= lookup(holders, second).size {
+    (first, second)
+  } else {
+    (second, first)
+  }
+}
+
+fn Need.allows(self, ending: Ending) -> Bool { ending is :complete or not @is_complete }
+
+// For each need, the indexes of the good runs that meet it, starting with the closest to a trace.
+pub type Candidates = Map<Need, List<Int>>
+
+pub fn by_likeness(needs: [Need], good_runs: [Trace], holders: Holders, run: Trace) -> Candidates {
+  from needs
+
+  proved require traces.are_holders_in(holders, good_runs)
+
+  claim every need in needs {
+    result.get(need) is some(indexes) and need.is_met_only_by(indexes, good_runs)
+  }
 
   distances = good_runs.map(good => distance(good, run))
-  List.filled_by(good_runs.size, index => index).sorted_by(index => distances[index])
+  endings = good_runs.map(good => good.ending)
+  var candidates = Candidates()
+  for done, need in needs {
+    invariant every earlier in needs[..done] { candidates.has(earlier) }
+    invariant every known, indexes in candidates { known.is_met_only_by(indexes, good_runs) }
+
+    if candidates.has(need) { continue }
+    candidates[need] = need.closest_first(holders, endings, index => distances[index])
+  }
+
+  candidates
+}
+
+pub spec fn Need.is_met_only_by(self, indexes: [Int], good_runs: [Trace]) -> Bool {
+  every index, good in good_runs {
+    if good.events.has(@name) and @allows(good.ending) { indexes.has(index) }
+  }
+}
+
+// Returns the numbers of the runs that meet the need, by their distance and then by number.
+fn Need.closest_first(
+  self,
+  holders: Holders,
+  endings: [Ending],
+  distance_of: fn(Int) -> Int,
+) -> List<Int> {
+  claim every number in lookup(holders, @name) {
+    if @allows(endings[number]) { result.has(number) }
+  }
+
+  var numbers = lookup(holders, @name).filter(number => @allows(endings[number]))
+  numbers.sort_by_int(distance_of)
+  numbers
 }
 
 // How many events would have to be added or removed to give two runs the same ones, in any order.
@@ -95,21 +170,38 @@ fn distance(good: Trace, run: Trace) -> Int {
   good.named.size + run.named.size - 2 * shared
 }
 
-// Returns the first of the candidates that supports the rule.
-pub fn choose(rule: Rule, good_runs: [Trace], candidates: [Int]) -> Contrast {
-  proved require rule.sort is none
-  proved require any index in candidates {
-    0 <= index < good_runs.size and rule.is_supported_by(good_runs[index])
-  }
+// Returns the first of the rule's candidates that supports it.
+pub fn choose(rule: Rule, good_runs: [Trace], holders: Holders, by_need: Candidates) -> Contrast {
+  proved require rule.sort is none, traces.are_holders_in(holders, good_runs)
+  proved require any good in good_runs { rule.is_supported_by(good) }
+  proved require by_need.get(Need.of(rule, holders)) is some(indexes)
+    and Need.of(rule, holders).is_met_only_by(indexes, good_runs)
 
   claim result.shows(rule, good_runs)
 
-  index = candidates.first_where(index => rule.verdict(good_runs[index]) is :kept)
-    else panic("every habit is supported by a good run")
+  candidates = by_need[Need.of(rule, holders)]
+
+  // Most of the candidates may lack the rule's other event, and it's quicker to ask the index.
+  with_other = lookup(holders, needed_events(rule, holders).1)
+  prove any index in candidates {
+    0 <= index < good_runs.size and with_other.has(index) and rule.is_supported_by(good_runs[index])
+  }
+
+  index = candidates.first_where(index => {
+    is_among(index, with_other) and rule.verdict(good_runs[index]) is :kept
+  }) else panic("every habit is supported by a good run")
 
   good = good_runs[index]
   positions = witnesses(rule, good)
   Contrast { index, label: good.label, positions, excerpt: wording.excerpt(good, positions) }
+}
+
+fn is_among(number: Int, numbers: [Int]) -> Bool {
+  proved require traces.ascends(numbers)
+
+  claim result == numbers.has(number)
+
+  numbers.get(numbers.partition_point(other => other < number)) == number
 }
 
 // Returns the object that's most like the blamed one, of those that keep the rule in a run that

@@ -1,9 +1,15 @@
 import ./plain { file_rule, log_of, logs_of, rule, run_of, runs_of }
 import ./rules { Kind }
 
-fn contrast_for(kind: Kind, good: Str, bad: Str) -> (Int, List<Int>) {
+fn chosen_for(broken: Rule, good: Str, bad: Str) -> Contrast {
   good_runs = runs_of(good)
-  chosen = choose(rule("a", kind, "b"), good_runs, by_likeness(good_runs, run_of(bad)))
+  holders = traces.holders_in(good_runs)
+  candidates = by_likeness([Need.of(broken, holders)], good_runs, holders, run_of(bad))
+  choose(broken, good_runs, holders, candidates)
+}
+
+fn contrast_for(kind: Kind, good: Str, bad: Str) -> (Int, List<Int>) {
+  chosen = chosen_for(rule("a", kind, "b"), good, bad)
   (chosen.index, chosen.positions)
 }
 
@@ -27,7 +33,7 @@ test "the marks are the earliest pair that shows the rule" {
   expect contrast_for(:alternates, ".a.bab", "a") == (0, [1, 3])
   expect contrast_for(:excludes, ".axa", "ab") == (0, [1])
   expect contrast_for(:happens, "xa~ x.axa", "x") == (1, [2])
-  expect choose(rule("a", :never_followed_by, "a"), runs_of("x.ab"), [0]).positions == [2]
+  expect chosen_for(rule("a", :never_followed_by, "a"), "x.ab", "aa").positions == [2]
 }
 
 fn file_contrast_for(kind: Kind, good: Str, blamed: Str) -> (Int, Text?, List<Int>) {

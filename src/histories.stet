@@ -15,7 +15,7 @@ pub type Objects {
   pub readonly places: List<List<Int>>,
 
   // The numbers of the objects that have each name, in ascending order.
-  pub readonly holders: Map<Text, List<Int>>,
+  pub readonly holders: Holders,
 }
   claim @places.size == @histories.size
   claim every name: Text { are_holders(lookup(@holders, name), name, @histories) }
@@ -154,11 +154,14 @@ fn Objects.of(by_id: Map<Text, List<Int>>, events: [Text?], ending: Ending) -> O
   Objects { histories, places: by_id.values(), holders: holders_in(histories) }
 }
 
-fn holders_in(histories: [Trace]) -> Map<Text, List<Int>> {
+// For each name, the numbers of the histories or the runs that have it, in ascending order.
+pub type Holders = Map<Text, List<Int>>
+
+pub fn holders_in(histories: [Trace]) -> Holders {
   claim every name: Text { are_holders(lookup(result, name), name, histories) }
   claim every _, numbers in result { numbers.size > 0 }
 
-  var holders = Map<Text, List<Int>>()
+  var holders = Holders()
   for number, history in histories {
     invariant every name: Text {
       are_holders(lookup(holders, name), name, histories[..number])
@@ -254,8 +257,13 @@ spec fn are_named(places: [Int], events: [Text?]) -> Bool {
     and every at in places { 0 <= at < events.size and events[at] is not none }
 }
 
+pub spec fn are_holders_in(holders: Holders, histories: [Trace]) -> Bool {
+  every name: Text { are_holders(lookup(holders, name), name, histories) }
+}
+
 pub spec fn are_holders(numbers: [Int], name: Str, histories: [Trace]) -> Bool {
   numbers.size == count_having(name, histories)
+    and ascends(numbers)
     and (every number in numbers {
       0 <= number < histories.size and histories[number].events.has(name)
     })

@@ -1,12 +1,12 @@
 // Says which habits a trace broke.
 
 import printf
-import ./contrasts { Contrast }
+import ./contrasts { Contrast, Need }
 import ./evidence
 import ./mining { Habit }
 import ./rules { Breach, Culprit }
 import ./suspects
-import ./traces { Trace }
+import ./traces { Holders, Trace }
 import ./wording
 
 pub data Report {
@@ -111,7 +111,13 @@ spec fn wins_tie(a: (Habit, Breach), b: (Habit, Breach)) -> Bool {
   a.1.at < b.1.at or (a.1.at == b.1.at and (a.0.rule.sort is not none or b.0.rule.sort is none))
 }
 
-pub fn violations(habits: [Habit], good_runs: [Trace], run: Trace) -> List<Violation> {
+pub fn violations(
+  habits: [Habit],
+  good_runs: [Trace],
+  holders: Holders,
+  run: Trace,
+) -> List<Violation> {
+  proved require traces.are_holders_in(holders, good_runs)
   proved require every habit in habits {
     habit.evidence.is_for(habit.rule, good_runs) and habit.evidence.support >= 1
   }
@@ -125,13 +131,13 @@ pub fn violations(habits: [Habit], good_runs: [Trace], run: Trace) -> List<Viola
   broken = broken_habits(habits, run)
   if broken.is_empty() { return [] }
 
-  candidates = contrasts.by_likeness(good_runs, run)
-  prove every habit in habits {
-    any index in candidates {
-      0 <= index < good_runs.size and habit.rule.is_supported_by(good_runs[index])
-    }
-  }
+  needs = broken.filter_map(entry => if entry.habit.rule.sort is none {
+    Need.of(entry.habit.rule, holders)
+  } else {
+    none
+  })
 
+  candidates = contrasts.by_likeness(needs, good_runs, holders, run)
   broken.map(entry => {
     Broken { habit, breach, culprits } = entry
     if habit.rule.sort is some(sort) { return by_objects(habit, sort, culprits, good_runs, run) }
@@ -140,7 +146,7 @@ pub fn violations(habits: [Habit], good_runs: [Trace], run: Trace) -> List<Viola
       breach,
       explanation: wording.explain(habit.rule, breach, run),
       excerpt: wording.excerpt(run, breach.positions()),
-      contrast: contrasts.choose(habit.rule, good_runs, candidates),
+      contrast: contrasts.choose(habit.rule, good_runs, holders, candidates),
     }
   })
 }

@@ -5,7 +5,8 @@ import ./rules { Kind, Rule }
 // Checks a log against these rules, each of which one good run supports.
 fn violations_of(kept: [Rule], good: Str, bad: Str) -> List<Violation> {
   habits = kept.map(rule => Habit { rule, evidence: Evidence { support: 1 } })
-  violations(habits, [log_of(good, "monday")], log_of(bad))
+  good_runs = [log_of(good, "monday")]
+  violations(habits, good_runs, traces.holders_in(good_runs), log_of(bad))
 }
 
 fn blame_for(kind: Kind, bad: Str) -> (Text, Text) {

@@ -90,7 +90,7 @@ pub fn Trace.positions_of(self, name: Str) -> [Int] {
   lookup(@positions, name)
 }
 
-fn lookup(positions: Map<Text, List<Int>>, name: Str) -> [Int] {
+internal fn lookup(positions: Map<Text, List<Int>>, name: Str) -> [Int] {
   if positions.get(name) is some(found) { found } else { [] }
 }
 
