@@ -2,9 +2,16 @@
 //
 //     requests CASE
 import eventorder { Trace }
-import ./workloads { log_of, request, requests }
+import ./workloads { log_of, request, requests, with_reused_ids }
 
-type Case = healthy | one_unfinished | many_routes | grouped_runs
+type Case =
+  | healthy
+  | one_unfinished
+  | many_routes
+  | grouped_runs
+  | lost_ids
+  | reused_ids
+  | small_runs
 
 data Usage {}
 
@@ -34,6 +41,16 @@ fn Case.logs(self) -> (List<Trace>, Trace) {
       (
         List.filled_by(300_000, run => log_of(request(run / 1000, none), label: "run {run}")),
         every_route(none),
+      )
+    }
+    :lost_ids | :reused_ids => {
+      good = List.filled_by(1000, run => log_of(requests(1000, 300, run), label: "run {run}"))
+      (good, log_of(with_reused_ids(requests(1000, 300), if self is :lost_ids { 1 } else { 16 })))
+    }
+    :small_runs => {
+      (
+        List.filled_by(20_000, run => log_of(request(run % 300, 0), label: "run {run}")),
+        every_route(0),
       )
     }
   }

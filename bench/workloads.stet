@@ -133,8 +133,13 @@ pub fn request(route: Int, id: Int?) -> List<Line> {
 }
 
 // Returns requests that come one after another, each with an id of its own.
-pub fn requests(count: Int, routes: Int) -> List<Line> {
-  List.filled_by(count, id => id).flat_map(id => request(7 * id % routes, id))
+pub fn requests(count: Int, routes: Int, first_route: Int = 0) -> List<Line> {
+  List.filled_by(count, id => id).flat_map(id => request((7 * id + first_route) % routes, id))
+}
+
+// Returns the lines of a logger that only has this many ids, and uses them in turn.
+pub fn with_reused_ids(lines: [Line], ids: Int) -> List<Line> {
+  lines.map(line => Line { ..line, id: line.id.map(id => id % ids) })
 }
 
 fn Line.objects(self) -> List<Object> { [Object { sort: "request", id: "{@id else return []}" }] }

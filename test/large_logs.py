@@ -26,6 +26,9 @@ PASSAGES = {
    this run: ... > end > begin > [route298] > end > begin > [route299] > end
    good run: begin > [route298] > end  (run 298000)
 """],
+    "lost_ids": ["log broke 45,451 rules."],
+    "reused_ids": ["log broke 11,401 rules."],
+    "small_runs": ["log broke 90,300 rules."],
 }
 
 
