@@ -14,6 +14,7 @@ FILLERS = ["ignored", "repeated", "unseen"]
 CROWDS = ["separate", "flushed_together", "in_own_sorts", "in_own_runs", "one_is_busy"]
 ROUTED = ["routed", "with_status", "all_different"]
 ARCHIVES = ["in_turn", "grouped", "grouped_backward", "mostly_cut_short"]
+BATCHINGS = ["one_run", "run_each", "long_run_cut_short"]
 
 
 def work(code, sizes):
@@ -81,6 +82,15 @@ def good_runs_skip_other_rules(traffic, archive):
     return is_within(1.2, f"{traffic} runs, {archive}, with six times the routes,", small, large)
 
 
+def good_objects_skip_other_rules(traffic, batching, is_one_id):
+    # Nor should what a good object adds.
+    report = f"shared_ids(:{traffic}, :{batching}, size, count, {str(is_one_id).lower()})"
+    code = f"{report}.violations.size > size * (size - 1) / 2"
+    small, large = added_work(code, (10, 60), (600, 1800))
+    what = f"{traffic} objects, {batching}, {'one id' if is_one_id else 'many ids'},"
+    return is_within(1.2, f"{what} with six times the routes,", small, large)
+
+
 def only_the_first_mute_reads_the_runs():
     one, five = (work(f"muted_line(size, {pairs}).habits.size > 0", (50, 100)) for pairs in (1, 5))
     small, large = (more - less for more, less in zip(five, one))
@@ -96,5 +106,8 @@ results += [requests_skip_other_rules(traffic, "complete") for traffic in ROUTED
 results += [requests_skip_other_rules(traffic, "cut_short") for traffic in ROUTED + ["side_by_side"]]
 for traffic in ["routed", "all_different"]:
     results += [good_runs_skip_other_rules(traffic, archive) for archive in ARCHIVES]
+# If no two good objects are alike, each one that's blamed has to be compared with them.
+for traffic, is_one_id in [("routed", True), ("routed", False), ("all_different", True)]:
+    results += [good_objects_skip_other_rules(traffic, each, is_one_id) for each in BATCHINGS]
 results += [only_the_first_mute_reads_the_runs()]
 sys.exit(0 if all(results) else 1)
