@@ -9,6 +9,7 @@ import ./src/contrasts
 import ./src/evidence
 import ./src/graphs
 import ./src/mining
+import ./src/patterns
 import ./src/pruning { all_hold, strict_ones_hold }
 import ./src/reports
 import ./src/rules
@@ -47,8 +48,9 @@ pub type Model {
   // evidence first.
   pub readonly habits: List<Habit>,
 
-  // The good runs that have each name.
+  // The good runs that have each name, and the different histories of each sort of object.
   holders: traces.Holders,
+  patterns: patterns.BySort,
 
   options: Options,
   muted: Set<Rule> = Set(),
@@ -108,7 +110,8 @@ pub fn learn(take good_runs: List<Trace>, options: Options = Options {}) -> Mode
 
   habits = needed_habits(all_habits(good_runs, options), Set())
   holders = traces.holders_in(good_runs)
-  Model { good_runs, habits, holders, options }
+  by_sort = patterns.by_sort(good_runs)
+  Model { good_runs, habits, holders, patterns: by_sort, options }
 }
 
 fn needed_habits(mined: [Habit], muted: Set<Rule>) -> List<Habit> {
@@ -155,7 +158,15 @@ pub fn Model.mute(take self, a: Str, b: Str, sort: Str? = none) -> Model {
   }
 
   habits = needed_habits(mined, muted)
-  Model { good_runs: @good_runs, habits, holders: @holders, options: @options, muted, mined }
+  Model {
+    good_runs: @good_runs,
+    habits,
+    holders: @holders,
+    patterns: @patterns,
+    options: @options,
+    muted,
+    mined,
+  }
 }
 
 // A rule that an event happens has no second event, so it isn't between any.
@@ -187,7 +198,7 @@ pub fn Model.check(self, run: Trace) -> Report {
 
   Report {
     label: run.label,
-    violations: reports.violations(@habits, @good_runs, @holders, run),
+    violations: reports.violations(@habits, @good_runs, @holders, @patterns, run),
     unseen: run.names().filter(name => not @holders.has(name)),
   }
 }

@@ -219,30 +219,31 @@ pub fn all_routes(traffic: Traffic, archive: Archive, routes: Int, runs: Int) ->
 // How the good requests are spread over runs.
 pub type Batching = one_run | run_each | long_run_cut_short
 
-// Checks a log in which requests share ids, so that every two routes break a rule. Either all of
-// the requests have one id, or else there's an id for each pair of routes.
-pub fn shared_ids(
+pub fn request_model(
   traffic: Traffic,
   batching: Batching,
   routes: Int,
   count: Int,
-  is_one_id: Bool,
-) -> eventorder.Report {
+) -> eventorder.Model {
   lines = traffic.lines(count, routes)
-  good = match batching {
+  eventorder.learn(match batching {
     :one_run => [log_of(lines)]
     :run_each => lines.chunks_by(line => line.id).map(own => log_of(own))
     :long_run_cut_short => [log_of(lines, :cut_short), log_of(traffic.lines(routes, routes))]
-  }
+  })
+}
 
-  var bad = List<Line>()
+// Returns a log in which requests share ids, so that every two routes break a rule. Either all of
+// the requests have one id, or else there's an id for each pair of routes.
+pub fn shared_ids(traffic: Traffic, routes: Int, is_one_id: Bool) -> Trace {
+  var lines = List<Line>()
   for later in 0..routes {
     for earlier in 0..later {
       id = if is_one_id { 0 } else { later * routes + earlier }
       events = traffic.events(earlier, routes) + traffic.events(later, routes)
-      bad.append(events.map(name => Line { name, id }))
+      lines.append(events.map(name => Line { name, id }))
     }
   }
 
-  eventorder.learn(good).check(log_of(bad))
+  log_of(lines)
 }

@@ -1,7 +1,11 @@
 // Chooses a good run to show beside a broken rule.
 
+part object_contrasts
+
+import ./mining { Habit }
+import ./patterns { Patterns, Place }
 import ./rules { Rule, first_after }
-import ./traces { Ending, Holders, Objects, Trace, lookup }
+import ./traces { Ending, Holders, Objects, Trace, is_among, lookup }
 import ./wording
 
 // A good run that triggered a rule and kept it.
@@ -77,8 +81,8 @@ pub spec fn are_witnesses(marks: [Int], rule: Rule, good: Trace) -> Bool {
   }
 }
 
-// Something that a run has to have, to support a rule. Many rules have the same need, so they can
-// share the work of finding the runs that meet it.
+// Something that a run or a history has to have, to support a rule. Many rules have the same need,
+// so they can share the work of finding those that meet it.
 pub data Need { name: Str, is_complete: Bool }
 
 pub fn Need.of(rule: Rule, holders: Holders) -> Need {
@@ -112,7 +116,7 @@ fn needed_events(rule: Rule, holders: Holders) -> (Str, Str) {
 
 fn Need.allows(self, ending: Ending) -> Bool { ending is :complete or not @is_complete }
 
-// For each need, the indexes of the good runs that meet it, starting with the closest to a trace.
+// For each need, the good runs or the patterns that meet it, starting with the closest to a trace.
 pub type Candidates = Map<Need, List<Int>>
 
 pub fn by_likeness(needs: [Need], good_runs: [Trace], holders: Holders, run: Trace) -> Candidates {
@@ -144,7 +148,7 @@ pub spec fn Need.is_met_only_by(self, indexes: [Int], good_runs: [Trace]) -> Boo
   }
 }
 
-// Returns the numbers of the runs that meet the need, by their distance and then by number.
+// Returns the runs or the patterns that meet the need, by their distance and then by number.
 fn Need.closest_first(
   self,
   holders: Holders,
@@ -194,61 +198,6 @@ pub fn choose(rule: Rule, good_runs: [Trace], holders: Holders, by_need: Candida
   good = good_runs[index]
   positions = witnesses(rule, good)
   Contrast { index, label: good.label, positions, excerpt: wording.excerpt(good, positions) }
-}
-
-fn is_among(number: Int, numbers: [Int]) -> Bool {
-  proved require traces.ascends(numbers)
-
-  claim result == numbers.has(number)
-
-  numbers.get(numbers.partition_point(other => other < number)) == number
-}
-
-// Returns the object that's most like the blamed one, of those that keep the rule in a run that
-// supports it. Of those that tie, it's the first.
-pub fn choose_object(rule: Rule, sort: Str, good_runs: [Trace], blamed: Trace) -> Contrast {
-  proved require rule.sort == sort, any good in good_runs { rule.is_supported_by(good) }
-
-  claim result.shows(rule, good_runs)
-
-  (index, number) = keepers(rule, sort, good_runs).min_by(((index, number)) => {
-    distance(good_runs[index].objects_of(sort).histories[number], blamed)
-  }) else panic("every habit is supported by a good run")
-
-  objects = good_runs[index].objects_of(sort)
-  history = objects.histories[number]
-  marks = witnesses(rule, history)
-  Contrast {
-    index,
-    label: good_runs[index].label,
-    positions: marks.map(mark => objects.places[number][mark]),
-    excerpt: wording.excerpt(history, marks),
-    id: history.label,
-  }
-}
-
-// Returns each object that keeps the rule in a run that supports it, as the run's index and the
-// object's number.
-fn keepers(rule: Rule, sort: Str, good_runs: [Trace]) -> List<(Int, Int)> {
-  claim every keeper in result { is_keeper(keeper.0, keeper.1, rule, sort, good_runs) }
-
-  var found = List<(Int, Int)>()
-  for index, good in good_runs {
-    if rule.verdict(good) is not :kept { continue }
-    objects = good.objects_of(sort)
-    for number in objects.holders_of(rule.first) {
-      if rule.verdict_along(objects.histories[number]) is :kept { found.push((index, number)) }
-    }
-  }
-
-  found
-}
-
-spec fn is_keeper(index: Int, number: Int, rule: Rule, sort: Str, good_runs: [Trace]) -> Bool {
-  0 <= index < good_runs.size
-    and rule.is_supported_by(good_runs[index])
-    and 0 <= number < good_runs[index].histories(sort).size
-    and rule.is_supported_along(good_runs[index].histories(sort)[number])
 }
 
 // Returns the events that show a rule being kept, in a run or a history that supports it.

@@ -1,3 +1,4 @@
+import ./evidence
 import ./plain { file_rule, log_of, logs_of, rule, run_of, runs_of }
 import ./rules { Kind }
 
@@ -37,20 +38,32 @@ test "the marks are the earliest pair that shows the rule" {
 }
 
 fn file_contrast_for(kind: Kind, good: Str, blamed: Str) -> (Int, Text?, List<Int>) {
-  chosen = choose_object(file_rule("a", kind, "b"), "file", logs_of(good), log_of(blamed))
+  (broken, good_runs) = (file_rule("a", kind, "b"), logs_of(good))
+  found = evidence.Evidence {
+    support: good_runs.count(run => broken.verdict(run) is :kept),
+    exceptions: good_runs.count(run => broken.verdict(run) is :broken(_)),
+  }
+
+  (history, by_sort) = (log_of(blamed), patterns.by_sort(good_runs))
+  var search = ObjectSearch.new(history, "file", by_sort["file"])
+  chosen = search.choose(Habit { rule: broken, evidence: found }, good_runs)
   (chosen.index, chosen.id, chosen.positions)
 }
 
 test file_contrast_for {
   // The closest history wins, however unlike the trace the rest of its run is.
-  :alternates, "a:x c:x b:x | d d a:x c:x . a:y b:x b:y", "a"  => (1, "y", [5, 7])
+  :alternates, "a:x c:x b:x | d d a:x c:x . a:y b:x b:y", "a"     => (1, "y", [5, 7])
 
   // A tie goes to the earlier run, and then to the file that came first.
-  :alternates, "c:y a:x a:y b:x b:y c:x | a:z b:z c:z", "a"    => (0, "y", [2, 4])
+  :alternates, "c:y a:x a:y b:x b:y c:x | a:z b:z c:z", "a"       => (0, "y", [2, 4])
 
   // A file that keeps the rule is passed over if another in its run breaks it or leaves it waiting.
-  :alternates, "a:x b:x a:y | a:x b:x a:y~ | a:z b:z c:z", "a" => (2, "z", [0, 1])
+  :alternates, "a:x b:x a:y | a:x b:x a:y~ | a:z b:z c:z", "a"    => (2, "z", [0, 1])
 
   // So is one that doesn't test the rule.
-  :precedes, "a:x a:y c:y c:y b:y", "a"                        => (0, "y", [1, 4])
+  :precedes, "a:x a:y c:y c:y b:y", "a"                           => (0, "y", [1, 4])
+
+  // A history that's passed over in one run may win in a later one, but not against an earlier tie.
+  :alternates, "a:x b:x a:y | a:z b:z", "a"                       => (1, "z", [0, 1])
+  :alternates, "a:x b:x c:x a:y | c:y a:y b:y | a:z b:z c:z", "a" => (1, "y", [1, 2])
 }

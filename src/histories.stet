@@ -209,6 +209,25 @@ pub fn Objects.holders_of(self, name: Str) -> [Int] {
   lookup(@holders, name)
 }
 
+// Returns the numbers of the objects that have both names, without reading their histories.
+pub fn Objects.holders_of_both(self, a: Str, b: Str) -> List<Int> {
+  claim every number in result { 0 <= number < @histories.size }
+  claim every number, history in @histories {
+    result.has(number) == (history.events.has(a) and history.events.has(b))
+  }
+
+  (with_a, with_b) = (@holders_of(a), @holders_of(b))
+  (fewer, more) = if with_a.size <= with_b.size { (with_a, with_b) } else { (with_b, with_a) }
+  fewer.filter(number => is_among(number, more))
+}
+
+// Searches a name's holders, which are in ascending order.
+internal fn is_among(number: Int, holders: [Int]) -> Bool {
+  claim if ascends(holders) { result == holders.has(number) }
+
+  holders.get(holders.partition_point(other => other < number)) == number
+}
+
 // Returns the numbers of the objects that have this name, and then those of the others that don't.
 pub fn Objects.with_holders_of(self, name: Str, others: [Int]) -> List<Int> {
   @holders_of(name) + others.filter(number => not @histories[number].positions.has(name))

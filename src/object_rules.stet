@@ -54,7 +54,8 @@ internal fn Rule.concerned(self, objects: Objects) -> List<Int> {
 
   match @kind {
     :precedes => copy objects.holders_of(@second)
-    :followed_by | :excludes | :never_followed_by => copy objects.holders_of(@first)
+    :followed_by | :excludes => copy objects.holders_of(@first)
+    :never_followed_by => objects.holders_of_both(@first, @second)
     :alternates => objects.with_holders_of(@second, objects.holders_of(@first))
     :happens => List.filled_by(objects.histories.size, number => number)
   }

@@ -1,10 +1,11 @@
 // Says which habits a trace broke.
 
 import printf
-import ./contrasts { Contrast, Need }
+import ./contrasts { Contrast, Need, ObjectSearch }
 import ./evidence
 import ./mining { Habit }
-import ./rules { Breach, Culprit }
+import ./patterns
+import ./rules { Breach, Culprit, Rule }
 import ./suspects
 import ./traces { Holders, Trace }
 import ./wording
@@ -115,6 +116,7 @@ pub fn violations(
   habits: [Habit],
   good_runs: [Trace],
   holders: Holders,
+  by_sort: patterns.BySort,
   run: Trace,
 ) -> List<Violation> {
   proved require traces.are_holders_in(holders, good_runs)
@@ -138,9 +140,13 @@ pub fn violations(
   })
 
   candidates = contrasts.by_likeness(needs, good_runs, holders, run)
+  good_objects = object_contrasts(broken, good_runs, by_sort, run)
   broken.map(entry => {
     Broken { habit, breach, culprits } = entry
-    if habit.rule.sort is some(sort) { return by_objects(habit, sort, culprits, good_runs, run) }
+    if habit.rule.sort is some(sort) {
+      return by_objects(habit, sort, culprits, good_objects[habit.rule], run)
+    }
+
     Violation {
       habit,
       breach,
@@ -151,18 +157,45 @@ pub fn violations(
   })
 }
 
+// Chooses a contrast for each broken rule about objects. Those that blame the same object are taken
+// together, so that they can share a search.
+fn object_contrasts(
+  broken: [Broken],
+  good_runs: [Trace],
+  by_sort: patterns.BySort,
+  run: Trace,
+) -> Map<Rule, Contrast> {
+  proved require every entry in broken { entry.habit.evidence.is_for(entry.habit.rule, good_runs) }
+
+  claim every rule, contrast in result { contrast.shows(rule, good_runs) }
+
+  var found = Map<Rule, Contrast>()
+
+  // In order of names, one search mostly reads the patterns that the last left in the CPU's cache.
+  in_turn = List.filled_by(broken.size, at => at).sorted_by(at => broken[at].habit.rule.first[..])
+  by_blamed = in_turn.group_by(at => broken[at].blamed())
+  for blamed, alike in by_blamed {
+    (sort, number) = blamed else continue
+    var search = ObjectSearch.new(run.objects_of(sort).histories[number], sort, by_sort[sort])
+    for at in alike {
+      found[broken[at].habit.rule] = search.choose(broken[at].habit, good_runs)
+    }
+  }
+
+  found
+}
+
 fn by_objects(
   habit: Habit,
   sort: Str,
   culprits: [Culprit],
-  good_runs: [Trace],
+  contrast: Contrast,
   run: Trace,
 ) -> Violation {
-  proved require rules.are_culprits(culprits, habit.rule, run)
-  proved require habit.rule.sort == sort, any good in good_runs { habit.rule.is_supported_by(good) }
+  proved require habit.rule.sort == sort, rules.are_culprits(culprits, habit.rule, run)
 
   claim result.habit == habit and culprits.first()?.breach == result.breach
-  claim result.lists_culprits_in(run) and result.contrast.shows(habit.rule, good_runs)
+  claim result.lists_culprits_in(run) and result.contrast == contrast
 
   histories = run.objects_of(sort).histories
   ids = culprits.map(culprit => histories[culprit.number].label)
@@ -172,12 +205,15 @@ fn by_objects(
     breach,
     explanation: wording.explain_for_objects(habit.rule, breach, run, sort, ids),
     excerpt: wording.excerpt(histories[number], own_breach.positions()),
-    contrast: contrasts.choose_object(habit.rule, sort, good_runs, histories[number]),
+    contrast,
     ids,
   }
 }
 
 type Broken { habit: Habit, breach: Breach, culprits: List<Culprit> }
+
+// For a rule about objects, returns the sort and the number of the one that's blamed.
+fn Broken.blamed(self) -> (Str, Int)? { (try @habit.rule.sort, @culprits[0].number) }
 
 fn broken_habits(habits: [Habit], run: Trace) -> List<Broken> {
   proved require every habit in habits { habit.evidence.exceptions >= 0 }

@@ -6,7 +6,13 @@ import ./rules { Kind, Rule }
 fn violations_of(kept: [Rule], good: Str, bad: Str) -> List<Violation> {
   habits = kept.map(rule => Habit { rule, evidence: Evidence { support: 1 } })
   good_runs = [log_of(good, "monday")]
-  violations(habits, good_runs, traces.holders_in(good_runs), log_of(bad))
+  violations(
+    habits,
+    good_runs,
+    traces.holders_in(good_runs),
+    patterns.by_sort(good_runs),
+    log_of(bad),
+  )
 }
 
 fn blame_for(kind: Kind, bad: Str) -> (Text, Text) {

@@ -83,10 +83,14 @@ def good_runs_skip_other_rules(traffic, archive):
 
 
 def good_objects_skip_other_rules(traffic, batching, is_one_id):
-    # Nor should what a good object adds.
-    report = f"shared_ids(:{traffic}, :{batching}, size, count, {str(is_one_id).lower()})"
-    code = f"{report}.violations.size > size * (size - 1) / 2"
-    small, large = added_work(code, (10, 60), (600, 1800))
+    # Nor should what a good object adds, apart from the work of learning from it.
+    model = f"request_model(:{traffic}, :{batching}, size, count)"
+    report = f"{model}.check(shared_ids(:{traffic}, size, {str(is_one_id).lower()}))"
+    learning, both = (
+        added_work(code, (10, 60), (600, 1800))
+        for code in (f"{model}.habits.size > 0", f"{report}.violations.size > size * (size - 1) / 2")
+    )
+    small, large = both[0], both[1] - (learning[1] - learning[0])
     what = f"{traffic} objects, {batching}, {'one id' if is_one_id else 'many ids'},"
     return is_within(1.2, f"{what} with six times the routes,", small, large)
 

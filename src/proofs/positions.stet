@@ -43,6 +43,35 @@ internal proof fn positions_decide(rule: Rule, run: Trace, firsts: [Int], second
   holding_fits(rule, run.events, run.ending, firsts, seconds)
 }
 
+// A history that triggers a rule and doesn't break it supports it, unless it can be left waiting.
+internal proof fn holding_is_support(rule: Rule, histories: [Trace]) {
+  claim every history in histories {
+    may_wait = history.ending is :cut_short and rule.kind is :followed_by | :alternates | :excludes
+    if rule.holds_along(history) and rule.is_triggered_along(history) and not may_wait {
+      rule.is_supported_along(history)
+    }
+  } by {
+    positions_decide(
+      rule,
+      history,
+      history.positions_of(rule.first),
+      history.positions_of(rule.second),
+    )
+  }
+
+  claim every history in histories {
+    has_both = history.events.has(rule.first) and history.events.has(rule.second)
+    if rule.kind is :excludes { rule.holds_along(history) == not has_both }
+  } by {
+    positions_decide(
+      rule,
+      history,
+      history.positions_of(rule.first),
+      history.positions_of(rule.second),
+    )
+  }
+}
+
 proof fn holding_fits(rule: Rule, events: [Text?], ending: Ending, firsts: [Int], seconds: [Int]) {
   require are_positions(firsts, events, rule.first), are_positions(seconds, events, rule.second)
 
