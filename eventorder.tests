@@ -398,8 +398,20 @@ test "a file that was never opened breaks one rule" {
   expect broken_rules(report) == [file_rule("open", :happens, "open")]
   found = report.violations[0]
   expect found.breach.at == 4 and found.excerpt == "stat"
-  expect found.explanation == `file "b": the run ended with no "open"`
+  expect found.explanation == `file "b": its history ended with no "open"`
   expect report.unseen == ["stat"]
+}
+
+test "a run that had an event isn't said to lack it, when only a file did" {
+  model = learn([log_of("open:a close:a")])
+  report = model.check(log_of("open:a close:a tick:b tick:c"))
+  expect broken_rules(report) == [file_rule("open", :happens, "open")]
+  expect report.violations[0].explanation
+    == `file "b": its history ended with no "open" (and 1 more)`
+
+  expect model.check(log_of("open:a close:a tick:b tick:c~")).passes()
+  expect model.check(log_of("")).violations.map(found => found.explanation)
+    == [`the run ended with no "open"`]
 }
 
 test "a trace with no files leaves their rules untested" {

@@ -23,7 +23,7 @@ fn blame_for(kind: Kind, bad: Str) -> (Text, Text) {
 test blame_for {
   // Files are listed by the position of their breaches, and then by which came first.
   :alternates, "c:x c:y a:y a:z,x" => ("yxz", `file "y": "a" at event 3 has no "b" after it (and 2 more)`)
-  :happens, "c:z a:x c:y"          => ("zy", `file "z": the run ended with no "a" (and 1 more)`)
+  :happens, "c:z a:x c:y"          => ("zy", `file "z": its history ended with no "a" (and 1 more)`)
 
   // Each event is counted in the whole log.
   :alternates, "a:y a:x b:y a:x"   => ("x", `file "x": "a" at event 4 came again, with no "b" since event 2`)
