@@ -586,6 +586,50 @@ test "a violation's objects agree with the plain version" (logs: SampleLogs, bad
   }
 }
 
+// Reads an explanation as a user would, and says whether it's true of the log.
+fn SampleLog.bears_out(self, explanation: Str) -> Bool {
+  text = explanation.replace("\"", "").replace(",", "").cut_text(" (and ").0
+  (subject, some(sentence)) = text.cut_text(": ") else return is_true(text, @run(), none)
+  [sort, id] = subject.words().list() else return false
+  @histories(sort).any(history => history.label == id and is_true(sentence, @run(), history))
+}
+
+// A sentence is about the history, if there is one, unless it says that it's about the run.
+fn is_true(sentence: Str, run: Trace, history: Trace?) -> Bool {
+  events = history?.events else run.events
+  has_ended = run.ending is :complete
+  match sentence.words().list() {
+    ["the", "run", "ended", "with", "no", name] => has_ended and not run.events.has(name)
+    ["its", "history", "ended", "with", "no", name] => {
+      has_ended and history is not none and not events.has(name)
+    }
+    [name, "at", "event", at, "has", "no", other, "before", "it"] => {
+      events[position(at)] == name and not events[..position(at)].has(other)
+    }
+    [name, "at", "event", at, "has", "no", other, "after", "it"] => {
+      events[position(at)] == name and not events[position(at) + 1..].has(other)
+    }
+    [name, "at", "event", at, "came", "again", "with", "no", other, "since", "event", earlier] => {
+      between = events[position(earlier)..position(at)]
+      between.first() == name and events[position(at)] == name and not between.has(other)
+    }
+    [name, "at", "event", at, "came", "after", other, "at", "event", earlier] => {
+      events[position(at)] == name and events[..position(at)].get(position(earlier)) == other
+    }
+    else => false
+  }
+}
+
+fn position(event: Str) -> Int { (event.to_int() else panic("events are numbered")) - 1 }
+
+test "an explanation is true of the run, or of the object that it names" (
+  logs: SampleLogs,
+  bad: SampleLog,
+) {
+  model = learn(logs.map(log => log.run()), Options { min_confidence: each(1.0, 0.5) })
+  for found in model.check(bad.run()).violations { expect bad.bears_out(found.explanation) }
+}
+
 test "the graph of a sort counts its objects" {
   graph = file_model().graph_of("file")
   expect graph.typical_objects.map(object => (object.run, object.id))
