@@ -20,6 +20,7 @@ None.
 14. Rules 1 to 12 also hold for object rules, whose evidence still counts runs. In a sort's graph, histories take the place of runs. For rule 12, a complete trace is rejected if one of its objects lacks an event that every object of that sort had in the complete good runs.
 15. A muted rule is never among a model's rules, and is never reported.
 16. Muting never makes a trace fail that passed before, and changes no rule's evidence.
+17. What an explanation says is true of the run, or of the object that it names.
 
 ## Other rules
 - An event that no good run had is listed in the report, but doesn't by itself make a trace fail.
@@ -31,7 +32,7 @@ None.
 - A rule that was dropped for a muted one comes back, unless the rest imply it too (rule 3). So a muted model may have more rules, and report one that the first didn't.
 - Muting a pair doesn't mute the rules that link its events through a third. If none of the model's rules is about the pair, its rules stay as they are, and the pair is still muted later on.
 - The blamed event is the earliest at which the rule was beyond saving. If there's none, it's the earliest that nothing answered.
-- No event is blamed for one that never happened. The explanation is `the run ended with no "start"`, and the excerpt is the last two named events, or `(no events)`. The contrast marks the event's first occurrence.
+- No event is blamed for one that never happened. The explanation is `the run ended with no "start"`, or for an object `file "b": its history ended with no "open"`. The excerpt is the last two named events, or `(no events)`. The contrast marks the event's first occurrence.
 - A rule of your own that an event excludes itself is broken by that event's first occurrence, whose fault then names its own position. No such rule is ever learned.
 - The run for contrast is the supporting run that needs the fewest events added or removed to have the same ones as the trace, in any order. A tie goes to the one that was supplied first.
 - Objects come in the order of their first events. Those that begin at the same event come in the order that I listed them.

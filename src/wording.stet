@@ -21,7 +21,8 @@ pub fn explain(rule: Rule, breach: Breach, run: Trace) -> Text {
     :repeats(earlier) =>
       "{mention(run, at)} came again, with no \"{other}\" since event {earlier + 1}"
     :comes_after(earlier) => "{mention(run, at)} came after {mention(run, earlier)}"
-    :none_at_all => "the run ended with no \"{rule.first}\""
+    :none_at_all if rule.sort is none => "the run ended with no \"{rule.first}\""
+    :none_at_all => "its history ended with no \"{rule.first}\""
   }
 }
 
