@@ -676,6 +676,28 @@ test "a log may have 50,000 files open at once" {
   expect report.violations.map(found => (found.breach.at, found.ids)) == [(50_000, ["0"])]
 }
 
+test "a loop whose good runs are all cut short has no redundant rule" {
+  model = learn(runs_of("abc~ abca~ abcab~"))
+  expect model.habits.size == 5
+  expect model.check(run_of("abc")).violations.map(found => found.habit)
+    == [Habit { rule: rule("c", :followed_by, "a"), evidence: Evidence { support: 2 } }]
+
+  expect model.check(run_of("abc~")).passes()
+  expect not model.mute("c", "a").check(run_of("abc")).passes()
+}
+
+test "one round of a long loop breaks just the rule that it goes round again" {
+  (about, sort, rule_count) = each(("", none, 202), (":x", "file", 404))
+  steps = List.filled_by(200, step => "step{step}{about}")
+  model = learn(List.filled_by(200, more => log_of((steps + steps[..more]).join(" ") + "~")))
+  expect model.habits.size == rule_count
+
+  again = Rule { kind: :followed_by, first: "step199", second: "step0", sort }
+  broken = model.check(log_of(steps.join(" "))).violations.map(found => found.habit)
+  expect broken.filter(habit => habit.rule.sort == sort)
+    == [Habit { rule: again, evidence: Evidence { support: 199 } }]
+}
+
 // Two runs in which lint came before test, by luck.
 fn lucky_model() -> Model {
   steps: List<Str> = ["start", "lint", "test", "done"]
