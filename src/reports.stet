@@ -176,7 +176,8 @@ fn object_contrasts(
   by_blamed = in_turn.group_by(at => broken[at].blamed())
   for blamed, alike in by_blamed {
     (sort, number) = blamed else continue
-    var search = ObjectSearch.new(run.objects_of(sort).histories[number], sort, by_sort[sort])
+    good = by_sort.get(sort) else panic("every habit is supported by a good run")
+    var search = ObjectSearch.new(run.objects_of(sort).histories[number], sort, good)
     for at in alike {
       found[broken[at].habit.rule] = search.choose(broken[at].habit, good_runs)
     }
