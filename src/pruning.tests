@@ -138,6 +138,83 @@ test "no kept rule that an event happens is implied by another" (samples: Sample
   }
 }
 
+// What a loop does at one of its steps, each time round.
+type Step = once | twice | optional | branch | any_order
+type Steps = List<Step> where 2 <= it.size <= 7
+
+// How many steps each run takes before it's cut short.
+type Length = Int where 1 <= it <= 24
+type Lengths = List<Length> where 1 <= it.size <= 8
+
+// Returns runs that set up and then go round a loop, with letters that are drawn at random.
+fn loop_runs(steps: [Step], lengths: [Length], setup: Int, seed: u32) -> List<Trace> {
+  var rng = random.new(seed), letters = "abcdefghijklmnop".char_list()
+  rng.shuffle(edit letters)
+  lengths.map(length => {
+    var word = letters.last_items(setup).map(letter => "{letter}").join("")
+    for turn in 0..length {
+      at = turn % steps.size
+      (own, other) = (letters[2 * at], letters[2 * at + 1])
+      is_heads = rng.below(2) == 0
+      word.add(match steps[at] {
+        :once => "{own}"
+        :twice => "{own}{own}"
+        :optional => if is_heads { "{own}" } else { "" }
+        :branch => if is_heads { "{own}" } else { "{other}" }
+        :any_order => if is_heads { "{own}{other}" } else { "{other}{own}" }
+      })
+    }
+
+    run_of("{word}~")
+  })
+}
+
+// Returns the rules that an event is followed by another, where a chain of the others says so too.
+fn chained(kept: [Habit]) -> List<Text> {
+  links = kept.map(habit => habit.rule).filter(rule => rule.kind is :followed_by | :alternates)
+  links
+    .filter(rule => rule.kind is :followed_by and is_chained(rule, links))
+    .map(rule => rule.in_short())
+}
+
+fn is_chained(rule: Rule, links: [Rule]) -> Bool {
+  var reached = Set.of([rule.first])
+  for _ in links {
+    for link in links {
+      if link != rule and reached.has(link.first) { reached.add(link.second) }
+    }
+  }
+
+  reached.has(rule.second)
+}
+
+test "no kept rule of a loop follows from a chain of the others" (
+  steps: Steps,
+  lengths: Lengths,
+  seed: u32,
+) {
+  runs = loop_runs(steps, lengths, each(0, 2), seed)
+  expect chained(prune(mining.mine(runs, Options { min_support: each(1, 2) }))) == []
+}
+
+test "nor does one of any other runs that are all cut short" (samples: Samples) {
+  runs = samples.map(sample => plain.Sample { ..sample, ending: :cut_short }.run())
+  expect chained(prune(mining.mine(runs, Options {}))) == []
+}
+
+test "a plain loop keeps only rules that a step is followed by the next" (
+  steps: Steps,
+  lengths: Lengths,
+  seed: u32,
+) {
+  plain_steps = steps.map(step => if step is :twice { step } else { :once })
+  round = loop_runs(plain_steps, [steps.size], 0, seed)[0].names()
+  for habit in prune(mining.mine(loop_runs(plain_steps, lengths, 0, seed), Options {})) {
+    if habit.rule.kind is not :followed_by { continue }
+    expect habit.rule.second == round[((try round.find(habit.rule.first)) + 1) % round.size]
+  }
+}
+
 test "of two usual rules that imply each other, one stays" {
   both = [rule("a", :excludes, "b"), rule("b", :excludes, "a")]
   habits =
