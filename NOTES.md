@@ -27,6 +27,7 @@ None.
 - Of two events that exclude each other and are in equally many complete runs, the trigger is the one whose name sorts first. For an object rule, a run only counts if an object of that sort had the event.
 - A strict rule is only dropped for strict ones, and any rule only for those of its own sort. Rules about whole runs count as a sort of their own.
 - A rule that an event happens in every run is dropped if a kept one implies it, because its event is known always to precede, or always to follow, the kept one's. It may also be dropped by a chain of such steps. Of a straight line, only the first event's is kept.
+- A strict rule that one event is followed by another is dropped if a chain of kept strict ones leads from the one to the other, each saying that its events follow or take turns. That goes for a loop whose runs are all cut short too, where the rules that reach the fewest steps round it are preferred. Once a kept rule is muted, a few such rules may stay.
 - Muting two events mutes every rule about both, of any kind and either way round, for the sort that I give or else for whole runs. The same name twice mutes the rule that it happens at most once. A rule that an event happens is never muted.
 - Muting gives a new model, in which earlier pairs stay muted. Their order makes no difference, and nor does a repeated pair, or a name or a sort that no good run had.
 - A rule that was dropped for a muted one comes back, unless the rest imply it too (rule 3). So a muted model may have more rules, and report one that the first didn't.

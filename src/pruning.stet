@@ -9,6 +9,7 @@
 
 import ./facts { Fact }
 import ./knowledge { Knowledge }
+import ./loops
 import ./mining { Habit }
 import ./rules { Rule }
 import ./traces { Trace }
@@ -161,7 +162,11 @@ fn Basis.cover(edit self, habits: [Habit], muted: Set<Rule>) {
 
   turns = positions_by(habits, habit => depths.turn(habit.rule))
   happenings = turns.filter(at => habits[at].rule.kind is :happens)
-  _ = @take_in_order(habits, turns.filter(at => habits[at].rule.kind is not :happens), muted)
+  sequels = turns.filter(at => habits[at].rule.kind is :followed_by)
+  others = turns.filter(at => habits[at].rule.kind is not :happens | :followed_by)
+  _ = @take_in_order(habits, others, muted)
+  @cover_loops(habits, muted)
+  _ = @take_in_order(habits, sequels, muted)
 
   // A rule that an event happens may be implied by an earlier event's or a later one's: in "a b a",
   // only b's implies the other. So a trial takes them forward, and the ones that it keeps are then
@@ -169,6 +174,30 @@ fn Basis.cover(edit self, habits: [Habit], muted: Set<Rule>) {
   var trial = copy self
   needed = trial.take_in_order(habits, happenings, muted)
   _ = @take_in_order(habits, needed.reversed() + happenings, muted)
+}
+
+// Takes the rules that one event is followed by another, where runs that were cut short leave them
+// in need of an order of their own.
+fn Basis.cover_loops(edit self, habits: [Habit], muted: Set<Rule>) {
+  from habits
+
+  proved require @is_sound()
+
+  claim @is_sound() and @grew_from(old @kept, habits, muted)
+  claim every fact: Fact {
+    if (old @known).has(fact) { @known.has(fact) }
+  }
+
+  plan = loops.plan(habits, at => @implies(Fact.of(habits[at].rule)))
+  _ = @take_in_order(habits, plan.backbone, muted)
+  for (first, second) in plan.pairs {
+    fact = Fact { relation: :rule(:followed_by), first, second }
+    if @implies(fact) { @known.add(fact) }
+  }
+
+  if plan.backbone.any(at => muted.has(habits[at].rule)) {
+    _ = @take_in_order(habits, plan.spares, muted)
+  }
 }
 
 // Keeps each of the habits at these positions unless it's muted or implied by then, and returns the
