@@ -19,6 +19,17 @@ pub fn good_runs(phases: [Phase], names: Int) -> List<Trace> {
   })
 }
 
+// Returns runs that go round and round these phases, and are all cut short after the first time.
+pub fn daemon_runs(phases: [Phase], names: Int) -> List<Trace> {
+  var rng = random.new(1)
+  rounds = good_runs(phases, names)
+  List.filled_by(rounds.size - 1, index => {
+    next = rounds[index + 1].events
+    events = rounds[index].events + next[..rng.below(next.size)]
+    Trace.of("run {index}", events, name => name, :cut_short)
+  })
+}
+
 fn Phase.steps(self, count: Int, edit rng: random.Rng) -> List<Int> {
   var steps = List.filled_by(count, step => step)
   match self {

@@ -215,6 +215,18 @@ test "a plain loop keeps only rules that a step is followed by the next" (
   }
 }
 
+test "muting a loop's way back brings back only the two rules that step over it" {
+  runs = "abcde~ abcdea~ abcdeab~ abcdeabc~ abcdeabcd~"
+  expect kept_from(runs) == "a~b a~e b~c c~d d~e e!e e>a"
+  expect kept_without(runs, "e>a") == "a~b a~e b~c c~d d>a d~e e!e e>b"
+}
+
+test "muting a loop's dropped rules brings none back" (steps: Steps, lengths: Lengths, seed: u32) {
+  habits = mining.mine(loop_runs(steps, lengths, 1, seed), Options {})
+  kept = prune(habits)
+  expect prune(habits, some_rules_of(habits.filter(habit => not kept.has(habit)), seed)) == kept
+}
+
 test "of two usual rules that imply each other, one stays" {
   both = [rule("a", :excludes, "b"), rule("b", :excludes, "a")]
   habits =

@@ -34,11 +34,12 @@ def is_within(limit, what, small, large):
     return growth <= limit
 
 
-def learning_goes_by_pairs(phases):
+def learning_goes_by_pairs(phases, make="good_runs"):
     # Twice the names make four times the pairs, and sorting them adds a little.
-    runs = f"good_runs([{', '.join(':' + phase for phase in phases)}], size)"
+    runs = f"{make}([{', '.join(':' + phase for phase in phases)}], size)"
     small, large = work(f"eventorder.learn({runs}).habits.size > 0", (200, 400))
-    return is_within(4.5, f"learning twice the names in {' > '.join(phases)}", small, large)
+    what = f"learning twice the names in {make} of {' > '.join(phases)}"
+    return is_within(4.5, what, small, large)
 
 
 def added_work(code, sizes, counts):
@@ -104,6 +105,7 @@ def only_the_first_mute_reads_the_runs():
 # Each kind of phase comes twice in a row, and on both sides of one whose events are in any order.
 workflows = [[phase, phase] for phase in PHASES] + [[phase, "any_order", phase] for phase in PHASES]
 results = [learning_goes_by_pairs(phases) for phases in workflows]
+results += [learning_goes_by_pairs([phase, "in_line"], "daemon_runs") for phase in PHASES]
 results += [long_logs_are_read_once(filler) for filler in FILLERS]
 results += [objects_go_by_events(crowd) for crowd in CROWDS] + [rules_skip_other_objects()]
 results += [requests_skip_other_rules(traffic, "complete") for traffic in ROUTED]
