@@ -144,6 +144,23 @@ Learning takes time for each pair of different names in each run, and memory for
 
 Each sort of object is learned like that too, and takes time for each pair of names in each history. It also takes a pass over the runs, so keep ids out of sorts. Learning from a log with 50,000 files open at once, and checking another, takes 0.2 s and 130 MB.
 
+A check's time grows with these things:
+- **The model's rules, and the trace's events.** An object is only judged against the rules that it could break, so a healthy request costs the same however many routes the others take.
+- **The report,** with each of its violations and ids.
+- **The good runs, if a rule is broken.** They're compared with the trace once, in whatever order they came. Each broken rule then tries those that have its rarer event, from the closest, until one supports it. So it also takes time for closer ones that lack its other event, break it or leave it waiting.
+- **The different good histories, for each object that's blamed.** It's compared with those that have an event of a rule that it broke, and histories that are the same count once. This is the one to watch: if 40,000 rules each blame another object, and nearly all of 500,000 good histories differ, a check takes 10 to 15 s.
+
+These times are from bench/requests.stet, on one core. A request is three events, "begin", a route and "end":
+
+| Good runs | Routes | The log that's checked | Rules broken | Learn | Check |
+|-|-:|-|-:|-:|-:|
+| One of 1,000,000 requests | 300 | The same, with an id for each request | 0 | 2 s | 2.5 s |
+| One of 500,000 requests | 1,000 | The same, with an id for each request | 0 | 4 s | 1.2 s |
+| 1,000 of 1,000 requests | 300 | 1,000 requests, all with one id | 45,451 | 9 s | 0.3 s |
+| 300,000 of one request, with no objects | 300 | A request for each route | 45,150 | 0.4 s | 0.1 s |
+
+A log of 1,000,000 requests takes nearly 1 GB.
+
 Muting a model from `learn` takes about as long as learning did, since it finds the dropped rules again. The muted model keeps them all, so muting another pair in it only repeats the dropping, which takes 0.6 s for 720,400 rules. If you go on using the model that you muted, it's copied, with its good runs.
 
 ## What's proved
@@ -186,7 +203,7 @@ These hold for every call that returns. The end of src/rules.stet defines what e
 A share or a confidence is compared with a quotient in floating point, so 9 runs in 10 reach 0.9.
 
 ## What's only tested
-- All text: that of rules, reports and graphs, the explanations and excerpts, and DOT. The proofs stop at the fields that it's made from.
+- All text: that of rules, reports and graphs, the explanations and excerpts, and DOT. The proofs stop at the fields that it's made from. On generated logs, each explanation is read back, and has to be true of the run or of the object that it names.
 - `Trace.of` and `Trace.with_objects` for other types of event, and for a function of yours that keeps state. It's called once for each event, in order.
 - The options that `learn` and `all_habits` use if you give none, the share that `graph_of` uses, and which way round an exclusion goes if its events are equally rare.
 - How rules rank when both of their counts differ, and the order of a model's habits and of the unseen events.
@@ -195,8 +212,8 @@ A share or a confidence is compared with a quotient in floating point, so 9 runs
 - That objects change nothing about whole runs: their rules, their violations and their graph.
 - That a muted model's `habits` are the same list whatever the order of the mutes, and that a mute leaves them as they are if none is about its pair.
 - The graph's shape: that straight stretches are merged, that no event or step is drawn twice, and the order of nodes and edges.
-- How many rules are dropped. That goes by a fixed list of implications (src/facts.stet), so a rule that only follows by a longer argument may stay. Which `happens` rules are kept is only tested too.
-- How the work grows with the number of names, the number of objects and the length of a log, and that only the first mute reads the runs (test/growth.py).
+- How many rules are dropped. That goes by a fixed list of implications (src/facts.stet), so a rule that only follows by a longer argument may stay. On generated loops, and other runs that are all cut short, no kept `followed_by` rule follows from a chain of the others. Which `happens` rules are kept is only tested too.
+- How the work grows with the number of names, objects, good runs and broken rules, and with the length of a log, and that only the first mute reads the runs (test/growth.py). test/large_logs.py checks the large logs above in a built program.
 
 Verdicts, blame, mining, muting, reports and graphs are also compared with plain versions, on generated runs that have ignored events and either ending, with and without objects.
 

@@ -1,4 +1,5 @@
-// Runs of any size, for test/growth.py to count the package's work on.
+// Runs of any size, for test/growth.py to count the package's work on, and requests.stet to time
+// it.
 
 import eventorder { Ending, Object, Trace }
 import random

@@ -4,7 +4,7 @@ import subprocess
 import sys
 import tempfile
 
-# A check takes a second or two. This leaves room for a slow or busy machine.
+# A check takes three seconds at most. This leaves room for a slow or busy machine.
 MAX_CHECK_SECONDS = 20
 
 # What each case's report has to say.
