@@ -187,6 +187,8 @@ pub fn choose(rule: Rule, good_runs: [Trace], holders: Holders, by_need: Candida
 
   // Most of the candidates may lack the rule's other event, and it's quicker to ask the index.
   with_other = lookup(holders, needed_events(rule, holders).1)
+
+  // No claim needs this, but it shows that the narrowed search still has a run to find.
   prove any index in candidates {
     0 <= index < good_runs.size and with_other.has(index) and rule.is_supported_by(good_runs[index])
   }

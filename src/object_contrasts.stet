@@ -70,8 +70,6 @@ fn ObjectSearch.closest_keeper(
   with_other = lookup(@patterns.holders, needed_events(habit.rule, @patterns.holders).1)
   var closest: (Int, Place)? = none, unsupportive = Set<Int>()
   for pattern in candidates {
-    invariant if closest is some(found) { is_keeper(found.1, habit.rule, @sort, good_runs) }
-
     // A pattern's first keeper may be in a late run, so one that's as close could still beat it.
     if closest is some(found) and found < (@distances[pattern], @patterns.places[pattern][0]) {
       break

@@ -65,15 +65,7 @@ fn add_culprits(
   objects = run.objects_of(sort)
   sharers = sharers_of(first, seconds_of(alike, habits), objects)
   repeaters = if run.ending is :cut_short { repeaters_of(first, objects) } else { [] }
-  for done, at in alike {
-    invariant every earlier in alike[..done] {
-      are_culprits(found[earlier], habits[earlier].rule, run)
-    }
-
-    invariant every other in 0..habits.size {
-      alike.has(other) or found[other] == (old found)[other]
-    }
-
+  for at in alike {
     rule = habits[at].rule
     if needs_both(rule) {
       proof sharers_are_suspects(sharers, rule, objects)

@@ -50,25 +50,11 @@ internal proof fn holding_is_support(rule: Rule, histories: [Trace]) {
     if rule.holds_along(history) and rule.is_triggered_along(history) and not may_wait {
       rule.is_supported_along(history)
     }
-  } by {
-    positions_decide(
-      rule,
-      history,
-      history.positions_of(rule.first),
-      history.positions_of(rule.second),
-    )
   }
 
   claim every history in histories {
     has_both = history.events.has(rule.first) and history.events.has(rule.second)
     if rule.kind is :excludes { rule.holds_along(history) == not has_both }
-  } by {
-    positions_decide(
-      rule,
-      history,
-      history.positions_of(rule.first),
-      history.positions_of(rule.second),
-    )
   }
 }
 
