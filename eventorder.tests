@@ -40,22 +40,17 @@ test "the same events are only at fault if the trace is complete" {
   expect broken_rules(model.check(run_of("ac~"))) == [rule("b", :alternates, "c")]
 }
 
-// Makes a run with one event for each word.
-fn job(words: Str, ending: Ending = :complete) -> Trace {
-  Trace.of_names(words, words.words().list(), ending)
-}
-
 test "a log that hadn't reached an event doesn't get a run with it rejected" {
-  good = List.filled(3, job("start work done")) + [job("start retry", :cut_short)]
-  expect learn(good).check(job("start retry work done")).passes()
+  good = List.filled(3, log_of("start work done")) + [log_of("start retry~")]
+  expect learn(good).check(log_of("start retry work done")).passes()
   expect not all_habits(good).any(habit => habit.rule.kind is :excludes)
   expect all_habits(good)
     .has(Habit { rule: rule("start", :happens, "start"), evidence: Evidence { support: 3 } })
 }
 
 test "a complete run without an event does get a run with it rejected" {
-  good = List.filled(3, job("start work done")) + [job("start retry")]
-  report = learn(good).check(job("start retry work done"))
+  good = List.filled(3, log_of("start work done")) + [log_of("start retry")]
+  report = learn(good).check(log_of("start retry work done"))
   expect broken_rules(report) == [rule("retry", :excludes, "work")]
   expect report.violations[0].habit.evidence == Evidence { support: 1 }
 }
@@ -138,15 +133,9 @@ test "a contrast is the closest run that supports the rule" (samples: Samples, b
 
     closest = samples
       .filter(good => plain.is_supported(broken, good.run()))
-      .min_by(good => difference(good, bad))
+      .min_by(good => plain.difference(good.run(), bad.run()))
     expect closest == samples[violation.contrast.index]
   }
-}
-
-fn difference(a: Sample, b: Sample) -> Int {
-  Letter.all.sum(letter => {
-    (a.letters.count(other => other == letter) - b.letters.count(other => other == letter)).abs()
-  })
 }
 
 test "a report reads as text" {
@@ -190,7 +179,7 @@ test "a report on a missing event counts ignored lines, and gives the rule's exc
 
 // Five good runs of a straight line, of which the first is labeled monday.
 fn good_week() -> List<Trace> {
-  [Trace.of_names("monday", ["start", "work", "done"])] + List.filled(4, job("start work done"))
+  [Trace.of_names("monday", ["start", "work", "done"])] + List.filled(4, log_of("start work done"))
 }
 
 fn always_happening(habits: [Habit]) -> List<Text> {
@@ -224,11 +213,11 @@ test "a log whose format changed is rejected, unless it was cut short" {
   expect report.unseen == ["START", "WORK", "DONE"]
 
   expect model.check(Trace.of("bad", names, name => name, :cut_short)).passes()
-  expect model.check(job("", :cut_short)).passes()
+  expect model.check(log_of("~")).passes()
 }
 
 test "with equal evidence, an event that never happened comes last" {
-  expect broken_rules(learn(good_week()).check(job("work done")))
+  expect broken_rules(learn(good_week()).check(log_of("work done")))
     == [rule("start", :alternates, "work"), rule("start", :happens, "start")]
 }
 
@@ -333,7 +322,7 @@ test "a graph covers the share that it's given, or else 0.8" {
 }
 
 test "a graph reaches the end, though most runs were cut short early" {
-  good = List.filled(8, job("start", :cut_short)) + List.filled(2, job("start work done"))
+  good = List.filled(8, log_of("start~")) + List.filled(2, log_of("start work done"))
   graph = learn(good).graph()
   expect graph.typical_runs.size == 10
   expect "{graph}" == """
@@ -415,7 +404,7 @@ test "a run that had an event isn't said to lack it, when only a file did" {
 }
 
 test "a trace with no files leaves their rules untested" {
-  (model, run) = (file_model(), job("open write close"))
+  (model, run) = (file_model(), log_of("open write close"))
   expect model.check(run).passes()
   expect object_habits(all_habits(model.good_runs))
     .all(habit => { habit.rule.verdict(run) is :untested })
@@ -577,10 +566,7 @@ test "a violation's objects agree with the plain version" (logs: SampleLogs, bad
       }
     }
 
-    (index, closest) = try keepers.min_by(((_, history)) => Letter.all.sum(letter => {
-      (history.positions_of(letter.name).size - culprits[0].positions_of(letter.name).size).abs()
-    }))
-
+    (index, closest) = try keepers.min_by(((_, history)) => plain.difference(history, culprits[0]))
     expect found.contrast.index == index and found.contrast.id == closest.label
     expect found.contrast.excerpt == wording.excerpt(closest, found.contrast.positions)
   }
@@ -705,34 +691,34 @@ fn lucky_model() -> Model {
 }
 
 test "muting two events lets them come in either order, in the new model only" {
-  (model, swapped) = (lucky_model(), job("start test lint done"))
+  (model, swapped) = (lucky_model(), log_of("start test lint done", "friday"))
   muted = model.mute("lint", "test")
-  expect "{muted.check(swapped)}" == "start test lint done broke no rules."
-  expect muted.check(job("start lint test done")).passes()
-  expect muted.check(job("start test lint", :cut_short)).passes()
+  expect "{muted.check(swapped)}" == "friday broke no rules."
+  expect muted.check(log_of("start lint test done")).passes()
+  expect muted.check(log_of("start test lint~")).passes()
   expect model.mute("test", "lint").habits == muted.habits
   expect broken_rules(model.check(swapped)) == [rule("lint", :alternates, "test")]
 }
 
 test "muting leaves the other rules, the unseen events and the graph" {
   muted = lucky_model().mute("lint", "test")
-  report = muted.check(job("lint start test done"))
+  report = muted.check(log_of("lint start test done"))
   expect broken_rules(report) == [rule("start", :alternates, "lint")]
   expect report.violations[0].breach.at == 0
   expect report.violations[0].habit.evidence == Evidence { support: 2 }
 
-  longer = muted.check(job("start test lint done upload"))
+  longer = muted.check(log_of("start test lint done upload"))
   expect longer.passes() and longer.unseen == ["upload"]
   expect "{muted.graph()}" == "{lucky_model().graph()}"
 }
 
 test "rules that were dropped for a muted one come back" {
   muted = lucky_model().mute("lint", "test")
-  expect broken_rules(muted.check(job("test start lint done")))
+  expect broken_rules(muted.check(log_of("test start lint done")))
     == [rule("start", :alternates, "test")]
-  expect broken_rules(muted.check(job("start test done lint")))
+  expect broken_rules(muted.check(log_of("start test done lint")))
     == [rule("lint", :alternates, "done")]
-  expect not muted.check(job("start lint")).passes()
+  expect not muted.check(log_of("start lint")).passes()
 }
 
 test "muting a pair again, an unknown name or an unknown sort changes nothing" {
@@ -743,9 +729,9 @@ test "muting a pair again, an unknown name or an unknown sort changes nothing" {
 }
 
 test "earlier pairs stay muted, whatever their order" {
-  model = learn([job("start lint test scan done")])
+  model = learn([log_of("start lint test scan done")])
   muted = model.mute("lint", "test").mute("lint", "scan").mute("test", "scan")
-  expect muted.check(job("start scan test lint done")).passes()
+  expect muted.check(log_of("start scan test lint done")).passes()
   expect model.mute("test", "scan").mute("lint", "scan").mute("lint", "test").habits == muted.habits
 }
 
@@ -755,27 +741,28 @@ test "a pair whose rules were all dropped stays muted when they'd be needed" {
   expect model
     .mute("start", "test")
     .mute("lint", "test")
-    .check(job("test start lint done"))
+    .check(log_of("test start lint done"))
     .passes()
 }
 
 test "an exclusion can be muted" {
-  (model, both) = (learn([job("start hit"), job("start miss")]), job("start hit miss"))
+  (model, both) = (learn([log_of("start hit"), log_of("start miss")]), log_of("start hit miss"))
   expect broken_rules(model.check(both)) == [rule("hit", :excludes, "miss")]
 
   muted = model.mute("miss", "hit")
   expect muted.check(both).passes()
-  expect muted.check(job("hit start")).violations.map(found => (found.habit.rule, found.breach.at))
+  expect muted.check(log_of("hit start")).violations
+      .map(found => (found.habit.rule, found.breach.at))
     == [(rule("start", :precedes, "hit"), 0)]
 }
 
 test "an event that's muted with itself may repeat, but still has to happen" {
-  model = learn([job("ping")])
-  expect not model.check(job("ping ping")).passes()
+  model = learn([log_of("ping")])
+  expect not model.check(log_of("ping ping")).passes()
 
   muted = model.mute("ping", "ping")
-  expect muted.check(job("ping ping")).passes()
-  expect broken_rules(muted.check(job(""))) == [rule("ping", :happens, "ping")]
+  expect muted.check(log_of("ping ping")).passes()
+  expect broken_rules(muted.check(log_of(""))) == [rule("ping", :happens, "ping")]
 }
 
 test "a pair is muted for one sort, or else for whole runs" {
@@ -819,7 +806,7 @@ fn Model.after(take self, mutings: [Muting]) -> Model {
   model
 }
 
-// The plain version, from the ticket's words.
+// A plain version of which rules a mute is about.
 fn Muting.covers(self, rule: Rule) -> Bool {
   if rule.sort != @sort?.name { return false }
   if @a == @b {

@@ -102,6 +102,13 @@ pub fn file_rule(first: Str, kind: Kind, second: Str) -> Rule {
   Rule { kind, first, second, sort: "file" }
 }
 
+// How many letters would have to be added or removed to give two runs the same ones, in any order.
+pub fn difference(a: Trace, b: Trace) -> Int {
+  Letter.all.sum(letter => (count_in(a, letter) - count_in(b, letter)).abs())
+}
+
+fn count_in(run: Trace, letter: Letter) -> Int { run.events.count(event => event == letter.name) }
+
 // Judges a rule about objects, given their histories.
 pub fn verdict_for_each(rule: Rule, histories: [Trace]) -> Verdict {
   breaches = histories.filter_map(history => breach_in(rule, history))
