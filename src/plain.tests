@@ -134,6 +134,11 @@ fn is_waiting(rule: Rule, run: Trace) -> Bool {
 
 pub fn is_broken(rule: Rule, run: Trace) -> Bool { breaks(rule, run.events, run.ending) }
 
+pub fn SampleLog.breaks(self, rule: Rule) -> Bool {
+  sort = rule.sort else return is_broken(rule, @run())
+  @histories(sort).any(history => is_broken(rule, history))
+}
+
 pub fn is_supported(rule: Rule, run: Trace) -> Bool {
   has_first = run.events.has(rule.first)
   has_second = run.events.has(rule.second)
