@@ -105,3 +105,14 @@ test "one round of a long loop breaks just the rule that it goes round again" {
   expect broken.filter(habit => habit.rule.sort == sort)
     == [Habit { rule: again, evidence: Evidence { support: 199 } }]
 }
+
+test "of two rules that lead into a loop, the one with more support is kept" {
+  model = learn(runs_of("abd~ bdcad~"))
+  expect model.habits.size == 9
+  expect model.habits.has(Habit {
+    rule: rule("a", :followed_by, "d"),
+    evidence: Evidence { support: 2 },
+  })
+
+  expect not model.habits.any(habit => habit.rule == rule("c", :followed_by, "d"))
+}

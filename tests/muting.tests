@@ -116,6 +116,13 @@ test "an event that's muted with itself may repeat, but still has to happen" {
   expect broken_rules(muted.check(log_of(""))) == [rule("ping", :happens, "ping")]
 }
 
+test "an event that's muted with itself still takes turns with its neighbors" {
+  muted = learn([log_of("start ping done")]).mute("ping", "ping")
+  report = muted.check(log_of("start ping ping done"))
+  expect report.violations.map(found => (found.habit.rule, found.breach.at))
+    == [(rule("ping", :alternates, "done"), 2), (rule("start", :alternates, "ping"), 2)]
+}
+
 test "a pair is muted for one sort, or else for whole runs" {
   model = learn([log_of("open:a read:a stat:a close:a")])
   run = log_of("open:a stat:a read:a close:a")

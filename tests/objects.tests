@@ -102,6 +102,17 @@ test "two events can exclude each other for a file, though a run has both" {
     .any(habit => habit.rule.kind is :excludes)
 }
 
+test "an id that's reused is still one object" {
+  model = learn([log_of("open:3 close:3 open:4 close:4")])
+  report = model.check(log_of("open:3 close:3 open:3 close:3"))
+  expect report.violations.map(found => ("{found.habit.rule}", found.explanation)) == [
+    (
+      `for each file, "open" happens at most once`,
+      `file "3": "open" at event 3 came after "open" at event 1`,
+    ),
+  ]
+}
+
 test "an event may be about objects of two sorts" {
   start = "accept:conn=1 get:conn=1,request=1"
   model = learn([log_of("{start} reply:request=1 hangup:conn=1")])

@@ -1,7 +1,7 @@
 // Which rules a report lists, in what order, and which events it calls unseen.
 
 import eventorder { Options, Trace, all_habits, learn }
-import ../src/plain { Sample, SampleLog, SampleLogs, Samples, rule, run_of, runs_of }
+import ../src/plain { Sample, SampleLog, SampleLogs, Samples, log_of, rule, run_of, runs_of }
 import ./helpers { broken_rules, is_same, odds }
 
 // Where an event would be if the ignored ones were taken out.
@@ -50,6 +50,14 @@ test "the same events are only at fault if the trace is complete" {
   expect model.check(run_of("ab~")).passes()
   expect broken_rules(model.check(run_of("ab"))) == [rule("b", :alternates, "c")]
   expect broken_rules(model.check(run_of("ac~"))) == [rule("b", :alternates, "c")]
+}
+
+test "a log that lost its beginning is blamed for that, even if it's cut short" {
+  model = learn([log_of("start work stop"), log_of("start work work stop")])
+  expect model.check(log_of("work stop~")).violations.map(found => "{found.habit}") == [
+    `"start" precedes every "work" (kept by 2 good runs)`,
+    `"start" and "stop" take turns (kept by 2 good runs)`,
+  ]
 }
 
 test "the rule with more support comes first, though it was broken later" {
