@@ -26,7 +26,7 @@ test "the votes agree with judging each history" (logs: SampleLogs) {
       for second, b in names.keys() {
         found = tallies.evidence(first, second)
         expect (found.support, found.exceptions)
-          == plain.object_evidence(file_rule(a, kind, b), logs)
+          == plain.evidence(file_rule(a, kind, b), logs.map(log => log.histories("file")))
       }
     }
   }

@@ -1,4 +1,4 @@
-import ./plain { Letter, SampleLog, SampleLogs, Samples, Sort, logs_of, rule, runs_of }
+import ./plain { Letter, SampleLogs, Samples, Sequences, Sort, logs_of, rule, runs_of }
 
 fn evidence_for(wanted: Rule, words: Str, options: Options = Options {}) -> (Int, Int)? {
   habit = try mine(runs_of(words), options).first_where(habit => habit.rule == wanted)
@@ -89,64 +89,24 @@ test "a habit says how many runs kept it and broke it" {
     == `"a" and "b" are never in the same run (kept by 1 good run, broken by 4)`
 }
 
-fn plain_mine(runs: [Trace], min_support: Int, min_percent: Int) -> List<Habit> {
-  var habits = List<Habit>()
-  for kind in Kind.all {
-    for first in Letter.all {
-      for second in Letter.all {
-        if kind is :happens and second != first { continue }
-        tried = rule(first.name, kind, second.name)
-        support = runs.count(run => plain.is_supported(tried, run))
-        exceptions = runs.count(run => plain.is_broken(tried, run))
-        if support < min_support or support * 100 < (support + exceptions) * min_percent {
-          continue
-        }
-
-        if kind is :excludes and rarity(runs, second.name) < rarity(runs, first.name) { continue }
-        habits.push(Habit { rule: tried, evidence: Evidence { support, exceptions } })
-      }
-    }
-  }
-
-  habits
-}
-
-fn rarity(runs: [Trace], name: Str) -> (Int, Text) {
-  (runs.count(run => run.ending is :complete and run.events.has(name)), name)
-}
-
-test "mining agrees with trying every rule on every run" (samples: Samples) {
-  runs = samples.map(sample => sample.run())
-  for min_support in 1..=3 {
-    for percent in [100, 75, 50, 1] {
-      options = Options { min_support, min_confidence: F64(percent) / 100.0 }
-      expect mine(runs, options) == plain_mine(runs, min_support, percent)
-    }
-  }
-}
-
 test "a sort's names are those that enough runs have for its objects" {
   expect common_names("file", logs_of("a:x b:x,y c d:lock=x | a:x b c d:lock=x"), 2).keys() == ["a"]
 }
 
-fn plain_mine_sort(
-  sort: Str,
-  logs: [SampleLog],
-  min_support: Int,
-  min_percent: Int,
-) -> List<Habit> {
+// Tries every rule of one sort on every run.
+fn plain_mine(sort: Str?, runs: [Sequences], min_support: Int, min_percent: Int) -> List<Habit> {
   var habits = List<Habit>()
   for kind in Kind.all {
     for first in Letter.all {
       for second in Letter.all {
         if kind is :happens and second != first { continue }
         tried = Rule { kind, first: first.name, second: second.name, sort }
-        (support, exceptions) = plain.object_evidence(tried, logs)
+        (support, exceptions) = plain.evidence(tried, runs)
         var weakest = support
         if kind is :excludes {
-          if rarity_for(sort, logs, second.name) < rarity_for(sort, logs, first.name) { continue }
+          if rarity(runs, second.name) < rarity(runs, first.name) { continue }
           reversed = Rule { ..tried, first: second.name, second: first.name }
-          weakest = min(support, plain.object_evidence(reversed, logs).0)
+          weakest = min(support, plain.evidence(reversed, runs).0)
         }
 
         if weakest >= min_support and weakest * 100 >= (weakest + exceptions) * min_percent {
@@ -159,17 +119,31 @@ fn plain_mine_sort(
   habits
 }
 
-fn rarity_for(sort: Str, logs: [SampleLog], name: Str) -> (Int, Text) {
-  complete = logs.filter(log => log.ending is :complete)
-  (complete.count(log => log.histories(sort).any(history => history.events.has(name))), name)
+fn rarity(runs: [Sequences], name: Str) -> (Int, Text) {
+  (runs.count(run => run.any(own => own.ending is :complete and own.events.has(name))), name)
+}
+
+fn as_wholes(runs: [Trace]) -> List<Sequences> { runs.map(run => List.filled(1, run)) }
+
+test "mining agrees with trying every rule on every run" (samples: Samples) {
+  runs = samples.map(sample => sample.run())
+  for min_support in 1..=3 {
+    for percent in [100, 75, 50, 1] {
+      options = Options { min_support, min_confidence: F64(percent) / 100.0 }
+      expect mine(runs, options) == plain_mine(none, as_wholes(runs), min_support, percent)
+    }
+  }
 }
 
 test "mining agrees with trying every rule on every history" (logs: SampleLogs) {
   runs = logs.map(log => log.run())
   for (min_support, percent) in [(1, 100), (2, 100), (1, 50), (2, 60)] {
     options = Options { min_support, min_confidence: F64(percent) / 100.0 }
+    for_objects = Sort.all.flat_map(sort => {
+      plain_mine(sort.name, logs.map(log => log.histories(sort.name)), min_support, percent)
+    })
+
     expect mine(runs, options)
-      == plain_mine(runs, min_support, percent)
-        + Sort.all.flat_map(sort => plain_mine_sort(sort.name, logs, min_support, percent))
+      == plain_mine(none, as_wholes(runs), min_support, percent) + for_objects
   }
 }

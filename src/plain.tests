@@ -109,7 +109,10 @@ pub fn difference(a: Trace, b: Trace) -> Int {
 
 fn count_in(run: Trace, letter: Letter) -> Int { run.events.count(event => event == letter.name) }
 
-// Judges a rule about objects, given their histories.
+// What a rule reads in one run: its histories of the rule's sort, or else just the run.
+pub type Sequences = List<Trace>
+
+// Judges a rule, given what it reads in one run.
 pub fn verdict_for_each(rule: Rule, histories: [Trace]) -> Verdict {
   breaches = histories.filter_map(history => breach_in(rule, history))
   if breaches.min_by(breach => breach.at) is some(breach) { return :broken(breach) }
@@ -117,10 +120,9 @@ pub fn verdict_for_each(rule: Rule, histories: [Trace]) -> Verdict {
   if histories.any(history => is_supported(rule, history)) { :kept } else { :untested }
 }
 
-// Counts the logs that support a rule about objects, and those that break it.
-pub fn object_evidence(rule: Rule, logs: [SampleLog]) -> (Int, Int) {
-  sort = rule.sort else panic("the rule is about objects")
-  verdicts = logs.map(log => verdict_for_each(rule, log.histories(sort)))
+// Counts the runs that support a rule, and those that break it.
+pub fn evidence(rule: Rule, runs: [Sequences]) -> (Int, Int) {
+  verdicts = runs.map(sequences => verdict_for_each(rule, sequences))
   (verdicts.count(verdict => verdict is :kept), verdicts.count(verdict => verdict is :broken(_)))
 }
 

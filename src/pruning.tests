@@ -221,6 +221,12 @@ test "muting a loop's way back brings back only the two rules that step over it"
   expect kept_without(runs, "e>a") == "a~b a~e b~c c~d d>a d~e e!e e>b"
 }
 
+// Draws about a third of these habits' rules.
+fn some_rules_of(habits: [Habit], seed: u32) -> Set<Rule> {
+  var rng = random.new(seed)
+  Set.of(habits.filter(_ => rng.below(3) == 0).map(habit => habit.rule))
+}
+
 test "muting a loop's dropped rules brings none back" (steps: Steps, lengths: Lengths, seed: u32) {
   habits = mining.mine(loop_runs(steps, lengths, 1, seed), Options {})
   kept = prune(habits)
@@ -240,33 +246,13 @@ fn rejects(habits: [Habit], run: Trace) -> Bool {
 
 const short_runs: List<Trace> = all_runs("abcd", 4)
 
-test "the kept rules reject the same traces as all the rules" (samples: Samples, is_strict: Bool) {
-  runs = samples.map(sample => sample.run())
-  habits = mining.mine(runs, Options { min_confidence: if is_strict { 1.0 } else { 0.3 } })
-  kept = prune(habits)
-  expect kept.all(habit => habits.has(habit) and kept.count(other => other == habit) == 1)
-
-  strict = habits.filter(habit => habit.is_strict())
-  kept_strict = kept.filter(habit => habit.is_strict())
-  for run in short_runs + runs {
-    expect rejects(kept, run) == rejects(habits, run)
-    expect rejects(kept_strict, run) == rejects(strict, run)
-  }
-}
-
-// Draws about a third of these habits' rules.
-fn some_rules_of(habits: [Habit], seed: u32) -> Set<Rule> {
-  var rng = random.new(seed)
-  Set.of(habits.filter(_ => rng.below(3) == 0).map(habit => habit.rule))
-}
-
 test "the kept rules reject the same traces as all that aren't muted" (
   samples: Samples,
   seed: u32,
 ) {
   runs = samples.map(sample => sample.run())
   habits = mining.mine(runs, Options { min_confidence: each(1.0, 0.3) })
-  muted = some_rules_of(habits, seed)
+  muted = each(Set<Rule>(), some_rules_of(habits, seed))
   (kept, unmuted) = (prune(habits, muted), habits.filter(habit => not muted.has(habit.rule)))
   expect kept.all(habit => unmuted.has(habit) and kept.count(other => other == habit) == 1)
 
