@@ -9,6 +9,7 @@ import ./src/contrasts
 import ./src/evidence
 import ./src/graphs
 import ./src/mining
+import ./src/name_indexes
 import ./src/patterns
 import ./src/pruning { all_hold, strict_ones_hold }
 import ./src/reports
@@ -49,7 +50,7 @@ pub type Model {
   pub readonly habits: List<Habit>,
 
   // The good runs that have each name, and the different histories of each sort of object.
-  holders: traces.Holders,
+  holders: name_indexes.Holders,
   patterns: patterns.BySort,
 
   options: Options,
@@ -66,7 +67,7 @@ pub type Model {
   claim every name: Text {
     @holders.has(name) == @good_runs.any(run => run.events.has(name))
   }
-  claim traces.are_holders_in(@holders, @good_runs)
+  claim name_indexes.are_holders_in(@holders, @good_runs)
   // No habit is muted, and together they reject all that the rules in force would.
   claim every habit in @habits { @is_in_force(habit) }
   claim pruning.stands_for(@habits, all_habits(@good_runs, @options), @muted)
@@ -109,7 +110,7 @@ pub fn learn(take good_runs: List<Trace>, options: Options = Options {}) -> Mode
   }
 
   habits = needed_habits(all_habits(good_runs, options), Set())
-  holders = traces.holders_in(good_runs)
+  holders = name_indexes.holders_in(good_runs)
   by_sort = patterns.by_sort(good_runs)
   Model { good_runs, habits, holders, patterns: by_sort, options }
 }

@@ -3,9 +3,10 @@
 part object_contrasts
 
 import ./mining { Habit }
+import ./name_indexes { Holders, are_holders_in, is_holder, lookup }
 import ./patterns { Patterns, Place }
 import ./rules { Rule, first_after }
-import ./traces { Ending, Holders, Objects, Trace, is_among, lookup }
+import ./traces { Ending, Objects, Trace }
 import ./wording
 
 // A good run that triggered a rule and kept it.
@@ -122,7 +123,7 @@ pub type Candidates = Map<Need, List<Int>>
 pub fn by_likeness(needs: [Need], good_runs: [Trace], holders: Holders, run: Trace) -> Candidates {
   from needs
 
-  proved require traces.are_holders_in(holders, good_runs)
+  proved require are_holders_in(holders, good_runs)
 
   claim every need in needs {
     result.get(need) is some(indexes) and need.is_met_only_by(indexes, good_runs)
@@ -176,7 +177,7 @@ fn distance(good: Trace, run: Trace) -> Int {
 
 // Returns the first of the rule's candidates that supports it.
 pub fn choose(rule: Rule, good_runs: [Trace], holders: Holders, by_need: Candidates) -> Contrast {
-  proved require rule.sort is none, traces.are_holders_in(holders, good_runs)
+  proved require rule.sort is none, are_holders_in(holders, good_runs)
   proved require any good in good_runs { rule.is_supported_by(good) }
   proved require by_need.get(Need.of(rule, holders)) is some(indexes)
     and Need.of(rule, holders).is_met_only_by(indexes, good_runs)
@@ -194,7 +195,7 @@ pub fn choose(rule: Rule, good_runs: [Trace], holders: Holders, by_need: Candida
   }
 
   index = candidates.first_where(index => {
-    is_among(index, with_other) and rule.verdict(good_runs[index]) is :kept
+    is_holder(index, with_other) and rule.verdict(good_runs[index]) is :kept
   }) else panic("every habit is supported by a good run")
 
   good = good_runs[index]

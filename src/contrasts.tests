@@ -1,10 +1,11 @@
 import ./evidence
+import ./name_indexes
 import ./plain { file_rule, log_of, logs_of, rule, run_of, runs_of }
 import ./rules { Kind }
 
 fn chosen_for(broken: Rule, good: Str, bad: Str) -> Contrast {
   good_runs = runs_of(good)
-  holders = traces.holders_in(good_runs)
+  holders = name_indexes.holders_in(good_runs)
   candidates = by_likeness([Need.of(broken, holders)], good_runs, holders, run_of(bad))
   choose(broken, good_runs, holders, candidates)
 }

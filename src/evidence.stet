@@ -2,6 +2,7 @@
 
 part votes, proofs/ballots, proofs/tallies
 
+import ./name_indexes
 import ./rules { Kind, Rule }
 import ./traces { Ending, Objects, Trace }
 
@@ -64,7 +65,7 @@ pub fn of_happening(sort: Str?, names: Set<Text>, runs: [Trace]) -> List<Evidenc
     }
 
     if run.ending is :cut_short { continue }
-    present = run.names_for(sort)
+    present = run.name_index_of(sort)
     for name, _ in present {
       invariant every number in 0..names.size {
         known = names.key_at(number)

@@ -154,43 +154,6 @@ fn Objects.of(by_id: Map<Text, List<Int>>, events: [Text?], ending: Ending) -> O
   Objects { histories, places: by_id.values(), holders: holders_in(histories) }
 }
 
-// For each name, the numbers of the histories or the runs that have it, in ascending order.
-pub type Holders = Map<Text, List<Int>>
-
-pub fn holders_in(histories: [Trace]) -> Holders {
-  claim every name: Text { are_holders(lookup(result, name), name, histories) }
-  claim every _, numbers in result { numbers.size > 0 }
-
-  var holders = Holders()
-  for number, history in histories {
-    invariant every name: Text {
-      are_holders(lookup(holders, name), name, histories[..number])
-    }
-
-    invariant every _, numbers in holders { numbers.size > 0 }
-
-    spec before = holders
-    for name, _ in history.positions {
-      invariant every other: Text {
-        is_done = history.positions.has(other) and not _rest.has(other)
-        lookup(holders, other) == lookup(before, other) + if is_done { [number] } else { [] }
-      }
-
-      invariant every _, numbers in holders { numbers.size > 0 }
-
-      holders.get_or_insert(name, []).push(number)
-    }
-
-    prove every name: Text {
-      are_holders(lookup(holders, name), name, histories[..number + 1])
-    } by {
-      one_more_holder(lookup(before, name), name, histories, number)
-    }
-  }
-
-  holders
-}
-
 const no_objects = Objects { histories: [], places: [], holders: Map() }
 
 internal fn Trace.objects_of(self, sort: Str) -> read Objects {
@@ -218,23 +181,17 @@ pub fn Objects.holders_of_both(self, a: Str, b: Str) -> List<Int> {
 
   (with_a, with_b) = (@holders_of(a), @holders_of(b))
   (fewer, more) = if with_a.size <= with_b.size { (with_a, with_b) } else { (with_b, with_a) }
-  fewer.filter(number => is_among(number, more))
+  fewer.filter(number => is_holder(number, more))
 }
 
-// Searches a name's holders, which are in ascending order.
-internal fn is_among(number: Int, holders: [Int]) -> Bool {
-  claim if ascends(holders) { result == holders.has(number) }
-
-  holders.get(holders.partition_point(other => other < number)) == number
-}
-
-// Returns the numbers of the objects that have this name, and then those of the others that don't.
-pub fn Objects.with_holders_of(self, name: Str, others: [Int]) -> List<Int> {
+// Returns the numbers of the objects that have this name or are among the others, once each.
+pub fn Objects.union_with_holders_of(self, name: Str, others: [Int]) -> List<Int> {
   @holders_of(name) + others.filter(number => not @histories[number].positions.has(name))
 }
 
-// Returns a map whose keys are the names that this sort's objects have, or with no sort, the run's.
-internal fn Trace.names_for(self, sort: Str?) -> read Map<Text, List<Int>> {
+// Returns an index whose keys are the names that this sort's objects have, or with no sort, the
+// run's.
+internal fn Trace.name_index_of(self, sort: Str?) -> read NameIndex {
   from self
 
   if sort is some(named_sort) { @objects_of(named_sort).holders } else { @positions }
@@ -274,23 +231,4 @@ spec fn are_named(places: [Int], events: [Text?]) -> Bool {
   places.size > 0
     and ascends(places)
     and every at in places { 0 <= at < events.size and events[at] is not none }
-}
-
-pub spec fn are_holders_in(holders: Holders, histories: [Trace]) -> Bool {
-  every name: Text { are_holders(lookup(holders, name), name, histories) }
-}
-
-pub spec fn are_holders(numbers: [Int], name: Str, histories: [Trace]) -> Bool {
-  numbers.size == count_having(name, histories)
-    and ascends(numbers)
-    and (every number in numbers {
-      0 <= number < histories.size and histories[number].events.has(name)
-    })
-    and every number, history in histories {
-      if history.events.has(name) { numbers.has(number) }
-    }
-}
-
-pub spec fn count_having(name: Str, histories: [Trace]) -> Int {
-  histories.count(history => history.events.has(name))
 }

@@ -236,7 +236,7 @@ fn common_names(sort: Str?, runs: [Trace], min_runs: Int) -> Set<Text> {
       (run_counts.get(name) else 0) >= runs_with(name, sort, runs[..done])
     }
 
-    present = run.names_for(sort)
+    present = run.name_index_of(sort)
     for name, _ in present {
       invariant every other: Text {
         (run_counts.get(other) else 0)

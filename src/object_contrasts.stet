@@ -75,7 +75,7 @@ fn ObjectSearch.closest_keeper(
       break
     }
 
-    if not is_among(pattern, with_other) { continue }
+    if not is_holder(pattern, with_other) { continue }
     place = first_keeper(habit, @sort, @patterns.places[pattern], good_runs, edit unsupportive)
       else continue
     rival = (@distances[pattern], place)

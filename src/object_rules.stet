@@ -56,7 +56,7 @@ internal fn Rule.concerned(self, objects: Objects) -> List<Int> {
     :precedes => copy objects.holders_of(@second)
     :followed_by | :excludes => copy objects.holders_of(@first)
     :never_followed_by => objects.holders_of_both(@first, @second)
-    :alternates => objects.with_holders_of(@second, objects.holders_of(@first))
+    :alternates => objects.union_with_holders_of(@second, objects.holders_of(@first))
     :happens => List.filled_by(objects.histories.size, number => number)
   }
 }

@@ -1,7 +1,8 @@
 // Groups the good objects whose histories are the same. A million requests may follow only a few
 // hundred patterns, and a search for a contrast then only has to compare those.
 
-import ./traces { Ending, Holders, Trace }
+import ./name_indexes { Holders }
+import ./traces { Ending, Trace }
 
 // Where a history is: its run's index, and its object's number in that run.
 pub type Place = (Int, Int)

@@ -4,10 +4,11 @@ import printf
 import ./contrasts { Contrast, Need, ObjectSearch }
 import ./evidence
 import ./mining { Habit }
+import ./name_indexes { Holders, are_holders_in }
 import ./patterns
 import ./rules { Breach, Culprit, Rule }
 import ./suspects
-import ./traces { Holders, Trace }
+import ./traces { Trace }
 import ./wording
 
 pub data Report {
@@ -119,7 +120,7 @@ pub fn violations(
   by_sort: patterns.BySort,
   run: Trace,
 ) -> List<Violation> {
-  proved require traces.are_holders_in(holders, good_runs)
+  proved require are_holders_in(holders, good_runs)
   proved require every habit in habits {
     habit.evidence.is_for(habit.rule, good_runs) and habit.evidence.support >= 1
   }
@@ -144,7 +145,7 @@ pub fn violations(
   broken.map(entry => {
     Broken { habit, breach, culprits } = entry
     if habit.rule.sort is some(sort) {
-      return by_objects(habit, sort, culprits, good_objects[habit.rule], run)
+      return object_violation(habit, sort, culprits, good_objects[habit.rule], run)
     }
 
     Violation {
@@ -186,7 +187,7 @@ fn object_contrasts(
   found
 }
 
-fn by_objects(
+fn object_violation(
   habit: Habit,
   sort: Str,
   culprits: [Culprit],

@@ -1,4 +1,5 @@
 import ./evidence { Evidence }
+import ./name_indexes
 import ./plain { file_rule, log_of, rule }
 import ./rules { Kind, Rule }
 
@@ -9,7 +10,7 @@ fn violations_of(kept: [Rule], good: Str, bad: Str) -> List<Violation> {
   violations(
     habits,
     good_runs,
-    traces.holders_in(good_runs),
+    name_indexes.holders_in(good_runs),
     patterns.by_sort(good_runs),
     log_of(bad),
   )

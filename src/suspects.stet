@@ -156,7 +156,7 @@ fn lone_suspects(rule: Rule, objects: Objects, ending: Ending, repeaters: [Int])
   // An object that's only waiting for an event has broken nothing.
   match (rule.kind, ending) {
     (:followed_by | :happens, :cut_short) => []
-    (:alternates, :cut_short) => objects.with_holders_of(rule.second, repeaters)
+    (:alternates, :cut_short) => objects.union_with_holders_of(rule.second, repeaters)
     else => rule.concerned(objects)
   }
 }

@@ -2,6 +2,8 @@
 
 part histories, proofs/counts, proofs/places
 
+import ./name_indexes { Holders, NameIndex, are_holders, holders_in, is_holder, lookup }
+
 // A run that's cut short was still going when its log ended, so more events might have come.
 pub type Ending = complete | cut_short
 
@@ -15,7 +17,7 @@ pub type Trace {
   pub readonly ending: Ending,
 
   // Where each name occurs in `events`, in ascending order.
-  internal readonly positions: Map<Text, List<Int>>,
+  internal readonly positions: NameIndex,
 
   // Where the events that aren't ignored occur, in ascending order.
   internal readonly named: List<Int>,
@@ -63,7 +65,7 @@ pub fn Trace.of_names(take label: Text, names: [Str], ending: Ending = :complete
 fn indexed(take label: Text, take events: List<Text?>, ending: Ending) -> Trace {
   claim result.label == old label and result.events == old events and result.ending == ending
 
-  var positions = Map<Text, List<Int>>()
+  var positions = NameIndex()
   for at, event in events {
     invariant every name: Text {
       are_positions_before(lookup(positions, name), events, name, at)
@@ -88,10 +90,6 @@ pub fn Trace.positions_of(self, name: Str) -> [Int] {
   claim are_positions(result, @events, name)
 
   lookup(@positions, name)
-}
-
-internal fn lookup(positions: Map<Text, List<Int>>, name: Str) -> [Int] {
-  if positions.get(name) is some(found) { found } else { [] }
 }
 
 pub spec fn Trace.has_at(self, name: Str, at: Int) -> Bool {

@@ -104,7 +104,7 @@ proof fn vote_is_ballot(kind: Kind, first: Str, second: Str, histories: [Trace])
   require kind is not :happens
 
   spec rule = Rule { kind, first, second }
-  spec with_first = traces.count_having(first, histories)
+  spec with_first = name_indexes.count_having(first, histories)
 
   claim voted(kind, counted(rule, histories), with_first) == ballot(kind, first, second, histories)
 
@@ -151,7 +151,7 @@ proof fn votes_are_ballots(
   require found.are_for(none, names, histories),
     found.are_alone_for(names, histories, histories.size)
   require every first in 0..names.size {
-    holders[first] == traces.count_having(names.key_at(first), histories)
+    holders[first] == name_indexes.count_having(names.key_at(first), histories)
       and exact(votes.first_alone[first])
         == voted(kind, exact(found.first_alone[first]), holders[first])
       and exact(votes.second_alone[first]) == voted(kind, exact(found.second_alone[first]), 0)

@@ -13,7 +13,7 @@ pub spec fn has_rule(habits: [Habit], rule: Rule) -> Bool {
 }
 
 spec fn runs_with(name: Str, sort: Str?, runs: [Trace]) -> Int {
-  runs.count(run => run.names_for(sort).has(name))
+  runs.count(run => run.name_index_of(sort).has(name))
 }
 
 // Whether the rule for a pair of names has been found, if it's one that has to be.
@@ -38,11 +38,11 @@ spec fn is_settled(
 
 pub proof fn facts_of_one_run(rule: Rule, run: Trace) {
   claim if rule.is_supported_by(run) {
-    run.names_for(rule.sort).has(rule.first)
+    run.name_index_of(rule.sort).has(rule.first)
       and if rule.kind is :excludes {
         rule.first != rule.second
       } else {
-        rule.kind is :happens or run.names_for(rule.sort).has(rule.second)
+        rule.kind is :happens or run.name_index_of(rule.sort).has(rule.second)
       }
   }
 
@@ -86,9 +86,9 @@ proof fn support_needs_both_events(rule: Rule, runs: [Trace]) {
 
   prove every run in runs {
     (if rule.is_supported_by(run) {
-      run.names_for(rule.sort).has(rule.first)
-        and (rule.kind is :excludes | :happens or run.names_for(rule.sort).has(rule.second))
-    }) and if mirrored(rule).is_supported_by(run) { run.names_for(rule.sort).has(rule.second) }
+      run.name_index_of(rule.sort).has(rule.first)
+        and (rule.kind is :excludes | :happens or run.name_index_of(rule.sort).has(rule.second))
+    }) and if mirrored(rule).is_supported_by(run) { run.name_index_of(rule.sort).has(rule.second) }
   } by {
     facts_of_one_run(rule, run)
     facts_of_one_run(mirrored(rule), run)

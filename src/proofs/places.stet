@@ -38,14 +38,6 @@ proof fn found_by_id(run: Trace, places: Places, object: Object) {
   }
 }
 
-proof fn one_more_holder(numbers: [Int], name: Str, histories: [Trace], number: Int) {
-  require 0 <= number < histories.size, are_holders(numbers, name, histories[..number])
-
-  spec added = if histories[number].positions.has(name) { [number] } else { [] }
-
-  claim are_holders(numbers + added, name, histories[..number + 1])
-}
-
 // When a run goes on, so does each of its histories.
 pub proof fn histories_go_on(cut: Trace, longer: Trace, sort: Str, number: Int) {
   require cut.events.is_prefix_of(longer.events), cut.has_objects_as_in(longer)

@@ -70,7 +70,7 @@ spec fn none_within(positions: [Int], start: Int, end: Int) -> Bool {
   every at in positions { at < start or end <= at }
 }
 
-// `Breach.is_true_of`, in terms of the positions of the rule's two events.
+// `Breach.is_true_along`, in terms of the positions of the rule's two events.
 spec fn Breach.is_true_at(self, kind: Kind, firsts: [Int], seconds: [Int], ending: Ending) -> Bool {
   (is_first, is_second) = (firsts.has(@at), seconds.has(@at))
   match @fault {

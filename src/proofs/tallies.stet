@@ -152,7 +152,7 @@ proof fn one_more_count(rule: Rule, runs: [Trace], done: Int, firsts: [Int], sec
 }
 
 spec fn is_throughout(name: Str, sort: Str?, run: Trace) -> Bool {
-  run.names_for(sort).has(name) and all_have(name, sort, run)
+  run.name_index_of(sort).has(name) and all_have(name, sort, run)
 }
 
 spec fn complete_runs_with(name: Str, sort: Str?, runs: [Trace]) -> Int {
