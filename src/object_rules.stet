@@ -20,10 +20,11 @@ fn Rule.verdict_for_each(self, sort: Str, run: Trace) -> Verdict {
   claim if result is :broken(breach) { breach.is_true_of(self, run) }
 
   objects = run.objects_of(sort)
-  concerned = @concerned(objects)
-  verdicts = concerned.map(number => @verdict_along(objects.histories[number]))
+  proof scopes.scopes_miss_nothing(self, objects.histories)
+  testers = scope_of(@kind, :could_test).members(self, objects)
+  verdicts = testers.map(number => @verdict_along(objects.histories[number]))
   if verdicts.any(verdict => verdict is :broken(_)) {
-    return :broken(@culprits(sort, run, concerned)[0].breach)
+    return :broken(@culprits(sort, run, testers)[0].breach)
   }
 
   if verdicts.has(:waiting) { :waiting } else if verdicts.has(:kept) { :kept } else { :untested }
@@ -42,23 +43,6 @@ internal fn Rule.culprits(self, sort: Str, run: Trace, suspects: [Int]) -> List<
   })
 
   found.sorted_by(culprit => (culprit.breach.at, culprit.number))
-}
-
-// Returns the numbers of the objects that could test the rule or break it, once each. Skipping the
-// rest keeps a rule about rare events cheap, however many objects there are.
-internal fn Rule.concerned(self, objects: Objects) -> List<Int> {
-  claim every number in result { 0 <= number < objects.histories.size }
-  claim every number, history in objects.histories {
-    result.has(number) or (@holds_along(history) and not @is_triggered_along(history))
-  }
-
-  match @kind {
-    :precedes => copy objects.holders_of(@second)
-    :followed_by | :excludes => copy objects.holders_of(@first)
-    :never_followed_by => objects.holders_of_both(@first, @second)
-    :alternates => objects.union_with_holders_of(@second, objects.holders_of(@first))
-    :happens => List.filled_by(objects.histories.size, number => number)
-  }
 }
 
 // Turns a breach's positions in a history into those in its run.

@@ -3,7 +3,8 @@
 part object_rules, proofs/positions
 
 import printf
-import ./traces { Ending, Objects, Trace, are_positions, ascends, count_before }
+import ./scopes { scope_of }
+import ./traces { Ending, Trace, are_positions, ascends, count_before }
 
 pub type Kind =
   // Every `second` has an earlier `first`.

@@ -8,7 +8,8 @@ part proofs/sharers
 
 import ./mining { Habit }
 import ./rules { Culprit, Rule, are_culprits, are_suspects }
-import ./traces { Ending, Objects, Trace }
+import ./scopes { Scope, are_repeaters, repeaters_of, scope_of }
+import ./traces { Objects, Trace }
 
 // Returns each habit's culprits. A rule about whole runs has none.
 pub fn culprits_of_each(habits: [Habit], run: Trace) -> List<List<Culprit>> {
@@ -16,7 +17,7 @@ pub fn culprits_of_each(habits: [Habit], run: Trace) -> List<List<Culprit>> {
   claim every at, habit in habits { are_culprits(result[at], habit.rule, run) }
 
   var found = List.filled(habits.size, List<Culprit>())
-  at_risk = List.filled_by(habits.size, at => at).filter(at => is_at_risk(habits[at].rule, run))
+  at_risk = List.filled_by(habits.size, at => at).filter(at => has_suspects(habits[at].rule, run))
   groups = at_risk.group_by(at => group_of(habits[at].rule))
   for key, alike in groups {
     invariant found.size == habits.size
@@ -32,15 +33,16 @@ pub fn culprits_of_each(habits: [Habit], run: Trace) -> List<List<Culprit>> {
   found
 }
 
-// Whether only a history that has both of the rule's events can break it.
-fn needs_both(rule: Rule) -> Bool { rule.kind is :excludes | :never_followed_by }
+// Returns the scope of the objects that could have broken the rule in this run.
+fn scope_in(run: Trace, rule: Rule) -> Scope { scope_of(rule.kind, :could_break(run.ending)) }
 
 // A short trace lacks most events, so this sets most of a large model aside at once.
-fn is_at_risk(rule: Rule, run: Trace) -> Bool {
+fn has_suspects(rule: Rule, run: Trace) -> Bool {
   claim if result { rule.sort is not none } else { are_culprits([], rule, run) }
 
-  sort = rule.sort else return false
-  not (needs_both(rule) and run.objects_of(sort).holders_of(rule.first).is_empty())
+  objects = run.objects_of(rule.sort else return false)
+  proof scopes.scopes_miss_nothing(rule, objects.histories)
+  not scope_in(run, rule).is_plainly_empty(rule, objects)
 }
 
 fn group_of(rule: Rule) -> (Str?, Str) { (rule.sort, rule.first) }
@@ -63,28 +65,33 @@ fn add_culprits(
   claim every at in 0..habits.size { alike.has(at) or found[at] == (old found)[at] }
 
   objects = run.objects_of(sort)
-  sharers = sharers_of(first, seconds_of(alike, habits), objects)
+  sharers = sharers_of(first, seconds_of(alike, habits, run), objects)
   repeaters = if run.ending is :cut_short { repeaters_of(first, objects) } else { [] }
   for at in alike {
     rule = habits[at].rule
-    if needs_both(rule) {
-      proof sharers_are_suspects(sharers, rule, objects)
-      found[at] = rule.culprits(sort, run, listed(sharers, rule.second))
-    } else {
-      found[at] = rule.culprits(sort, run, lone_suspects(rule, objects, run.ending, repeaters))
+    proof scopes.scopes_miss_nothing(rule, objects.histories)
+
+    // Two of the scopes would otherwise take a pass over the first event's objects for each rule.
+    suspects: List<Int> = match scope_in(run, rule) {
+      :with_both => listed(sharers, rule.second)
+      :with_second_or_two_firsts => objects.union_with_holders_of(rule.second, repeaters)
+      scope => scope.members(rule, objects)
     }
+
+    found[at] = rule.culprits(sort, run, suspects)
   }
 }
 
 // Returns the second events of the habits at these positions, where it takes both to break one.
-fn seconds_of(alike: [Int], habits: [Habit]) -> Set<Str> {
+fn seconds_of(alike: [Int], habits: [Habit], run: Trace) -> Set<Str> {
   from habits
 
   claim every at in alike {
-    if needs_both(habits[at].rule) { result.has(habits[at].rule.second) }
+    if scope_in(run, habits[at].rule) is :with_both { result.has(habits[at].rule.second) }
   }
 
-  Set.of(alike.filter(at => needs_both(habits[at].rule)).map(at => habits[at].rule.second[..]))
+  with_both = alike.filter(at => scope_in(run, habits[at].rule) is :with_both)
+  Set.of(with_both.map(at => habits[at].rule.second[..]))
 }
 
 // The numbers of the objects that have one event, by the other events that they have.
@@ -134,29 +141,4 @@ fn names_among(names: Set<Str>, history: Trace) -> List<Str> {
   }
 
   history.positions.filter_map((name, _) => if names.has(name) { name[..] } else { none })
-}
-
-// Returns the numbers of the objects that have the event more than once.
-fn repeaters_of(name: Str, objects: Objects) -> List<Int> {
-  claim are_repeaters(result, name, objects.histories)
-
-  objects.holders_of(name).filter(number => objects.histories[number].positions_of(name).size > 1)
-}
-
-// Returns the objects that could have broken a rule, even with only one of its events. `repeaters`
-// are those that have its first event more than once, and only matter if the run was cut short.
-fn lone_suspects(rule: Rule, objects: Objects, ending: Ending, repeaters: [Int]) -> List<Int> {
-  proved require every history in objects.histories { history.ending == ending }
-  proved require ending is :complete or are_repeaters(repeaters, rule.first, objects.histories)
-
-  claim are_suspects(result, rule, objects.histories)
-
-  proof positions_decide_each(rule, objects.histories)
-
-  // An object that's only waiting for an event has broken nothing.
-  match (rule.kind, ending) {
-    (:followed_by | :happens, :cut_short) => []
-    (:alternates, :cut_short) => objects.union_with_holders_of(rule.second, repeaters)
-    else => rule.concerned(objects)
-  }
 }
