@@ -65,7 +65,7 @@ pub spec fn are_suspects(numbers: [Int], rule: Rule, histories: [Trace]) -> Bool
 
 // Whether these are just the objects that broke the rule.
 pub spec fn are_culprits(culprits: [Culprit], rule: Rule, run: Trace) -> Bool {
-  sort = rule.sort else return culprits.size == 0
+  sort = rule.sort else return false
   (every culprit in culprits { culprit.is_true_of(rule, sort, run) })
     and every number, history in run.histories(sort) {
       rule.holds_along(history) or any culprit in culprits { culprit.number == number }

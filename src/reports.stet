@@ -1,13 +1,13 @@
 // Says which habits a trace broke.
 
 import printf
+import ./blames { Broken }
 import ./contrasts { Contrast, Need, ObjectSearch }
 import ./evidence
 import ./mining { Habit }
 import ./name_indexes { Holders, are_holders_in }
 import ./patterns
 import ./rules { Breach, Culprit, Rule }
-import ./suspects
 import ./traces { Trace }
 import ./wording
 
@@ -131,7 +131,7 @@ pub fn violations(
   claim every violation in result { violation.lists_culprits_in(run) }
   claim every violation in result { violation.contrast.shows(violation.habit.rule, good_runs) }
 
-  broken = broken_habits(habits, run)
+  broken = ranked(blames.broken_habits(habits, run))
   if broken.is_empty() { return [] }
 
   needs = broken.filter_map(entry => if entry.habit.rule.sort is none {
@@ -142,18 +142,13 @@ pub fn violations(
 
   candidates = contrasts.by_likeness(needs, good_runs, holders, run)
   good_objects = object_contrasts(broken, good_runs, by_sort, run)
-  broken.map(entry => {
-    Broken { habit, breach, culprits } = entry
-    if habit.rule.sort is some(sort) {
-      return object_violation(habit, sort, culprits, good_objects[habit.rule], run)
+  broken.map(entry => match entry.blame {
+    :run(breach) => {
+      contrast = contrasts.choose(entry.habit.rule, good_runs, holders, candidates)
+      run_violation(entry.habit, breach, contrast, run)
     }
-
-    Violation {
-      habit,
-      breach,
-      explanation: wording.explain(habit.rule, breach, run),
-      excerpt: wording.excerpt(run, breach.positions()),
-      contrast: contrasts.choose(habit.rule, good_runs, holders, candidates),
+    :objects(culprits) => {
+      object_violation(entry.habit, culprits, good_objects[entry.habit.rule], run)
     }
   })
 }
@@ -187,18 +182,28 @@ fn object_contrasts(
   found
 }
 
+fn run_violation(habit: Habit, breach: Breach, take contrast: Contrast, run: Trace) -> Violation {
+  Violation {
+    habit,
+    breach,
+    explanation: wording.explain(habit.rule, breach, run),
+    excerpt: wording.excerpt(run, breach.positions()),
+    contrast,
+  }
+}
+
 fn object_violation(
   habit: Habit,
-  sort: Str,
   culprits: [Culprit],
-  contrast: Contrast,
+  take contrast: Contrast,
   run: Trace,
 ) -> Violation {
-  proved require habit.rule.sort == sort, rules.are_culprits(culprits, habit.rule, run)
+  proved require rules.are_culprits(culprits, habit.rule, run)
 
   claim result.habit == habit and culprits.first()?.breach == result.breach
-  claim result.lists_culprits_in(run) and result.contrast == contrast
+  claim result.lists_culprits_in(run) and result.contrast == old contrast
 
+  sort = habit.rule.sort else panic("only a rule about objects has culprits")
   histories = run.objects_of(sort).histories
   ids = culprits.map(culprit => histories[culprit.number].label)
   Culprit { number, own_breach, breach } = culprits[0]
@@ -212,56 +217,26 @@ fn object_violation(
   }
 }
 
-type Broken { habit: Habit, breach: Breach, culprits: List<Culprit> }
+// Puts the broken habits in a report's order.
+fn ranked(take broken: List<Broken>) -> List<Broken> {
+  from broken
 
-// For a rule about objects, returns the sort and the number of the one that's blamed.
-fn Broken.blamed(self) -> (Str, Int)? { (try @habit.rule.sort, @culprits[0].number) }
+  proved require every entry in broken { entry.habit.evidence.exceptions >= 0 }
 
-fn broken_habits(habits: [Habit], run: Trace) -> List<Broken> {
-  proved require every habit in habits { habit.evidence.exceptions >= 0 }
-
-  claim result.size == habits.count(habit => not habit.rule.holds_in(run))
-  claim every entry in result {
-    habits.has(entry.habit) and not entry.habit.rule.holds_in(run)
-  }
-
-  claim every entry in result { entry.breach.is_true_of(entry.habit.rule, run) }
-  claim every entry in result {
-    rules.are_culprits(entry.culprits, entry.habit.rule, run)
-      and (entry.habit.rule.sort is none or entry.culprits.first()?.breach == entry.breach)
-  }
-
-  claim every habit in habits {
-    habit.rule.holds_in(run) or any entry in result { entry.habit == habit }
-  }
-
+  claim is_permutation(result, old broken)
   claim every later in 0..result.size {
     every earlier in 0..later {
       (a, b) = (result[earlier], result[later])
       not b.habit.evidence.outweighs(a.habit.evidence)
         and (a.habit.evidence.outweighs(b.habit.evidence)
-          or wins_tie((a.habit, a.breach), (b.habit, b.breach)))
+          or wins_tie((a.habit, a.blame.breach()), (b.habit, b.blame.breach())))
     }
   }
 
-  culprits = suspects.culprits_of_each(habits, run)
-  var found = List<Broken>()
-  for done, habit in habits {
-    invariant found.size == habits[..done].count(earlier => not earlier.rule.holds_in(run))
-    invariant every earlier in habits[..done] {
-      earlier.rule.holds_in(run) or any entry in found { entry.habit == earlier }
-    }
-
-    prove habit.rule.sort is none or habit.rule.holds_in(run) == (culprits[done].size == 0)
-    if culprits[done].first() is some(blamed) {
-      found.push(Broken { habit, breach: blamed.breach, culprits: culprits[done] })
-    } else if habit.rule.sort is none and habit.rule.verdict(run) is :broken(breach) {
-      found.push(Broken { habit, breach, culprits: [] })
-    }
-  }
+  var found = broken
 
   // The sorts are stable, so the first one breaks the second's ties.
-  found.sort_by(entry => (entry.breach.at, entry.habit.rule.sort is none))
+  found.sort_by(entry => (entry.blame.breach().at, entry.habit.rule.sort is none))
 
   // The sort by evidence needs a consistent order.
   prove every a in found {

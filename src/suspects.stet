@@ -4,33 +4,27 @@
 // many requests, but only one that has both of its events can break it. So the rules that share
 // their first event are taken together, and one pass over its objects finds all of their suspects.
 
-part proofs/sharers
+part of blames
 
-import ./mining { Habit }
-import ./rules { Culprit, Rule, are_culprits, are_suspects }
-import ./scopes { Scope, are_repeaters, repeaters_of, scope_of }
-import ./traces { Objects, Trace }
+// Fills in the blame for each habit that objects broke, at that habit's position.
+fn blame_objects(edit found: [Blame?], habits: [Habit], run: Trace) {
+  proved require found.size == habits.size
+  proved require every at, habit in habits {
+    if habit.rule.sort is none { is_judged(found[at], habit.rule, run) } else { found[at] is none }
+  }
 
-// Returns each habit's culprits. A rule about whole runs has none.
-pub fn culprits_of_each(habits: [Habit], run: Trace) -> List<List<Culprit>> {
-  claim result.size == habits.size
-  claim every at, habit in habits { are_culprits(result[at], habit.rule, run) }
+  claim every at, habit in habits { is_judged(found[at], habit.rule, run) }
 
-  var found = List.filled(habits.size, List<Culprit>())
   at_risk = List.filled_by(habits.size, at => at).filter(at => has_suspects(habits[at].rule, run))
   groups = at_risk.group_by(at => group_of(habits[at].rule))
   for key, alike in groups {
-    invariant found.size == habits.size
     invariant every at, habit in habits {
-      (at_risk.has(at) and _rest.has(group_of(habit.rule)))
-        or are_culprits(found[at], habit.rule, run)
+      (at_risk.has(at) and _rest.has(group_of(habit.rule))) or is_judged(found[at], habit.rule, run)
     }
 
-    sort = key.0 else panic("only rules about objects are at risk")
-    add_culprits(edit found, alike, sort, key.1, habits, run)
+    sort = key.0 else panic("only rules about objects have suspects")
+    blame_group(edit found, alike, sort, key.1, habits, run)
   }
-
-  found
 }
 
 // Returns the scope of the objects that could have broken the rule in this run.
@@ -38,7 +32,7 @@ fn scope_in(run: Trace, rule: Rule) -> Scope { scope_of(rule.kind, :could_break(
 
 // A short trace lacks most events, so this sets most of a large model aside at once.
 fn has_suspects(rule: Rule, run: Trace) -> Bool {
-  claim if result { rule.sort is not none } else { are_culprits([], rule, run) }
+  claim if result { rule.sort is not none } else { rule.sort is none or rule.holds_in(run) }
 
   objects = run.objects_of(rule.sort else return false)
   proof scopes.scopes_miss_nothing(rule, objects.histories)
@@ -47,9 +41,9 @@ fn has_suspects(rule: Rule, run: Trace) -> Bool {
 
 fn group_of(rule: Rule) -> (Str?, Str) { (rule.sort, rule.first) }
 
-// Fills in the culprits of the habits at these positions, which share a sort and a first event.
-fn add_culprits(
-  edit found: [List<Culprit>],
+// Fills in the blame for the habits at these positions, which share a sort and a first event.
+fn blame_group(
+  edit found: [Blame?],
   alike: [Int],
   sort: Str,
   first: Str,
@@ -61,7 +55,7 @@ fn add_culprits(
     0 <= at < habits.size and habits[at].rule.sort == sort and habits[at].rule.first == first
   }
 
-  claim every at in alike { are_culprits(found[at], habits[at].rule, run) }
+  claim every at in alike { is_judged(found[at], habits[at].rule, run) }
   claim every at in 0..habits.size { alike.has(at) or found[at] == (old found)[at] }
 
   objects = run.objects_of(sort)
@@ -78,7 +72,8 @@ fn add_culprits(
       scope => scope.members(rule, objects)
     }
 
-    found[at] = rule.culprits(sort, run, suspects)
+    culprits = rule.culprits(sort, run, suspects)
+    found[at] = if culprits.is_empty() { none } else { :objects(culprits) }
   }
 }
 

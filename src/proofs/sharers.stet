@@ -1,6 +1,6 @@
 // Shows that a rule's suspects include each object that broke it.
 
-part of suspects
+part of blames
 
 spec fn lists_only(sharers: Sharers, holders: [Int]) -> Bool {
   every _, numbers in sharers {
