@@ -8,9 +8,9 @@ pub module
 import ./src/contrasts
 import ./src/evidence
 import ./src/graphs
+import ./src/indexed_runs { GoodRuns, RunIndex }
 import ./src/mining
 import ./src/name_indexes
-import ./src/patterns
 import ./src/pruning { all_hold, strict_ones_hold }
 import ./src/reports
 import ./src/rules
@@ -49,10 +49,7 @@ pub type Model {
   // evidence first.
   pub readonly habits: List<Habit>,
 
-  // The good runs that have each name, and the different histories of each sort of object.
-  holders: name_indexes.Holders,
-  patterns: patterns.BySort,
-
+  index: RunIndex,
   options: Options,
   muted: Set<Rule> = Set(),
 
@@ -65,9 +62,9 @@ pub type Model {
     habit.evidence.is_for(habit.rule, @good_runs) and habit.evidence.support >= 1
   }
   claim every name: Text {
-    @holders.has(name) == @good_runs.any(run => run.events.has(name))
+    @index.holders.has(name) == @good_runs.any(run => run.events.has(name))
   }
-  claim name_indexes.are_holders_in(@holders, @good_runs)
+  claim name_indexes.are_holders_in(@index.holders, @good_runs)
   // No habit is muted, and together they reject all that the rules in force would.
   claim every habit in @habits { @is_in_force(habit) }
   claim pruning.stands_for(@habits, all_habits(@good_runs, @options), @muted)
@@ -110,9 +107,8 @@ pub fn learn(take good_runs: List<Trace>, options: Options = Options {}) -> Mode
   }
 
   habits = needed_habits(all_habits(good_runs, options), Set())
-  holders = name_indexes.holders_in(good_runs)
-  by_sort = patterns.by_sort(good_runs)
-  Model { good_runs, habits, holders, patterns: by_sort, options }
+  index = RunIndex.of(good_runs)
+  Model { good_runs, habits, index, options }
 }
 
 fn needed_habits(mined: [Habit], muted: Set<Rule>) -> List<Habit> {
@@ -159,15 +155,7 @@ pub fn Model.mute(take self, a: Str, b: Str, sort: Str? = none) -> Model {
   }
 
   habits = needed_habits(mined, muted)
-  Model {
-    good_runs: @good_runs,
-    habits,
-    holders: @holders,
-    patterns: @patterns,
-    options: @options,
-    muted,
-    mined,
-  }
+  Model { good_runs: @good_runs, habits, index: @index, options: @options, muted, mined }
 }
 
 // A rule that an event happens has no second event, so it isn't between any.
@@ -199,8 +187,8 @@ pub fn Model.check(self, run: Trace) -> Report {
 
   Report {
     label: run.label,
-    violations: reports.violations(@habits, @good_runs, @holders, @patterns, run),
-    unseen: run.names().filter(name => not @holders.has(name)),
+    violations: reports.violations(@habits, run, GoodRuns(@good_runs, @index)),
+    unseen: run.names().filter(name => not @index.holders.has(name)),
   }
 }
 

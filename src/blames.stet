@@ -23,10 +23,12 @@ pub fn Blame.breach(self) -> Breach {
 
 pub data Broken { habit: read Habit, blame: Blame }
 
-// For a rule about objects, returns the sort and the number of the one that's blamed.
-pub fn Broken.blamed(self) -> (Str, Int)? {
-  :objects(culprits) = @blame else return none
-  (try @habit.rule.sort, culprits[0].number)
+// Returns the sort and the number of what's blamed, as `Trace.sequence` takes them.
+pub fn Broken.blamed(self) -> (Str?, Int) {
+  match @blame {
+    :run(_) => (none, 0)
+    :objects(culprits) => (@habit.rule.sort, culprits[0].number)
+  }
 }
 
 // Returns the habits that the trace broke, in the order that they're given.

@@ -1,12 +1,12 @@
 // Chooses a good run to show beside a broken rule.
 
-part object_contrasts
-
+import ./blames { Broken }
+import ./indexed_runs { GoodRuns }
+import ./keepers { is_backed, is_found, is_keeper }
 import ./mining { Habit }
-import ./name_indexes { Holders, are_holders_in, is_holder, lookup }
-import ./patterns { Patterns, Place }
+import ./patterns { Place }
 import ./rules { Rule, first_after }
-import ./traces { Ending, Objects, Trace }
+import ./traces { Objects, Trace }
 import ./wording
 
 // A good run that triggered a rule and kept it.
@@ -23,6 +23,91 @@ pub data Contrast {
 
   // For a rule about objects, the one that kept it. The excerpt shows only that one's history.
   id: Text? = none,
+}
+
+// Returns a contrast for each of the habits that a trace broke.
+pub fn choose_each(broken: [Broken], run: Trace, good: GoodRuns) -> List<Contrast> {
+  proved require every entry in broken {
+    is_backed(entry.habit, good.runs) and entry.blame.is_true_of(entry.habit.rule, run)
+  }
+
+  claim result.size == broken.size
+  claim every at, entry in broken { result[at].shows(entry.habit.rule, good.runs) }
+
+  places = keepers_of_each(broken, run, good)
+  List.filled_by(broken.size, at => {
+    place = places[at] else panic("every habit is supported by a good run")
+    Contrast.at(place, broken[at].habit.rule, good.runs)
+  })
+}
+
+// The habits that blame the same run or object are taken together, so that they share a search.
+fn keepers_of_each(broken: [Broken], run: Trace, good: GoodRuns) -> List<Place?> {
+  proved require every entry in broken {
+    is_backed(entry.habit, good.runs) and entry.blame.is_true_of(entry.habit.rule, run)
+  }
+
+  claim result.size == broken.size
+  claim every at, entry in broken { is_found(result[at], entry.habit.rule, good.runs) }
+
+  var groups = List.filled_by(broken.size, at => at).group_by(at => broken[at].blamed()).values()
+
+  // In order of names, one search mostly reads the patterns that the last left in the CPU's cache.
+  groups.sort_by(alike => broken[alike[0]].habit.rule.first[..])
+
+  var found = List<Place?>.filled(broken.size, none)
+  for alike in groups {
+    (sort, number) = broken[alike[0]].blamed()
+    habits: List<read Habit> = alike.map(at => broken[at].habit)
+    for turn, place in keepers.closest_to(run.sequence(sort, number), sort, habits, good) {
+      found[alike[turn]] = place
+    }
+  }
+
+  found
+}
+
+fn Contrast.at(place: Place, rule: Rule, good_runs: [Trace]) -> Contrast {
+  proved require is_keeper(place, rule, good_runs)
+
+  claim result.shows(rule, good_runs)
+
+  Place { index, number } = place
+  good = good_runs[index]
+  shown = good.sequence(rule.sort, number)
+  marks = witnesses(rule, shown)
+  excerpt = wording.excerpt(shown, marks)
+  sort = rule.sort else return Contrast { index, label: good.label, positions: marks, excerpt }
+
+  places = good.objects_of(sort).places[number]
+  positions = marks.map(mark => places[mark])
+  Contrast { index, label: good.label, positions, excerpt, id: shown.label }
+}
+
+// Returns the events that show a rule being kept, in a run or a history that supports it.
+fn witnesses(rule: Rule, good: Trace) -> List<Int> {
+  proved require rule.is_supported_along(good)
+
+  claim never panics
+  claim are_witnesses(result, rule, good)
+
+  proof rules.positions_decide(
+    rule,
+    good,
+    good.positions_of(rule.first),
+    good.positions_of(rule.second),
+  )
+  proof traces.positions_ascend(good.positions_of(rule.first), good.events, rule.first)
+  proof traces.positions_ascend(good.positions_of(rule.second), good.events, rule.second)
+  first = good.positions_of(rule.first)[0]
+  seconds = good.positions_of(rule.second)
+  match rule.kind {
+    :precedes | :followed_by | :alternates => {
+      [first, first_after(seconds, first) else panic("the run keeps the rule")]
+    }
+    :never_followed_by if rule.first != rule.second => [seconds[seconds.size - 1], first]
+    :never_followed_by | :excludes | :happens => [first]
+  }
 }
 
 pub spec fn Contrast.shows(self, rule: Rule, good_runs: [Trace]) -> Bool {
@@ -79,152 +164,5 @@ pub spec fn are_witnesses(marks: [Int], rule: Rule, good: Trace) -> Bool {
     // The first time that the event happened.
     :happens =>
       marks is [first] and good.has_at(rule.first, first) and good.lacks(rule.first, 0, first)
-  }
-}
-
-// Something that a run or a history has to have, to support a rule. Many rules have the same need,
-// so they can share the work of finding those that meet it.
-pub data Need { name: Str, is_complete: Bool }
-
-pub fn Need.of(rule: Rule, holders: Holders) -> Need {
-  from rule
-
-  claim every good: Trace {
-    if rule.is_supported_along(good) { good.events.has(result.name) and result.allows(good.ending) }
-  }
-
-  (rarer, _) = needed_events(rule, holders)
-  Need { name: rarer, is_complete: rule.kind is :excludes | :happens }
-}
-
-// Returns the events that a run has to have to support the rule, with the rarer first. They may be
-// the same one.
-fn needed_events(rule: Rule, holders: Holders) -> (Str, Str) {
-  from rule
-
-  claim every good: Trace {
-    if rule.is_supported_along(good) { good.events.has(result.0) and good.events.has(result.1) }
-  }
-
-  (first, second) = (rule.first[..], rule.second[..])
-  if rule.kind is :excludes | :happens { return (first, first) }
-  if lookup(holders, first).size <= lookup(holders, second).size {
-    (first, second)
-  } else {
-    (second, first)
-  }
-}
-
-fn Need.allows(self, ending: Ending) -> Bool { ending is :complete or not @is_complete }
-
-// For each need, the good runs or the patterns that meet it, starting with the closest to a trace.
-pub type Candidates = Map<Need, List<Int>>
-
-pub fn by_likeness(needs: [Need], good_runs: [Trace], holders: Holders, run: Trace) -> Candidates {
-  from needs
-
-  proved require are_holders_in(holders, good_runs)
-
-  claim every need in needs {
-    result.get(need) is some(indexes) and need.is_met_only_by(indexes, good_runs)
-  }
-
-  distances = good_runs.map(good => distance(good, run))
-  endings = good_runs.map(good => good.ending)
-  var candidates = Candidates()
-  for done, need in needs {
-    invariant every earlier in needs[..done] { candidates.has(earlier) }
-    invariant every known, indexes in candidates { known.is_met_only_by(indexes, good_runs) }
-
-    if candidates.has(need) { continue }
-    candidates[need] = need.closest_first(holders, endings, index => distances[index])
-  }
-
-  candidates
-}
-
-pub spec fn Need.is_met_only_by(self, indexes: [Int], good_runs: [Trace]) -> Bool {
-  every index, good in good_runs {
-    if good.events.has(@name) and @allows(good.ending) { indexes.has(index) }
-  }
-}
-
-// Returns the runs or the patterns that meet the need, by their distance and then by number.
-fn Need.closest_first(
-  self,
-  holders: Holders,
-  endings: [Ending],
-  distance_of: fn(Int) -> Int,
-) -> List<Int> {
-  claim every number in lookup(holders, @name) {
-    if @allows(endings[number]) { result.has(number) }
-  }
-
-  var numbers = lookup(holders, @name).filter(number => @allows(endings[number]))
-  numbers.sort_by_int(distance_of)
-  numbers
-}
-
-// How many events would have to be added or removed to give two runs the same ones, in any order.
-fn distance(good: Trace, run: Trace) -> Int {
-  var shared = 0
-  for name, positions in good.positions {
-    shared += min(positions.size, run.positions_of(name).size)
-  }
-
-  good.named.size + run.named.size - 2 * shared
-}
-
-// Returns the first of the rule's candidates that supports it.
-pub fn choose(rule: Rule, good_runs: [Trace], holders: Holders, by_need: Candidates) -> Contrast {
-  proved require rule.sort is none, are_holders_in(holders, good_runs)
-  proved require any good in good_runs { rule.is_supported_by(good) }
-  proved require by_need.get(Need.of(rule, holders)) is some(indexes)
-    and Need.of(rule, holders).is_met_only_by(indexes, good_runs)
-
-  claim result.shows(rule, good_runs)
-
-  candidates = by_need[Need.of(rule, holders)]
-
-  // Most of the candidates may lack the rule's other event, and it's quicker to ask the index.
-  with_other = lookup(holders, needed_events(rule, holders).1)
-
-  // No claim needs this, but it shows that the narrowed search still has a run to find.
-  prove any index in candidates {
-    0 <= index < good_runs.size and with_other.has(index) and rule.is_supported_by(good_runs[index])
-  }
-
-  index = candidates.first_where(index => {
-    is_holder(index, with_other) and rule.verdict(good_runs[index]) is :kept
-  }) else panic("every habit is supported by a good run")
-
-  good = good_runs[index]
-  positions = witnesses(rule, good)
-  Contrast { index, label: good.label, positions, excerpt: wording.excerpt(good, positions) }
-}
-
-// Returns the events that show a rule being kept, in a run or a history that supports it.
-fn witnesses(rule: Rule, good: Trace) -> List<Int> {
-  proved require rule.is_supported_along(good)
-
-  claim never panics
-  claim are_witnesses(result, rule, good)
-
-  proof rules.positions_decide(
-    rule,
-    good,
-    good.positions_of(rule.first),
-    good.positions_of(rule.second),
-  )
-  proof traces.positions_ascend(good.positions_of(rule.first), good.events, rule.first)
-  proof traces.positions_ascend(good.positions_of(rule.second), good.events, rule.second)
-  first = good.positions_of(rule.first)[0]
-  seconds = good.positions_of(rule.second)
-  match rule.kind {
-    :precedes | :followed_by | :alternates => {
-      [first, first_after(seconds, first) else panic("the run keeps the rule")]
-    }
-    :never_followed_by if rule.first != rule.second => [seconds[seconds.size - 1], first]
-    :never_followed_by | :excludes | :happens => [first]
   }
 }

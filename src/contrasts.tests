@@ -1,17 +1,21 @@
 import ./evidence
-import ./name_indexes
+import ./indexed_runs { RunIndex }
 import ./plain { file_rule, log_of, logs_of, rule, run_of, runs_of }
 import ./rules { Kind }
 
-fn chosen_for(broken: Rule, good: Str, bad: Str) -> Contrast {
-  good_runs = runs_of(good)
-  holders = name_indexes.holders_in(good_runs)
-  candidates = by_likeness([Need.of(broken, holders)], good_runs, holders, run_of(bad))
-  choose(broken, good_runs, holders, candidates)
+fn chosen_for(broken: Rule, good_runs: [Trace], blamed: Trace) -> Contrast {
+  found = evidence.Evidence {
+    support: good_runs.count(run => broken.verdict(run) is :kept),
+    exceptions: good_runs.count(run => broken.verdict(run) is :broken(_)),
+  }
+
+  (habit, index) = (Habit { rule: broken, evidence: found }, RunIndex.of(good_runs))
+  place = keepers.closest_to(blamed, broken.sort, [habit], GoodRuns(good_runs, index))[0]
+  Contrast.at(place else panic("no good run supports the rule"), broken, good_runs)
 }
 
 fn contrast_for(kind: Kind, good: Str, bad: Str) -> (Int, List<Int>) {
-  chosen = chosen_for(rule("a", kind, "b"), good, bad)
+  chosen = chosen_for(rule("a", kind, "b"), runs_of(good), run_of(bad))
   (chosen.index, chosen.positions)
 }
 
@@ -35,19 +39,12 @@ test "the marks are the earliest pair that shows the rule" {
   expect contrast_for(:alternates, ".a.bab", "a") == (0, [1, 3])
   expect contrast_for(:excludes, ".axa", "ab") == (0, [1])
   expect contrast_for(:happens, "xa~ x.axa", "x") == (1, [2])
-  expect chosen_for(rule("a", :never_followed_by, "a"), "x.ab", "aa").positions == [2]
+  expect chosen_for(rule("a", :never_followed_by, "a"), runs_of("x.ab"), run_of("aa")).positions
+    == [2]
 }
 
 fn file_contrast_for(kind: Kind, good: Str, blamed: Str) -> (Int, Text?, List<Int>) {
-  (broken, good_runs) = (file_rule("a", kind, "b"), logs_of(good))
-  found = evidence.Evidence {
-    support: good_runs.count(run => broken.verdict(run) is :kept),
-    exceptions: good_runs.count(run => broken.verdict(run) is :broken(_)),
-  }
-
-  (history, by_sort) = (log_of(blamed), patterns.by_sort(good_runs))
-  var search = ObjectSearch.new(history, "file", by_sort["file"])
-  chosen = search.choose(Habit { rule: broken, evidence: found }, good_runs)
+  chosen = chosen_for(file_rule("a", kind, "b"), logs_of(good), log_of(blamed))
   (chosen.index, chosen.id, chosen.positions)
 }
 

@@ -197,6 +197,13 @@ internal fn Trace.name_index_of(self, sort: Str?) -> read NameIndex {
   if sort is some(named_sort) { @objects_of(named_sort).holders } else { @positions }
 }
 
+// Returns the history of the object with this sort and number, or with no sort, the run itself.
+internal fn Trace.sequence(self, sort: Str?, number: Int) -> read Trace {
+  from self
+
+  if sort is some(named_sort) { @objects_of(named_sort).histories[number] } else { self }
+}
+
 pub spec fn Trace.histories(self, sort: Str) -> [Trace] { @objects_of(sort).histories }
 
 // Whether the event at this position is in the object's history.

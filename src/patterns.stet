@@ -4,8 +4,11 @@
 import ./name_indexes { Holders }
 import ./traces { Ending, Trace }
 
-// Where a history is: its run's index, and its object's number in that run.
-pub type Place = (Int, Int)
+// Where a history is: its run's index, and its object's number in that run. A whole run has the
+// number 0.
+pub data Place { index: Int, number: Int }
+
+Place is Ordered
 
 // The different histories that one sort had in the good runs, numbered as they first came.
 pub data Patterns {
@@ -33,7 +36,7 @@ pub fn by_sort(good_runs: [Trace]) -> BySort {
           () => patterns.add(history),
         )
         edit places = patterns.places[pattern]
-        if places.last()?.0 != index { places.push((index, number)) }
+        if places.last()?.index != index { places.push(Place { index, number }) }
       }
     }
   }
@@ -54,10 +57,4 @@ fn Patterns.add(edit self, history: Trace) -> Int {
 // Returns how often the history has each name, leaving out any that no pattern has.
 pub fn Patterns.counts_in(self, history: Trace) -> List<(Int, Int)> {
   history.positions.filter_map((name, positions) => (try @holders.position(name), positions.size))
-}
-
-// How many events would have to be added or removed to give a pattern and a history the same ones,
-// less the history's size, which is the same for every pattern.
-pub fn Patterns.distance(self, pattern: Int, counts: Map<Int, Int>) -> Int {
-  @counts[pattern].sum(((name, count)) => count - 2 * min(count, counts.get(name) else 0))
 }

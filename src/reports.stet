@@ -2,12 +2,11 @@
 
 import printf
 import ./blames { Broken }
-import ./contrasts { Contrast, Need, ObjectSearch }
+import ./contrasts { Contrast }
 import ./evidence
+import ./indexed_runs { GoodRuns }
 import ./mining { Habit }
-import ./name_indexes { Holders, are_holders_in }
-import ./patterns
-import ./rules { Breach, Culprit, Rule }
+import ./rules { Breach, Culprit }
 import ./traces { Trace }
 import ./wording
 
@@ -113,70 +112,27 @@ spec fn wins_tie(a: (Habit, Breach), b: (Habit, Breach)) -> Bool {
   a.1.at < b.1.at or (a.1.at == b.1.at and (a.0.rule.sort is not none or b.0.rule.sort is none))
 }
 
-pub fn violations(
-  habits: [Habit],
-  good_runs: [Trace],
-  holders: Holders,
-  by_sort: patterns.BySort,
-  run: Trace,
-) -> List<Violation> {
-  proved require are_holders_in(holders, good_runs)
+pub fn violations(habits: [Habit], run: Trace, good: GoodRuns) -> List<Violation> {
   proved require every habit in habits {
-    habit.evidence.is_for(habit.rule, good_runs) and habit.evidence.support >= 1
+    habit.evidence.is_for(habit.rule, good.runs) and habit.evidence.support >= 1
   }
 
   claim are_all_broken_habits(result, habits, run)
   claim are_in_order(result)
   claim every violation in result { violation.breach.is_true_of(violation.habit.rule, run) }
   claim every violation in result { violation.lists_culprits_in(run) }
-  claim every violation in result { violation.contrast.shows(violation.habit.rule, good_runs) }
+  claim every violation in result { violation.contrast.shows(violation.habit.rule, good.runs) }
 
   broken = ranked(blames.broken_habits(habits, run))
   if broken.is_empty() { return [] }
 
-  needs = broken.filter_map(entry => if entry.habit.rule.sort is none {
-    Need.of(entry.habit.rule, holders)
-  } else {
-    none
-  })
-
-  candidates = contrasts.by_likeness(needs, good_runs, holders, run)
-  good_objects = object_contrasts(broken, good_runs, by_sort, run)
-  broken.map(entry => match entry.blame {
-    :run(breach) => {
-      contrast = contrasts.choose(entry.habit.rule, good_runs, holders, candidates)
-      run_violation(entry.habit, breach, contrast, run)
-    }
-    :objects(culprits) => {
-      object_violation(entry.habit, culprits, good_objects[entry.habit.rule], run)
-    }
-  })
-}
-
-// Chooses a contrast for each broken rule about objects. Those that blame the same object are taken
-// together, so that they can share a search.
-fn object_contrasts(
-  broken: [Broken],
-  good_runs: [Trace],
-  by_sort: patterns.BySort,
-  run: Trace,
-) -> Map<Rule, Contrast> {
-  proved require every entry in broken { entry.habit.evidence.is_for(entry.habit.rule, good_runs) }
-
-  claim every rule, contrast in result { contrast.shows(rule, good_runs) }
-
-  var found = Map<Rule, Contrast>()
-
-  // In order of names, one search mostly reads the patterns that the last left in the CPU's cache.
-  in_turn = List.filled_by(broken.size, at => at).sorted_by(at => broken[at].habit.rule.first[..])
-  by_blamed = in_turn.group_by(at => broken[at].blamed())
-  for blamed, alike in by_blamed {
-    (sort, number) = blamed else continue
-    good = by_sort.get(sort) else panic("every habit is supported by a good run")
-    var search = ObjectSearch.new(run.objects_of(sort).histories[number], sort, good)
-    for at in alike {
-      found[broken[at].habit.rule] = search.choose(broken[at].habit, good_runs)
-    }
+  var found = List<Violation>()
+  for at, contrast in take contrasts.choose_each(broken, run, good) {
+    habit = broken[at].habit
+    found.push(match broken[at].blame {
+      :run(breach) => run_violation(habit, breach, contrast, run)
+      :objects(culprits) => object_violation(habit, culprits, contrast, run)
+    })
   }
 
   found

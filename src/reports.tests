@@ -1,5 +1,5 @@
 import ./evidence { Evidence }
-import ./name_indexes
+import ./indexed_runs { RunIndex }
 import ./plain { file_rule, log_of, rule }
 import ./rules { Kind, Rule }
 
@@ -7,13 +7,8 @@ import ./rules { Kind, Rule }
 fn violations_of(kept: [Rule], good: Str, bad: Str) -> List<Violation> {
   habits = kept.map(rule => Habit { rule, evidence: Evidence { support: 1 } })
   good_runs = [log_of(good, "monday")]
-  violations(
-    habits,
-    good_runs,
-    name_indexes.holders_in(good_runs),
-    patterns.by_sort(good_runs),
-    log_of(bad),
-  )
+  index = RunIndex.of(good_runs)
+  violations(habits, log_of(bad), GoodRuns(good_runs, index))
 }
 
 fn blame_for(kind: Kind, bad: Str) -> (Text, Text) {

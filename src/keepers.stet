@@ -1,0 +1,199 @@
+// Searches the good runs for what's most like a blamed run or history, and keeps the rule that it
+// broke.
+
+import ./indexed_runs { GoodRuns }
+import ./mining { Habit }
+import ./name_indexes { Holders, is_holder, lookup }
+import ./patterns { Place }
+import ./pools { Pool }
+import ./rules { Rule }
+import ./traces { Ending, Trace }
+
+// For each habit, returns the run or the history that's most like the blamed one, of those that
+// keep its rule in a run that supports it. Of those that tie, it's the first.
+pub fn closest_to(blamed: Trace, sort: Str?, habits: [read Habit], good: GoodRuns) -> List<Place?> {
+  proved require every habit in habits { habit.rule.sort == sort and is_backed(habit, good.runs) }
+
+  claim result.size == habits.size
+  claim every at, habit in habits { is_found(result[at], habit.rule, good.runs) }
+
+  holders = good.index.holders_for(sort)
+  by_need = List.filled_by(habits.size, at => at).group_by(at => Need.of(habits[at].rule, holders))
+  pool = Pool.of(good, sort, blamed, by_need.map((need, _) => need.name))
+  var found = List<Place?>.filled(habits.size, none)
+  for need, alike in by_need {
+    invariant found.size == habits.size
+    invariant every at, habit in habits {
+      _rest.has(Need.of(habit.rule, holders)) or is_found(found[at], habit.rule, good.runs)
+    }
+
+    candidates = need.closest_first(holders, pool)
+    for at in alike {
+      found[at] = closest_keeper(habits[at], candidates, holders, pool, good.runs)
+    }
+  }
+
+  found
+}
+
+// Something that a run or a history has to have, to support a rule. Thousands of rules may have the
+// same need, so they share the work of finding the patterns that meet it.
+data Need { name: Str, is_complete: Bool }
+
+fn Need.of(rule: Rule, holders: Holders) -> Need {
+  from rule
+
+  claim every good: Trace {
+    if rule.is_supported_along(good) { good.events.has(result.name) and result.allows(good.ending) }
+  }
+
+  Need {
+    name: NeededEvents.of(rule, holders).rarer,
+    is_complete: rule.kind is :excludes | :happens,
+  }
+}
+
+fn Need.allows(self, ending: Ending) -> Bool { ending is :complete or not @is_complete }
+
+// Returns the patterns that meet the need, by their distance and then by number.
+fn Need.closest_first(self, holders: Holders, pool: Pool) -> List<Int> {
+  claim every pattern in lookup(holders, @name) {
+    if @allows(pool.ending(pattern)) { result.has(pattern) }
+  }
+
+  var patterns = lookup(holders, @name).filter(pattern => @allows(pool.ending(pattern)))
+  patterns.sort_by_int(pattern => pool.distance(pattern))
+  patterns
+}
+
+// The events that it takes to support a rule, which may be the same one.
+data NeededEvents { rarer: Str, other: Str }
+
+fn NeededEvents.of(rule: Rule, holders: Holders) -> NeededEvents {
+  from rule
+
+  claim every good: Trace {
+    if rule.is_supported_along(good) {
+      good.events.has(result.rarer) and good.events.has(result.other)
+    }
+  }
+
+  (first, second) = (rule.first[..], rule.second[..])
+  if rule.kind is :excludes | :happens { return NeededEvents { rarer: first, other: first } }
+  if lookup(holders, first).size <= lookup(holders, second).size {
+    NeededEvents { rarer: first, other: second }
+  } else {
+    NeededEvents { rarer: second, other: first }
+  }
+}
+
+// Of two rivals to be a rule's contrast, the lesser wins.
+data Rival { distance: Int, place: Place }
+
+Rival is Ordered
+
+// `candidates` are the patterns that meet the rule's need, starting with the closest.
+fn closest_keeper(
+  habit: Habit,
+  candidates: [Int],
+  holders: Holders,
+  pool: Pool,
+  good_runs: [Trace],
+) -> Place? {
+  proved require is_backed(habit, good_runs)
+
+  claim is_found(result, habit.rule, good_runs)
+
+  // Most of the candidates may lack the rule's other event, and it's quicker to ask the index.
+  with_other = lookup(holders, NeededEvents.of(habit.rule, holders).other)
+  var closest: Rival? = none, unsupportive = Set<Int>()
+  for pattern in candidates {
+    // A pattern's first keeper may be in a late run, so one that's as close could still beat it.
+    if closest is some(found)
+        and found < Rival { distance: pool.distance(pattern), place: pool.place(pattern, 0) } {
+      break
+    }
+
+    if not is_holder(pattern, with_other) { continue }
+    place = first_keeper(habit, pattern, pool, good_runs, edit unsupportive) else continue
+    rival = Rival { distance: pool.distance(pattern), place }
+    closest = min(closest else rival, rival)
+  }
+
+  closest?.place
+}
+
+// Returns the first of a pattern's places that keeps the rule in a run that supports it.
+// `unsupportive` holds the runs that are known not to, so that none is judged again.
+fn first_keeper(
+  habit: Habit,
+  pattern: Int,
+  pool: Pool,
+  good_runs: [Trace],
+  edit unsupportive: Set<Int>,
+) -> Place? {
+  proved require habit.evidence.is_for(habit.rule, good_runs)
+
+  claim if result is some(place) { is_keeper(place, habit.rule, good_runs) }
+
+  rule = habit.rule
+  for turn in 0..pool.run_count(pattern) {
+    place = pool.place(pattern, turn)
+    good = good_runs[place.index]
+    if rule.verdict_along(good.sequence(rule.sort, place.number)) is not :kept { return none }
+    if unsupportive.has(place.index) { continue }
+    if others_agree(habit, good) { return place }
+    unsupportive.add(place.index)
+  }
+
+  none
+}
+
+// Whether a good run supports the rule, given that one of its objects does, or with no sort, that
+// its own events do. It may have a million other objects, so they're only judged as a last resort.
+fn others_agree(habit: Habit, good: Trace) -> Bool {
+  proved require if habit.is_strict() { habit.rule.holds_in(good) }
+  proved require if habit.rule.sort is some(sort) {
+    any history in good.histories(sort) { habit.rule.is_supported_along(history) }
+  } else {
+    habit.rule.is_supported_along(good)
+  }
+
+  claim result == habit.rule.is_supported_by(good)
+
+  rule = habit.rule
+  sort = rule.sort else return true
+  may_wait = good.ending is :cut_short and rule.kind is :followed_by | :alternates
+  proof rules.holding_is_support(rule, good.histories(sort))
+  if habit.is_strict() and not may_wait { return true }
+  if rule.kind is :excludes {
+    with_both = good.objects_of(sort).holders_of_both(rule.first, rule.second)
+    prove if with_both.first() is some(number) {
+      not rule.holds_along(good.histories(sort)[number])
+    }
+
+    return with_both.is_empty()
+  }
+
+  rule.verdict(good) is :kept
+}
+
+// Whether the habit's counts are true, and some run supports it.
+pub spec fn is_backed(habit: Habit, good_runs: [Trace]) -> Bool {
+  habit.evidence.is_for(habit.rule, good_runs) and habit.evidence.support >= 1
+}
+
+// A search always finds an object too, but that's only tested.
+pub spec fn is_found(found: Place?, rule: Rule, good_runs: [Trace]) -> Bool {
+  if found is some(place) { is_keeper(place, rule, good_runs) } else { rule.sort is not none }
+}
+
+pub spec fn is_keeper(place: Place, rule: Rule, good_runs: [Trace]) -> Bool {
+  Place { index, number } = place
+  0 <= index < good_runs.size
+    and rule.is_supported_by(good_runs[index])
+    and if rule.sort is some(sort) {
+      0 <= number < good_runs[index].histories(sort).size
+        and rule.is_supported_along(good_runs[index].histories(sort)[number])
+    }
+}
