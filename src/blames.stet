@@ -37,11 +37,8 @@ pub fn broken_habits(habits: [Habit], run: Trace) -> List<Broken> {
 
   claim are_all_broken(result, habits, run)
 
-  var blames = habits.map(habit => blame_whole_run(habit.rule, run))
-  blame_objects(edit blames, habits, run)
-
   var found = List<Broken>()
-  for done, blame in take blames {
+  for done, blame in take blame_each(habits, run) {
     invariant are_all_broken(found, habits[..done], run)
 
     found.push(Broken { habit: habits[done], blame: blame else continue })
@@ -50,11 +47,39 @@ pub fn broken_habits(habits: [Habit], run: Trace) -> List<Broken> {
   found
 }
 
-// Returns none if the rule holds, or is about objects.
-fn blame_whole_run(rule: Rule, run: Trace) -> Blame? {
-  claim if rule.sort is none { is_judged(result, rule, run) } else { result is none }
+// Returns the blame for each habit, or none where the trace didn't break it.
+fn blame_each(habits: [Habit], run: Trace) -> List<Blame?> {
+  claim result.size == habits.size
+  claim every at, habit in habits { is_judged(result[at], habit.rule, run) }
 
-  if rule.sort is none and rule.verdict(run) is :broken(breach) { :run(breach) } else { none }
+  var found = List<Blame?>.filled(habits.size, none), at_risk = List<Int>()
+  for done, habit in habits {
+    invariant every at in at_risk { 0 <= at < done and habits[at].rule.sort is not none }
+    invariant every at in 0..done {
+      at_risk.has(at) or is_judged(found[at], habits[at].rule, run)
+    }
+
+    invariant every at in done..habits.size { found[at] is none }
+
+    if habit.rule.sort is some(sort) {
+      if has_suspects(habit.rule, sort, run) { at_risk.push(done) }
+    } else if habit.rule.verdict(run) is :broken(breach) {
+      found[done] = :run(breach)
+    }
+  }
+
+  groups = at_risk.group_by(at => group_of(habits[at].rule))
+  for key, alike in groups {
+    invariant found.size == habits.size
+    invariant every at, habit in habits {
+      (at_risk.has(at) and _rest.has(group_of(habit.rule))) or is_judged(found[at], habit.rule, run)
+    }
+
+    sort = key.0 else panic("only rules about objects are at risk")
+    blame_group(edit found, alike, sort, key.1, habits, run)
+  }
+
+  found
 }
 
 // Whether this is a true account of how the trace broke the rule.

@@ -6,35 +6,16 @@
 
 part of blames
 
-// Fills in the blame for each habit that objects broke, at that habit's position.
-fn blame_objects(edit found: [Blame?], habits: [Habit], run: Trace) {
-  proved require found.size == habits.size
-  proved require every at, habit in habits {
-    if habit.rule.sort is none { is_judged(found[at], habit.rule, run) } else { found[at] is none }
-  }
-
-  claim every at, habit in habits { is_judged(found[at], habit.rule, run) }
-
-  at_risk = List.filled_by(habits.size, at => at).filter(at => has_suspects(habits[at].rule, run))
-  groups = at_risk.group_by(at => group_of(habits[at].rule))
-  for key, alike in groups {
-    invariant every at, habit in habits {
-      (at_risk.has(at) and _rest.has(group_of(habit.rule))) or is_judged(found[at], habit.rule, run)
-    }
-
-    sort = key.0 else panic("only rules about objects have suspects")
-    blame_group(edit found, alike, sort, key.1, habits, run)
-  }
-}
-
 // Returns the scope of the objects that could have broken the rule in this run.
 fn scope_in(run: Trace, rule: Rule) -> Scope { scope_of(rule.kind, :could_break(run.ending)) }
 
 // A short trace lacks most events, so this sets most of a large model aside at once.
-fn has_suspects(rule: Rule, run: Trace) -> Bool {
-  claim if result { rule.sort is not none } else { rule.sort is none or rule.holds_in(run) }
+fn has_suspects(rule: Rule, sort: Str, run: Trace) -> Bool {
+  proved require rule.sort == sort
 
-  objects = run.objects_of(rule.sort else return false)
+  claim result or rule.holds_in(run)
+
+  objects = run.objects_of(sort)
   proof scopes.scopes_miss_nothing(rule, objects.histories)
   not scope_in(run, rule).is_plainly_empty(rule, objects)
 }
