@@ -7,12 +7,13 @@
 // rules imply it. Taking it out beforehand would upset the order and break chains of implications,
 // so that redundant rules would stay.
 
+import ./chains
 import ./facts { Fact }
 import ./knowledge { Knowledge }
-import ./loops
 import ./mining { Habit }
 import ./rules { Rule }
 import ./traces { Trace }
+import ./turns { Turns }
 
 // Returns the habits that are needed, in no particular order. A rule is only dropped for others of
 // its sort, which should be next to it.
@@ -126,6 +127,16 @@ spec fn Basis.grew_from(self, before: [Habit], habits: [Habit], muted: Set<Rule>
   }
 }
 
+spec fn Basis.knows_all(self, known: Knowledge) -> Bool {
+  every fact: Fact {
+    if known.has(fact) { @known.has(fact) }
+  }
+}
+
+spec fn Basis.covers(self, habit: Habit, muted: Set<Rule>) -> Bool {
+  muted.has(habit.rule) or @known.has(Fact.of(habit.rule))
+}
+
 // Keeps enough of these habits to imply all that aren't muted.
 fn Basis.cover(edit self, habits: [Habit], muted: Set<Rule>) {
   from habits
@@ -133,18 +144,37 @@ fn Basis.cover(edit self, habits: [Habit], muted: Set<Rule>) {
   proved require @is_sound()
 
   claim @is_sound() and @grew_from(old @kept, habits, muted)
-  claim every habit in habits { muted.has(habit.rule) or @known.has(Fact.of(habit.rule)) }
+  claim every habit in habits { @covers(habit, muted) }
 
-  depths = Depths.of(habits)
+  // Each kind of rule comes after the kinds that could imply it.
+  turns = Turns.of(habits)
+  @take_leads(habits, turns.leads, muted)
+  @take_in_order(habits, turns.at_most_once, muted)
+  @take_in_order(habits, turns.alternates, muted)
+  @take_in_order(habits, turns.precedes, muted)
+  @take_in_order(habits, turns.excludes, muted)
+  @take_in_order(habits, turns.never_followed_by, muted)
+  @take_chains(habits, muted)
+  @take_in_order(habits, turns.followed_by, muted)
+  @take_happenings(habits, turns.happens, muted)
+}
 
-  // An alternation is kept at once if no chain of shorter ones joins its events. The others have to
-  // wait until it's known which events happen only once.
-  alternations = positions_by(habits, habit => depths.span(habit.rule))
-  for at in alternations {
+// Keeps an alternation at once if no chain of shorter ones joins its events. The others have to
+// wait until it's known which events happen only once.
+fn Basis.take_leads(edit self, habits: [Habit], turns: [Int], muted: Set<Rule>) {
+  from habits
+
+  proved require @is_sound()
+  proved require every at in turns {
+    0 <= at < habits.size and habits[at].rule.kind is :alternates
+  }
+
+  claim @is_sound() and @grew_from(old @kept, habits, muted)
+
+  for at in turns {
     invariant @is_sound() and @grew_from(old @kept, habits, muted)
 
     rule = habits[at].rule
-    if rule.kind is not :alternates { continue }
     lead = Fact { relation: :leads, first: rule.first, second: rule.second }
     if not @implies(lead) {
       if muted.has(rule) { continue }
@@ -159,84 +189,65 @@ fn Basis.cover(edit self, habits: [Habit], muted: Set<Rule>) {
 
     @known.add(lead)
   }
-
-  turns = positions_by(habits, habit => depths.turn(habit.rule))
-  happenings = turns.filter(at => habits[at].rule.kind is :happens)
-  sequels = turns.filter(at => habits[at].rule.kind is :followed_by)
-  others = turns.filter(at => habits[at].rule.kind is not :happens | :followed_by)
-  _ = @take_in_order(habits, others, muted)
-  @cover_loops(habits, muted)
-  _ = @take_in_order(habits, sequels, muted)
-
-  // A rule that an event happens may be implied by an earlier event's or a later one's: in "a b a",
-  // only b's implies the other. So a trial takes them forward, and the ones that it keeps are then
-  // taken backward. That leaves none which another implies, and the rest follow from those.
-  var trial = copy self
-  needed = trial.take_in_order(habits, happenings, muted)
-  _ = @take_in_order(habits, needed.reversed() + happenings, muted)
 }
 
-// Takes the rules that one event is followed by another, where runs that were cut short leave them
-// in need of an order of their own.
-fn Basis.cover_loops(edit self, habits: [Habit], muted: Set<Rule>) {
+// Takes some of the rules that one event is followed by another ahead of the rest, where runs that
+// were cut short leave a loop or a gap in their chains.
+fn Basis.take_chains(edit self, habits: [Habit], muted: Set<Rule>) {
   from habits
 
   proved require @is_sound()
 
-  claim @is_sound() and @grew_from(old @kept, habits, muted)
-  claim every fact: Fact {
-    if (old @known).has(fact) { @known.has(fact) }
-  }
+  claim @is_sound() and @grew_from(old @kept, habits, muted) and @knows_all(old @known)
 
-  plan = loops.plan(habits, at => @implies(Fact.of(habits[at].rule)))
-  _ = @take_in_order(habits, plan.backbone, muted)
+  plan = chains.plan(habits, at => @implies(Fact.of(habits[at].rule)))
+  @take_in_order(habits, plan.backbone, muted)
   for (first, second) in plan.pairs {
     fact = Fact { relation: :rule(:followed_by), first, second }
     if @implies(fact) { @known.add(fact) }
   }
 
   if plan.backbone.any(at => muted.has(habits[at].rule)) {
-    _ = @take_in_order(habits, plan.spares, muted)
+    @take_in_order(habits, plan.spares, muted)
   }
 }
 
-// Keeps each of the habits at these positions unless it's muted or implied by then, and returns the
-// positions of those that it kept.
-fn Basis.take_in_order(edit self, habits: [Habit], turns: [Int], muted: Set<Rule>) -> List<Int> {
+// A rule that an event happens may be implied by an earlier event's or a later one's: in "a b a",
+// only b's implies the other. So a trial takes them forward, and the ones that it keeps are then
+// taken backward. That leaves none which another implies, and the rest follow from those.
+fn Basis.take_happenings(edit self, habits: [Habit], turns: [Int], muted: Set<Rule>) {
   from habits
 
   proved require @is_sound(), every at in turns { 0 <= at < habits.size }
 
-  claim @is_sound() and @grew_from(old @kept, habits, muted)
-  claim every at in turns {
-    muted.has(habits[at].rule) or @known.has(Fact.of(habits[at].rule))
-  }
+  claim @is_sound() and @grew_from(old @kept, habits, muted) and @knows_all(old @known)
+  claim every at in turns { @covers(habits[at], muted) }
 
-  claim every fact: Fact {
-    if (old @known).has(fact) { @known.has(fact) }
-  }
+  var trial = copy self
+  trial.take_in_order(habits, turns, muted)
+  kept_events = Set.of(trial.kept[@kept.size..].map(habit => habit.rule.first[..]))
+  needed = turns.filter(at => kept_events.has(habits[at].rule.first))
+  @take_in_order(habits, needed.reversed(), muted)
+  @take_in_order(habits, turns, muted)
+}
 
-  claim every at in result { 0 <= at < habits.size }
+// Keeps each of the habits at these positions unless it's muted or implied by then.
+fn Basis.take_in_order(edit self, habits: [Habit], turns: [Int], muted: Set<Rule>) {
+  from habits
 
-  var needed = List<Int>()
+  proved require @is_sound(), every at in turns { 0 <= at < habits.size }
+
+  claim @is_sound() and @grew_from(old @kept, habits, muted) and @knows_all(old @known)
+  claim every at in turns { @covers(habits[at], muted) }
+
   for at in turns {
     fact = Fact.of(habits[at].rule)
     if @implies(fact) {
       @known.add(fact)
     } else if not muted.has(habits[at].rule) {
       @keep(habits[at])
-      needed.push(at)
     }
   }
-
-  needed
-}
-
-fn positions_by<K: Ordered>(habits: [Habit], key: fn(Habit) -> K) -> List<Int> {
-  claim every at in result { 0 <= at < habits.size }
-  claim every at in 0..habits.size { result.has(at) }
-
-  List.filled_by(habits.size, at => at).sorted_by(at => key(habits[at]))
 }
 
 fn Basis.implies(self, fact: Fact) -> Bool {
@@ -251,44 +262,9 @@ fn Basis.keep(edit self, habit: Habit) {
   from habit
 
   claim @kept == old @kept + [habit] and @known.has(Fact.of(habit.rule))
-  claim every fact: Fact {
-    if (old @known).has(fact) { @known.has(fact) }
-  }
-
+  claim @knows_all(old @known)
   claim if (old self).is_sound() { @is_sound() }
 
   @kept.push(habit)
   @known.add(Fact.of(habit.rule))
-}
-
-// How many events have to come before each one, and how many after it.
-type Depths { before: Map<Str, Int> = Map(), after: Map<Str, Int> = Map() }
-
-fn Depths.of(habits: [Habit]) -> Depths {
-  var depths = Depths {}
-  for habit in habits {
-    if habit.rule.kind is :precedes { depths.before.increment(habit.rule.second) }
-    if habit.rule.kind is :followed_by { depths.after.increment(habit.rule.first) }
-  }
-
-  depths
-}
-
-fn Depths.count_before(self, name: Str) -> Int { @before.get(name) else 0 }
-fn Depths.count_after(self, name: Str) -> Int { @after.get(name) else 0 }
-
-// How far apart a rule's events are.
-fn Depths.span(self, rule: Rule) -> Int { @count_before(rule.second) - @count_before(rule.first) }
-
-// A key that puts a rule after those that could imply it.
-fn Depths.turn(self, rule: Rule) -> (Int, Int) {
-  match rule.kind {
-    :never_followed_by if rule.first == rule.second => (0, @count_before(rule.first))
-    :alternates => (1, -@span(rule))
-    :precedes => (2, @span(rule))
-    :excludes => (3, @count_before(rule.first) + @count_before(rule.second))
-    :never_followed_by => (4, @count_before(rule.first))
-    :followed_by => (5, @count_after(rule.first) - @count_after(rule.second))
-    :happens => (6, @count_before(rule.first))
-  }
 }
