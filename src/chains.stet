@@ -2,8 +2,11 @@
 // would keep too many.
 //
 // That order relies on two things which complete runs ensure: such rules never go round in a loop,
-// and the ends of a chain have a rule of their own. If a loop's runs are all cut short, each of its
-// events is found to be followed by every other, and nearly any rule could be dropped for the rest.
+// and the ends of a chain have a rule of their own. Runs that are cut short may upset either:
+// - If a loop's runs are all cut short, each of its events is found to be followed by every other,
+//   and nearly any rule could be dropped for the rest.
+// - If every run with a chain's first event stops before its last, the chain has a gap: its ends
+//   have no rule, though longer chains go through that pair.
 //
 // This only proposes. Pruning still has to find a rule implied before it drops it.
 
@@ -47,8 +50,7 @@ pub fn plan(habits: [Habit], is_known: fn(Int) -> Bool) -> Plan {
   components = whole.strongly_connected_components()
   reached = reached_from(components, whole)
   has_loop = components.count < names.size
-  has_gap = reached.sum(events => events.count() - 1) > links.size
-  if not has_loop and not has_gap { return Plan {} }
+  if not has_loop and not has_gap(reached, links) { return Plan {} }
 
   var known = BitSet()
   for at in positions {
@@ -107,9 +109,22 @@ fn reached_from(components: Components, whole: Graph) -> List<BitSet> {
   reached
 }
 
+// Whether some chain's ends have no rule of their own, given that there's no loop. Each component
+// is then one event, so counting the others that it reaches counts the pairs that chains join. Each
+// rule is one of those pairs, and any that are left over have none.
+fn has_gap(reached: [BitSet], links: [Link]) -> Bool {
+  joined_pairs = reached.sum(events => events.count() - 1)
+  joined_pairs > links.size
+}
+
 // Returns the positions of the rules that it takes to get from one component to another.
 fn bridges(links: [Link], components: Components, reached: [BitSet], known: BitSet) -> List<Int> {
   labels = components.labels
+
+  // A component's label is greater than those of all that it leads to. So going down by label takes
+  // the rules to the nearest first, and a rule to one that lies beyond them is then skipped. Of the
+  // rules into one component, a known one adds nothing to the model, and failing that, the one with
+  // the most support is the best evidence to report.
   nearest_first = links
     .filter(link => labels[link.first] != labels[link.second])
     .sorted_by(link => (-Int(labels[link.second]), not known.has(link.at), -link.support))

@@ -202,11 +202,14 @@ fn Basis.take_chains(edit self, habits: [Habit], muted: Set<Rule>) {
 
   plan = chains.plan(habits, at => @implies(Fact.of(habits[at].rule)))
   @take_in_order(habits, plan.backbone, muted)
+
+  // A chain may go through a pair that has no rule, and so would never get a turn.
   for (first, second) in plan.pairs {
     fact = Fact { relation: :rule(:followed_by), first, second }
     if @implies(fact) { @known.add(fact) }
   }
 
+  // A muted rule leaves its loop open, so the shortest of the others stand in for it.
   if plan.backbone.any(at => muted.has(habits[at].rule)) {
     @take_in_order(habits, plan.spares, muted)
   }
