@@ -38,10 +38,10 @@ pub fn broken_habits(habits: [Habit], run: Trace) -> List<Broken> {
   claim are_all_broken(result, habits, run)
 
   var found = List<Broken>()
-  for done, blame in take blame_each(habits, run) {
+  for done, blame in blame_each(habits, run) {
     invariant are_all_broken(found, habits[..done], run)
 
-    found.push(Broken { habit: habits[done], blame: blame else continue })
+    if blame is some(own) { found.push(Broken { habit: habits[done], blame: own }) }
   }
 
   found

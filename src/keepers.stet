@@ -53,16 +53,18 @@ fn Need.of(rule: Rule, holders: Holders) -> Need {
   }
 }
 
-fn Need.allows(self, ending: Ending) -> Bool { ending is :complete or not @is_complete }
+spec fn Need.allows(self, ending: Ending) -> Bool { ending is :complete or not @is_complete }
 
 // Returns the patterns that meet the need, by their distance and then by number.
 fn Need.closest_first(self, holders: Holders, pool: Pool) -> List<Int> {
   claim every pattern in lookup(holders, @name) {
-    if @allows(pool.ending(pattern)) { result.has(pattern) }
+    if @allows(pool.endings()[pattern]) { result.has(pattern) }
   }
 
-  var patterns = lookup(holders, @name).filter(pattern => @allows(pool.ending(pattern)))
-  patterns.sort_by_int(pattern => pool.distance(pattern))
+  endings = pool.endings()
+  var patterns = copy lookup(holders, @name)
+  if @is_complete { patterns.retain(pattern => endings[pattern] is :complete) }
+  pool.sort_by_distance(edit patterns)
   patterns
 }
 

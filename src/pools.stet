@@ -74,10 +74,20 @@ pub fn Pool.distance(self, pattern: Int) -> Int {
   }
 }
 
-pub fn Pool.ending(self, pattern: Int) -> Ending {
+// The sort is stable.
+pub fn Pool.sort_by_distance(self, edit patterns: [Int]) {
+  claim is_permutation(patterns, old patterns)
+
   match self {
-    :runs(pool) => pool.endings[pattern]
-    :objects(pool) => pool.patterns.endings[pattern]
+    :runs(pool) => patterns.sort_by_int(pattern => pool.distances[pattern])
+    :objects(pool) => patterns.sort_by_int(pattern => pool.distances[pattern])
+  }
+}
+
+pub fn Pool.endings(self) -> [Ending] {
+  match self {
+    :runs(pool) => pool.endings
+    :objects(pool) => pool.patterns.endings
   }
 }
 

@@ -54,7 +54,7 @@ fn blame_group(
     }
 
     culprits = rule.culprits(sort, run, suspects)
-    found[at] = if culprits.is_empty() { none } else { :objects(culprits) }
+    if not culprits.is_empty() { found[at] = :objects(culprits) }
   }
 }
 
