@@ -3,8 +3,8 @@
 part suspects, proofs/sharers
 
 import ./mining { Habit }
-import ./rules { Breach, Culprit, Rule }
-import ./scopes { Scope, repeaters_of, scope_of }
+import ./rules { Breach, Culprit, Rule, are_suspects }
+import ./scopes { Scope, are_repeaters, repeaters_of, scope_of }
 import ./traces { Objects, Trace }
 
 pub type Blame =
@@ -25,10 +25,8 @@ pub data Broken { habit: read Habit, blame: Blame }
 
 // Returns the sort and the number of what's blamed, as `Trace.sequence` takes them.
 pub fn Broken.blamed(self) -> (Str?, Int) {
-  match @blame {
-    :run(_) => (none, 0)
-    :objects(culprits) => (@habit.rule.sort, culprits[0].number)
-  }
+  number = if @blame is :objects(culprits) { culprits[0].number } else { 0 }
+  (@habit.rule.sort, number)
 }
 
 // Returns the habits that the trace broke, in the order that they're given.
@@ -71,6 +69,10 @@ fn blame_each(habits: [Habit], run: Trace) -> List<Blame?> {
   groups = at_risk.group_by(at => group_of(habits[at].rule))
   for key, alike in groups {
     invariant found.size == habits.size
+    invariant every at, habit in habits {
+      found[at] is none or is_judged(found[at], habit.rule, run)
+    }
+
     invariant every at, habit in habits {
       (at_risk.has(at) and _rest.has(group_of(habit.rule))) or is_judged(found[at], habit.rule, run)
     }

@@ -27,9 +27,7 @@ pub data Contrast {
 
 // Returns a contrast for each of the habits that a trace broke.
 pub fn choose_each(broken: [Broken], run: Trace, good: GoodRuns) -> List<Contrast> {
-  proved require every entry in broken {
-    is_backed(entry.habit, good.runs) and entry.blame.is_true_of(entry.habit.rule, run)
-  }
+  proved require every entry in broken { is_backed(entry.habit, good.runs) }
 
   claim result.size == broken.size
   claim every at, entry in broken { result[at].shows(entry.habit.rule, good.runs) }
@@ -41,30 +39,61 @@ pub fn choose_each(broken: [Broken], run: Trace, good: GoodRuns) -> List<Contras
   })
 }
 
-// The habits that blame the same run or object are taken together, so that they share a search.
 fn keepers_of_each(broken: [Broken], run: Trace, good: GoodRuns) -> List<Place?> {
-  proved require every entry in broken {
-    is_backed(entry.habit, good.runs) and entry.blame.is_true_of(entry.habit.rule, run)
-  }
+  proved require every entry in broken { is_backed(entry.habit, good.runs) }
 
   claim result.size == broken.size
   claim every at, entry in broken { is_found(result[at], entry.habit.rule, good.runs) }
 
-  var groups = List.filled_by(broken.size, at => at).group_by(at => broken[at].blamed()).values()
-
-  // In order of names, one search mostly reads the patterns that the last left in the CPU's cache.
-  groups.sort_by(alike => broken[alike[0]].habit.rule.first[..])
-
   var found = List<Place?>.filled(broken.size, none)
-  for alike in groups {
+  groups = by_blamed(broken)
+  for done, alike in groups {
+    invariant found.size == broken.size
+    invariant every earlier in groups[..done] {
+      every at in earlier { is_found(found[at], broken[at].habit.rule, good.runs) }
+    }
+
     (sort, number) = broken[alike[0]].blamed()
     habits: List<read Habit> = alike.map(at => broken[at].habit)
+    spec before = found
     for turn, place in keepers.closest_to(run.sequence(sort, number), sort, habits, good) {
+      invariant found.size == broken.size
+      invariant every at, entry in broken {
+        if alike[..turn].has(at) or is_found(before[at], entry.habit.rule, good.runs) {
+          is_found(found[at], entry.habit.rule, good.runs)
+        }
+      }
+
       found[alike[turn]] = place
     }
   }
 
   found
+}
+
+// Groups the positions of the habits that blame the same run or object, which can share a search.
+fn by_blamed(broken: [Broken]) -> List<List<Int>> {
+  claim every alike in result {
+    alike.size > 0 and every at in alike { 0 <= at < broken.size }
+  }
+
+  claim every alike in result {
+    every at in alike {
+      broken[at].habit.rule.sort == broken[alike[0]].habit.rule.sort
+    }
+  }
+
+  claim every at in 0..broken.size {
+    any alike in result { alike.has(at) }
+  }
+
+  groups = List.filled_by(broken.size, at => at).group_by(at => broken[at].blamed())
+  prove every blamed, alike in groups {
+    every at in alike { broken[at].habit.rule.sort == blamed.0 }
+  }
+
+  // In order of names, one search mostly reads the patterns that the last left in the CPU's cache.
+  groups.values().sorted_by(alike => broken[alike[0]].habit.rule.first[..])
 }
 
 fn Contrast.at(place: Place, rule: Rule, good_runs: [Trace]) -> Contrast {

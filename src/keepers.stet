@@ -3,7 +3,7 @@
 
 import ./indexed_runs { GoodRuns }
 import ./mining { Habit }
-import ./name_indexes { Holders, is_holder, lookup }
+import ./name_indexes { Holders, are_holders_in, is_holder, lookup }
 import ./patterns { Place }
 import ./pools { Pool }
 import ./rules { Rule }
@@ -28,7 +28,15 @@ pub fn closest_to(blamed: Trace, sort: Str?, habits: [read Habit], good: GoodRun
     }
 
     candidates = need.closest_first(holders, pool)
-    for at in alike {
+    spec before = found
+    for done, at in alike {
+      invariant found.size == habits.size
+      invariant every other, habit in habits {
+        if alike[..done].has(other) or is_found(before[other], habit.rule, good.runs) {
+          is_found(found[other], habit.rule, good.runs)
+        }
+      }
+
       found[at] = closest_keeper(habits[at], candidates, holders, pool, good.runs)
     }
   }
@@ -58,7 +66,7 @@ spec fn Need.allows(self, ending: Ending) -> Bool { ending is :complete or not @
 // Returns the patterns that meet the need, by their distance and then by number.
 fn Need.closest_first(self, holders: Holders, pool: Pool) -> List<Int> {
   claim every pattern in lookup(holders, @name) {
-    if @allows(pool.endings()[pattern]) { result.has(pattern) }
+    if pool.endings().get(pattern) is some(ending) and @allows(ending) { result.has(pattern) }
   }
 
   endings = pool.endings()
@@ -103,13 +111,25 @@ fn closest_keeper(
   good_runs: [Trace],
 ) -> Place? {
   proved require is_backed(habit, good_runs)
+  proved require if habit.rule.sort is none {
+    pool.has_each_of(good_runs)
+      and are_holders_in(holders, good_runs)
+      and Need.of(habit.rule, holders).is_met_only_by(candidates, good_runs)
+  }
 
   claim is_found(result, habit.rule, good_runs)
 
   // Most of the candidates may lack the rule's other event, and it's quicker to ask the index.
   with_other = lookup(holders, NeededEvents.of(habit.rule, holders).other)
   var closest: Rival? = none, unsupportive = Set<Int>()
-  for pattern in candidates {
+  for done, pattern in candidates {
+    invariant if closest is some(found) { is_keeper(found.place, habit.rule, good_runs) }
+    invariant if closest is none and habit.rule.sort is none {
+      every index, good in good_runs {
+        if habit.rule.is_supported_by(good) { not candidates[..done].has(index) }
+      }
+    }
+
     // A pattern's first keeper may be in a late run, so one that's as close could still beat it.
     if closest is some(found)
         and found < Rival { distance: pool.distance(pattern), place: pool.place(pattern, 0) } {
@@ -137,34 +157,37 @@ fn first_keeper(
   proved require habit.evidence.is_for(habit.rule, good_runs)
 
   claim if result is some(place) { is_keeper(place, habit.rule, good_runs) }
+  claim if habit.rule.sort is none and pool.has_each_of(good_runs) and result is none {
+    not habit.rule.is_supported_by(good_runs[pattern])
+  }
 
   rule = habit.rule
   for turn in 0..pool.run_count(pattern) {
+    invariant rule.sort is not none or turn == 0
+
     place = pool.place(pattern, turn)
     good = good_runs[place.index]
     if rule.verdict_along(good.sequence(rule.sort, place.number)) is not :kept { return none }
+
+    // A whole run has no other objects that could disagree.
+    sort = rule.sort else return place
     if unsupportive.has(place.index) { continue }
-    if others_agree(habit, good) { return place }
+    if others_agree(habit, sort, good) { return place }
     unsupportive.add(place.index)
   }
 
   none
 }
 
-// Whether a good run supports the rule, given that one of its objects does, or with no sort, that
-// its own events do. It may have a million other objects, so they're only judged as a last resort.
-fn others_agree(habit: Habit, good: Trace) -> Bool {
-  proved require if habit.is_strict() { habit.rule.holds_in(good) }
-  proved require if habit.rule.sort is some(sort) {
-    any history in good.histories(sort) { habit.rule.is_supported_along(history) }
-  } else {
-    habit.rule.is_supported_along(good)
-  }
+// Whether a good run supports the rule, given that one of its objects does. It may have a million
+// others, so they're only judged as a last resort.
+fn others_agree(habit: Habit, sort: Str, good: Trace) -> Bool {
+  proved require habit.rule.sort == sort, if habit.is_strict() { habit.rule.holds_in(good) }
+  proved require any history in good.histories(sort) { habit.rule.is_supported_along(history) }
 
   claim result == habit.rule.is_supported_by(good)
 
   rule = habit.rule
-  sort = rule.sort else return true
   may_wait = good.ending is :cut_short and rule.kind is :followed_by | :alternates
   proof rules.holding_is_support(rule, good.histories(sort))
   if habit.is_strict() and not may_wait { return true }
@@ -178,6 +201,12 @@ fn others_agree(habit: Habit, good: Trace) -> Bool {
   }
 
   rule.verdict(good) is :kept
+}
+
+spec fn Need.is_met_only_by(self, indexes: [Int], good_runs: [Trace]) -> Bool {
+  every index, good in good_runs {
+    if good.events.has(@name) and @allows(good.ending) { indexes.has(index) }
+  }
 }
 
 // Whether the habit's counts are true, and some run supports it.

@@ -128,14 +128,34 @@ pub fn violations(habits: [Habit], run: Trace, good: GoodRuns) -> List<Violation
 
   var found = List<Violation>()
   for at, contrast in take contrasts.choose_each(broken, run, good) {
-    habit = broken[at].habit
-    found.push(match broken[at].blame {
-      :run(breach) => run_violation(habit, breach, contrast, run)
-      :objects(culprits) => object_violation(habit, culprits, contrast, run)
-    })
+    invariant found.size == at
+    invariant every done, violation in found { violation.reports(broken[done], run, good.runs) }
+
+    found.push(violation_of(broken[at], contrast, run))
   }
 
   found
+}
+
+spec fn Violation.reports(self, broken: Broken, run: Trace, good_runs: [Trace]) -> Bool {
+  @habit == broken.habit
+    and @breach == broken.blame.breach()
+    and @breach.is_true_of(@habit.rule, run)
+    and @lists_culprits_in(run)
+    and @contrast.shows(@habit.rule, good_runs)
+}
+
+fn violation_of(broken: Broken, take contrast: Contrast, run: Trace) -> Violation {
+  proved require broken.blame.is_true_of(broken.habit.rule, run)
+
+  claim result.habit == broken.habit and result.breach == broken.blame.breach()
+  claim result.breach.is_true_of(broken.habit.rule, run)
+  claim result.lists_culprits_in(run) and result.contrast == old contrast
+
+  match broken.blame {
+    :run(breach) => run_violation(broken.habit, breach, contrast, run)
+    :objects(culprits) => object_violation(broken.habit, culprits, contrast, run)
+  }
 }
 
 fn run_violation(habit: Habit, breach: Breach, take contrast: Contrast, run: Trace) -> Violation {

@@ -36,26 +36,61 @@ fn blame_group(
     0 <= at < habits.size and habits[at].rule.sort == sort and habits[at].rule.first == first
   }
 
+  proved require every at in alike {
+    found[at] is none or is_judged(found[at], habits[at].rule, run)
+  }
+
   claim every at in alike { is_judged(found[at], habits[at].rule, run) }
   claim every at in 0..habits.size { alike.has(at) or found[at] == (old found)[at] }
 
   objects = run.objects_of(sort)
   sharers = sharers_of(first, seconds_of(alike, habits, run), objects)
   repeaters = if run.ending is :cut_short { repeaters_of(first, objects) } else { [] }
-  for at in alike {
-    rule = habits[at].rule
-    proof scopes.scopes_miss_nothing(rule, objects.histories)
-
-    // Two of the scopes would otherwise take a pass over the first event's objects for each rule.
-    suspects: List<Int> = match scope_in(run, rule) {
-      :with_both => listed(sharers, rule.second)
-      :with_second_or_two_firsts => objects.union_with_holders_of(rule.second, repeaters)
-      scope => scope.members(rule, objects)
+  for done, at in alike {
+    invariant every other in 0..habits.size {
+      alike.has(other) or found[other] == (old found)[other]
     }
 
-    culprits = rule.culprits(sort, run, suspects)
+    invariant every other in alike {
+      (found[other] is none and not alike[..done].has(other))
+        or is_judged(found[other], habits[other].rule, run)
+    }
+
+    rule = habits[at].rule
+    culprits = rule.culprits(sort, run, suspects_of(rule, run, objects, sharers, repeaters))
     if not culprits.is_empty() { found[at] = :objects(culprits) }
   }
+}
+
+// Returns the members of the rule's scope. Two of the scopes take a pass over the objects that have
+// the rule's first event, so its group has made those already.
+fn suspects_of(
+  rule: Rule,
+  run: Trace,
+  objects: Objects,
+  sharers: Sharers,
+  repeaters: [Int],
+) -> List<Int> {
+  spec holders = objects.holders_of(rule.first)
+
+  proved require every history in objects.histories { history.ending == run.ending }
+  proved require run.ending is :complete or are_repeaters(repeaters, rule.first, objects.histories)
+  proved require lists_only(sharers, holders)
+  proved require if scope_in(run, rule) is :with_both {
+    lists_all(sharers, holders, rule.second, objects.histories)
+  }
+
+  claim are_suspects(result, rule, objects.histories)
+
+  members: List<Int> = match scope_in(run, rule) {
+    :with_both => listed(sharers, rule.second)
+    :with_second_or_two_firsts => objects.union_with_holders_of(rule.second, repeaters)
+    scope => scope.members(rule, objects)
+  }
+
+  prove scope_in(run, rule).is_within(members, rule, objects.histories)
+  proof scopes.scopes_miss_nothing(rule, objects.histories)
+  members
 }
 
 // Returns the second events of the habits at these positions, where it takes both to break one.
