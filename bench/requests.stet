@@ -2,7 +2,7 @@
 //
 //     requests CASE
 import eventorder { Trace }
-import ./workloads { log_of, request, requests, with_reused_ids }
+import ./workloads/access_logs { log_of, request, requests, with_reused_ids }
 
 type Case =
   | healthy
