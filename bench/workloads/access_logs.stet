@@ -5,15 +5,6 @@ import eventorder { Ending, Object, Trace }
 // A line of an access log, which may be about the request that has this id.
 pub data Line { name: Text, id: Int? }
 
-pub fn request(route: Int, id: Int?) -> List<Line> {
-  [Line { name: "begin", id }, Line { name: "route{route}", id }, Line { name: "end", id }]
-}
-
-// Returns requests that come one after another, each with an id of its own.
-pub fn requests(count: Int, routes: Int, first_route: Int = 0) -> List<Line> {
-  List.filled_by(count, id => id).flat_map(id => request((7 * id + first_route) % routes, id))
-}
-
 // Returns the lines of a logger that only has this many ids, and uses them in turn.
 pub fn with_reused_ids(lines: [Line], ids: Int) -> List<Line> {
   lines.map(line => Line { ..line, id: line.id.map(id => id % ids) })
@@ -35,8 +26,9 @@ pub type Traffic =
   // Every step, forward or backward.
   | side_by_side
 
-// Returns the events of one request. `names` is the number of routes, or of steps.
-fn Traffic.events(self, number: Int, names: Int) -> List<Text> {
+// Returns the lines of one request, whose number decides what it does. `names` is the number of
+// routes, or of steps.
+pub fn Traffic.request(self, number: Int, names: Int, id: Int?) -> List<Line> {
   route = "route{number % names}"
   middle: List<Text> = match self {
     :routed => [route]
@@ -49,21 +41,27 @@ fn Traffic.events(self, number: Int, names: Int) -> List<Text> {
     })
   }
 
-  ["begin"] + middle + ["end"]
+  (["begin"] + middle + ["end"]).map(name => Line { name, id })
 }
 
-fn Traffic.lines(self, count: Int, names: Int) -> List<Line> {
-  List
-    .filled_by(count, id => id)
-    .flat_map(id => { @events(id, names).map(name => Line { name, id }) })
+// Returns requests that come one after another, with ids from 0. Their numbers start at `first`,
+// and go up by `stride`.
+pub fn Traffic.requests(
+  self,
+  count: Int,
+  names: Int,
+  first: Int = 0,
+  stride: Int = 1,
+) -> List<Line> {
+  List.filled_by(count, id => id).flat_map(id => @request(first + stride * id, names, id))
 }
 
 // Whether a healthy log of this many requests keeps every rule about them. If the log is cut short,
 // they've only just begun.
 pub fn keeps_request_rules(traffic: Traffic, names: Int, count: Int, ending: Ending) -> Bool {
-  good = traffic.lines(if traffic is :side_by_side { 2 } else { names * names }, names)
+  good = traffic.requests(if traffic is :side_by_side { 2 } else { names * names }, names)
   lines = match ending {
-    :complete => traffic.lines(count, names)
+    :complete => traffic.requests(count, names)
     :cut_short => List.filled_by(count, id => Line { name: "begin", id })
   }
 
@@ -82,15 +80,11 @@ pub fn all_routes(traffic: Traffic, archive: Archive, routes: Int, runs: Int) ->
   if archive is :grouped_backward { numbers.reverse() }
   good = numbers.map(number => {
     is_cut = archive is :mostly_cut_short and number < runs - routes
-    Trace.of(
-      "good",
-      traffic.events(number, routes),
-      name => name,
-      if is_cut { :cut_short } else { :complete },
-    )
+    ending: Ending = if is_cut { :cut_short } else { :complete }
+    Trace.of("good", traffic.request(number, routes, none), line => line.name, ending)
   })
 
-  eventorder.learn(good).check(Trace.of("bad", traffic.lines(routes, routes), line => line.name))
+  eventorder.learn(good).check(Trace.of("bad", traffic.requests(routes, routes), line => line.name))
 }
 
 // How the good requests are spread over runs.
@@ -102,11 +96,11 @@ pub fn request_model(
   routes: Int,
   count: Int,
 ) -> eventorder.Model {
-  lines = traffic.lines(count, routes)
+  lines = traffic.requests(count, routes)
   eventorder.learn(match batching {
     :one_run => [log_of(lines)]
     :run_each => lines.chunks_by(line => line.id).map(own => log_of(own))
-    :long_run_cut_short => [log_of(lines, :cut_short), log_of(traffic.lines(routes, routes))]
+    :long_run_cut_short => [log_of(lines, :cut_short), log_of(traffic.requests(routes, routes))]
   })
 }
 
@@ -117,8 +111,7 @@ pub fn shared_ids(traffic: Traffic, routes: Int, is_one_id: Bool) -> Trace {
   for later in 0..routes {
     for earlier in 0..later {
       id = if is_one_id { 0 } else { later * routes + earlier }
-      events = traffic.events(earlier, routes) + traffic.events(later, routes)
-      lines.append(events.map(name => Line { name, id }))
+      lines.append(traffic.request(earlier, routes, id) + traffic.request(later, routes, id))
     }
   }
 
