@@ -37,8 +37,6 @@ pub fn broken_habits(habits: [Habit], run: Trace) -> List<Broken> {
 
   var found = List<Broken>()
   for done, blame in blame_each(habits, run) {
-    invariant are_all_broken(found, habits[..done], run)
-
     if blame is some(own) { found.push(Broken { habit: habits[done], blame: own }) }
   }
 

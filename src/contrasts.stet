@@ -48,7 +48,6 @@ fn keepers_of_each(broken: [Broken], run: Trace, good: GoodRuns) -> List<Place?>
   var found = List<Place?>.filled(broken.size, none)
   groups = by_blamed(broken)
   for done, alike in groups {
-    invariant found.size == broken.size
     invariant every earlier in groups[..done] {
       every at in earlier { is_found(found[at], broken[at].habit.rule, good.runs) }
     }
@@ -57,7 +56,6 @@ fn keepers_of_each(broken: [Broken], run: Trace, good: GoodRuns) -> List<Place?>
     habits: List<read Habit> = alike.map(at => broken[at].habit)
     spec before = found
     for turn, place in keepers.closest_to(run.sequence(sort, number), sort, habits, good) {
-      invariant found.size == broken.size
       invariant every at, entry in broken {
         if alike[..turn].has(at) or is_found(before[at], entry.habit.rule, good.runs) {
           is_found(found[at], entry.habit.rule, good.runs)

@@ -69,30 +69,12 @@ pub proof fn scopes_miss_nothing(rule: Rule, histories: [Trace]) {
   claim every history in histories {
     scope_of(rule.kind, :could_test).includes(history, rule)
       or (rule.holds_along(history) and not rule.is_triggered_along(history))
-  } by {
-    scopes_include(history, rule)
   }
 
   claim every history in histories {
     scope_of(rule.kind, :could_break(history.ending)).includes(history, rule)
       or rule.holds_along(history)
-  } by {
-    scopes_include(history, rule)
   }
-}
-
-proof fn scopes_include(history: Trace, rule: Rule) {
-  claim scope_of(rule.kind, :could_test).includes(history, rule)
-    or (rule.holds_along(history) and not rule.is_triggered_along(history))
-  claim scope_of(rule.kind, :could_break(history.ending)).includes(history, rule)
-    or rule.holds_along(history)
-
-  rules.positions_decide(
-    rule,
-    history,
-    history.positions_of(rule.first),
-    history.positions_of(rule.second),
-  )
 }
 
 pub spec fn Scope.includes(self, history: Trace, rule: Rule) -> Bool {
