@@ -49,7 +49,9 @@ pub type Model {
   // evidence first.
   pub readonly habits: List<Habit>,
 
+  // What a check reads in place of searching all the good runs.
   index: RunIndex,
+
   options: Options,
   muted: Set<Rule> = Set(),
 

@@ -1,5 +1,4 @@
-// Searches the good runs for what's most like a blamed run or history, and keeps the rule that it
-// broke.
+// Searches the good runs, or their objects, for the closest one that keeps a broken rule.
 
 import ./indexed_runs { GoodRuns }
 import ./mining { Habit }
@@ -214,7 +213,7 @@ pub spec fn is_backed(habit: Habit, good_runs: [Trace]) -> Bool {
   habit.evidence.is_for(habit.rule, good_runs) and habit.evidence.support >= 1
 }
 
-// A search always finds an object too, but that's only tested.
+// Whether the search found a keeper. For a rule about objects, that it finds any is only tested.
 pub spec fn is_found(found: Place?, rule: Rule, good_runs: [Trace]) -> Bool {
   if found is some(place) { is_keeper(place, rule, good_runs) } else { rule.sort is not none }
 }

@@ -3,7 +3,7 @@
 //
 // Objects whose histories are the same share a pattern. A whole run is a pattern by itself, with
 // its index as its number, so that learning needn't compare the runs or count their events again.
-// Only this module has to tell the two apart.
+// A pool answers the same questions about either.
 
 import ./indexed_runs { GoodRuns }
 import ./name_indexes { lookup }

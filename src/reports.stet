@@ -5,6 +5,7 @@ import ./blames { Broken }
 import ./contrasts { Contrast }
 import ./evidence
 import ./indexed_runs { GoodRuns }
+import ./keepers
 import ./mining { Habit }
 import ./rules { Breach, Culprit }
 import ./traces { Trace }
@@ -113,9 +114,7 @@ spec fn wins_tie(a: (Habit, Breach), b: (Habit, Breach)) -> Bool {
 }
 
 pub fn violations(habits: [Habit], run: Trace, good: GoodRuns) -> List<Violation> {
-  proved require every habit in habits {
-    habit.evidence.is_for(habit.rule, good.runs) and habit.evidence.support >= 1
-  }
+  proved require every habit in habits { keepers.is_backed(habit, good.runs) }
 
   claim are_all_broken_habits(result, habits, run)
   claim are_in_order(result)
