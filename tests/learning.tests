@@ -60,6 +60,20 @@ test "a busy run can't outvote another" {
   expect evidence_of_closing("~", Options { min_support: 2 }) is none
 }
 
+test "one unfinished object in each run switches off the rule that they finish" {
+  finished = List.filled_by(99, id => "begin:{id} end:{id}").join(" ")
+  good = List.filled(3, log_of("begin:last {finished}"))
+  model = learn(good, Options { min_confidence: each(1.0, 0.01) })
+  report = model.check(log_of("begin:x begin:y begin:z end:z"))
+  expect broken_rules(report).all(broken => broken.sort is none)
+}
+
+test "a run that's cut short supports a rule that it had no time to break" {
+  report = learn(List.filled(100, log_of("start poll~"))).check(log_of("start poll poll done"))
+  expect report.violations.map(found => "{found.habit}")
+    == [`"start" and "poll" take turns (kept by 100 good runs)`]
+}
+
 test "a log that hadn't reached an event doesn't get a run with it rejected" {
   good = List.filled(3, log_of("start work done")) + [log_of("start retry~")]
   expect learn(good).check(log_of("start retry work done")).passes()

@@ -1,9 +1,9 @@
 // Rules about objects, each of which is judged on its own history.
 
 import eventorder { Evidence, Habit, Options, Trace, all_habits, learn }
-import ../src/plain { SampleLog, SampleLogs, file_rule, log_of }
+import ../src/plain { SampleLog, SampleLogs, file_rule, log_of, rule }
 import ../src/wording
-import ./helpers { file_model, is_same, object_habits }
+import ./helpers { broken_rules, file_model, is_same, object_habits }
 
 // The rules of files that are opened, written and closed, with this much support each.
 fn file_habits(support: Int) -> List<Habit> {
@@ -128,6 +128,11 @@ test "a trace with no files leaves their rules untested" {
   expect model.check(run).passes()
   expect object_habits(all_habits(model.good_runs))
     .all(habit => { habit.rule.verdict(run) is :untested })
+}
+
+test "a log with objects is still judged as a whole run" {
+  report = file_model().check(log_of("open:a write:a close:a open:b write:b close:b"))
+  expect broken_rules(report) == [rule("write", :never_followed_by, "open")]
 }
 
 test "objects change nothing about whole runs" (logs: SampleLogs, bad: SampleLog) {
