@@ -30,6 +30,7 @@ These hold for rules about objects as they do for rules about whole runs.
 **Reports**
 - The blamed event is the earliest at which the rule was beyond saving. If there's none, it's the earliest that nothing answered.
 - If an event never happened, the explanation is `the run ended with no "start"`, or for an object `file "b": its history ended with no "open"`. The excerpt is the last two named events, or `(no events)`.
+- A run that's cut short leaves an exclusion `:waiting` if it has only the trigger, and a `happens` rule `:untested` whatever events it has.
 - A rule of your own that an event excludes itself is broken by that event's first occurrence, whose fault then names its own position. No such rule is ever learned.
 - Objects come in the order of their first events, and those that begin at the same event in the order that I listed them. That order breaks a tie among a violation's `ids`.
 - The explanation and the excerpt of a broken object rule are those of the blamed object's history. The explanation begins with `file "a": `, and ends with ` (and 2 more)` if two others broke the rule too.
